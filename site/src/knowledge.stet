@@ -1,0 +1,202 @@
+// What's known part of the way through a puzzle, and which readings could still be met.
+//
+// The claims here all have one aim: an answer that fits is never thrown away.
+import ./moor { Hex, Wind, upwind }
+import ./power { Layout, is_turning }
+import ./puzzle { Answer, Puzzle }
+
+part knowledge_lemmas
+
+pub type Piece = turbine | wyvern(day: Int)
+
+// A question with a yes or a no for its answer: is this piece on this hex?
+pub data Spot { piece: Piece, hex: Hex }
+
+pub data Fact { spot: Spot, is_there: Bool }
+
+pub fn Fact.is_true_of(self, answer: Answer) -> Bool {
+  @is_there == match @spot.piece {
+    :turbine => answer.turbines[@spot.hex]
+    :wyvern(day) => answer.perches.get(day) == @spot.hex
+  }
+}
+
+// One cable's reading on one day.
+pub data Clue { day: Int, wind: Wind, hexes: List<Hex>, reading: Int }
+
+pub fn Clue.is_true_of(self, answer: Answer) -> Bool {
+  0 <= @day < answer.perches.size
+    and @reading == power.total(answer.turbines, answer.perches[@day], @wind, @hexes)
+}
+
+pub spec fn all_true(clues: [Clue], answer: Answer) -> Bool {
+  every clue in clues { clue.is_true_of(answer) }
+}
+
+// The hexes where the wyvern may have been on one day.
+data Perch { hexes: List<Hex>, is_found: Bool = false }
+
+pub type Knowledge {
+  pub readonly sure: Layout,      // These hexes have a turbine.
+  pub readonly possible: Layout,  // No other hex has one.
+  perches: List<Perch>,
+}
+
+// Whether an answer agrees with all that's known.
+pub spec fn Knowledge.allows(self, answer: Answer) -> Bool {
+  (every hex: Hex {
+    if @sure[hex] { answer.turbines[hex] }
+  })
+    and (every hex: Hex {
+      if answer.turbines[hex] { @possible[hex] }
+    })
+    and answer.perches.size == @perches.size
+    and every day, perch in answer.perches {
+      answer.turbines[perch] and @perches[day].hexes.has(perch)
+    }
+}
+
+pub fn Knowledge.new(given: Puzzle) -> Knowledge {
+  claim every answer: Answer {
+    if given.is_solved_by(answer) { result.allows(answer) }
+  }
+
+  Knowledge {
+    sure: power.layout_of([]),
+    possible: power.layout_of(given.land.hexes),
+    perches: List.filled(given.days.size, Perch { hexes: given.land.hexes }),
+  }
+}
+
+pub fn Knowledge.learn(edit self, fact: Fact) {
+  claim every answer: Answer {
+    if (old self).allows(answer) and fact.is_true_of(answer) { @allows(answer) }
+  }
+
+  hex = fact.spot.hex
+  match fact.spot.piece {
+    :turbine if fact.is_there => @sure[hex] = true
+    :turbine => @possible[hex] = false
+    :wyvern(day) if fact.is_there => {
+      @perches[day] = Perch { hexes: [hex], is_found: true }
+      @sure[hex] = true
+    }
+    :wyvern(day) => @perches[day].hexes.retain(other => other != hex)
+  }
+}
+
+pub fn Knowledge.supposing(self, fact: Fact) -> Knowledge {
+  claim every answer: Answer {
+    if @allows(answer) and fact.is_true_of(answer) { result.allows(answer) }
+  }
+
+  var supposed = copy self
+  supposed.learn(fact)
+  supposed
+}
+
+// Whether the fact contradicts what's known of the turbines.
+pub fn Knowledge.contradicts(self, fact: Fact) -> Bool {
+  if fact.is_there { return not @possible[fact.spot.hex] }
+  fact.spot.piece is :turbine and @sure[fact.spot.hex]
+}
+
+// Those of the hexes that may or may not have a turbine.
+pub fn Knowledge.undecided(self, hexes: [Hex]) -> List<Hex> {
+  hexes.filter(hex => @possible[hex] and not @sure[hex])
+}
+
+pub fn Knowledge.has_found_perch(self, day: Int) -> Bool { @perches[day].is_found }
+
+pub fn Knowledge.possible_perches(self, day: Int) -> List<Hex> {
+  claim every answer: Answer {
+    if @allows(answer) { result.has(answer.perches[day]) }
+  }
+
+  @perches[day].hexes.filter(hex => @possible[hex])
+}
+
+// What a hex makes, if one layout says whether it has a turbine and another what shelters it.
+fn output_between(standing: Layout, sheltering: Layout, perch: Hex, wind: Wind, hex: Hex) -> Int {
+  if not is_turning(standing, perch, hex) { return 0 }
+  max(0, power.full_power - power.shelter(sheltering, perch, wind, hex))
+}
+
+// Whether the reading is between the least and the most that the cable could carry.
+fn Knowledge.can_meet_from(self, clue: Clue, perch: Hex) -> Bool {
+  clue.hexes.sum(hex => output_between(@sure, @possible, perch, clue.wind, hex))
+    <= clue.reading
+    <= clue.hexes.sum(hex => output_between(@possible, @sure, perch, clue.wind, hex))
+}
+
+pub fn Knowledge.can_meet(self, clues: [Clue]) -> Bool {
+  claim every answer: Answer {
+    if @allows(answer) and all_true(clues, answer) { result }
+  }
+
+  for clue in clues {
+    prove every answer: Answer {
+      if @allows(answer) and clue.is_true_of(answer) {
+        @can_meet_from(clue, answer.perches[clue.day])
+      }
+    } by {
+      a_true_reading_is_in_range(self, clue, answer)
+    }
+
+    perches = @perches[clue.day].hexes
+    if not perches.any(perch => @possible[perch] and @can_meet_from(clue, perch)) { return false }
+  }
+
+  true
+}
+
+// Each way to decide all of these hexes that could still meet the clues.
+pub fn Knowledge.ways_to_fill(self, hexes: [Hex], clues: [Clue]) -> List<Knowledge> {
+  claim every answer: Answer {
+    if @allows(answer) and all_true(clues, answer) {
+      any way in result { way.allows(answer) }
+    }
+  }
+
+  var ways: List<Knowledge> = [self]
+  for hex in @undecided(hexes) {
+    invariant every answer: Answer {
+      if @allows(answer) and all_true(clues, answer) {
+        any way in ways { way.allows(answer) }
+      }
+    }
+
+    spot = Spot { piece: :turbine, hex }
+    ways = narrowed(ways, Fact { spot, is_there: false }, clues)
+      + narrowed(ways, Fact { spot, is_there: true }, clues)
+  }
+
+  ways
+}
+
+// Adds the fact to each way, and keeps those that could still meet the clues.
+fn narrowed(ways: [Knowledge], fact: Fact, clues: [Clue]) -> List<Knowledge> {
+  claim every answer: Answer {
+    if fact.is_true_of(answer)
+        and all_true(clues, answer)
+        and any way in ways { way.allows(answer) } {
+      any way in result { way.allows(answer) }
+    }
+  }
+
+  var kept = List<Knowledge>()
+  for at, way in ways {
+    invariant every answer: Answer {
+      if fact.is_true_of(answer)
+          and all_true(clues, answer)
+          and any i in 0..at { ways[i].allows(answer) } {
+        any other in kept { other.allows(answer) }
+      }
+    }
+
+    supposed = way.supposing(fact)
+    if supposed.can_meet(clues) { kept.push(supposed) }
+  }
+
+  kept
+}
