@@ -85,6 +85,16 @@ pub fn Knowledge.learn(edit self, fact: Fact) {
   }
 }
 
+pub fn Knowledge.learn_all(edit self, facts: [Fact]) {
+  claim every answer: Answer {
+    if (old self).allows(answer) and every fact in facts { fact.is_true_of(answer) } {
+      @allows(answer)
+    }
+  }
+
+  for fact in facts { @learn(fact) }
+}
+
 pub fn Knowledge.supposing(self, fact: Fact) -> Knowledge {
   claim every answer: Answer {
     if @allows(answer) and fact.is_true_of(answer) { result.allows(answer) }
@@ -114,6 +124,18 @@ pub fn Knowledge.possible_perches(self, day: Int) -> List<Hex> {
   }
 
   @perches[day].hexes.filter(hex => @possible[hex])
+}
+
+// Returns none while anything is undecided.
+pub fn Knowledge.only_answer(self) -> Answer? {
+  claim if result is some(found) {
+    every answer: Answer {
+      if @allows(answer) { answer == found }
+    }
+  }
+
+  if @sure != @possible or @perches.any(perch => perch.hexes.size != 1) { return none }
+  Answer { turbines: @sure, perches: @perches.map(perch => perch.hexes[0]) }
 }
 
 // What a hex makes, if one layout says whether it has a turbine and another what shelters it.

@@ -35,6 +35,12 @@ pub fn Puzzle.is_solved_by(self, answer: Answer) -> Bool {
     }
 }
 
+pub spec fn Puzzle.has_only_solution(self, answer: Answer) -> Bool {
+  @is_solved_by(answer) and every other: Answer {
+    if @is_solved_by(other) { other == answer }
+  }
+}
+
 // On each day of a solved puzzle, the wyvern's turbine is stopped, and no other is.
 pub proof fn one_turbine_stops(puzzle: Puzzle, answer: Answer, day: Int, hex: Hex) {
   require puzzle.is_solved_by(answer) and 0 <= day < puzzle.days.size
