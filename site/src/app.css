@@ -1,0 +1,7 @@
+.page { max-width: 78rem; margin-inline: auto; padding: 0.75rem clamp(0.5rem, 2vw, 1.5rem) }
+
+header { display: flex; flex-wrap: wrap; align-items: center; gap: 0.5rem; margin-bottom: 0.75rem }
+h1 { margin: 0 auto 0 0; font-size: clamp(1.15rem, 3.6vw, 1.9rem) }
+h1 i { font-weight: 400; color: var(--primary-text) }
+
+.waiting { display: flex; align-items: center; justify-content: center; gap: 0.6rem; min-height: 60dvh }

@@ -1,0 +1,10 @@
+.cable, .meter { --wire: var(--numbered) }
+.lettered { --wire: var(--lettered) }
+
+.cable { fill: var(--wire); opacity: 0.5 }
+.cable line { stroke: var(--wire); stroke-width: 2.5 }
+
+.dial { fill: #fffcf5; stroke: var(--wire); stroke-width: 3 }
+.reading { font-size: 23px; font-weight: 700; fill: var(--peat) }
+.tag rect { fill: var(--wire) }
+.tag text { font-size: 15px; font-weight: 700; fill: white }

@@ -1,0 +1,12 @@
+// The page opens on Croft 1. Its turbines are on C3, C4, C5, D3 and D4. On Monday the wind is from
+// the north and the wyvern is on D4. On Tuesday it is from the north-east, and the wyvern is on D3.
+import test_tabs { BrowserTab, css, open_tab, wait }
+
+// Opens the page, and waits for its puzzle to be set.
+pub fn open_puzzle(address: Str = "/") -> BrowserTab {
+  tab = open_tab(address)
+  wait(50ms)
+  tab
+}
+
+pub fn show_day(tab: BrowserTab, name: Str) { tab.click(css("[role=tab] b", text: name)) }

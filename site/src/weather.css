@@ -1,0 +1,24 @@
+.arrow { display: inline-block; flex: none; width: 1.3em; height: 1.3em; fill: currentColor }
+
+.vane circle { fill: var(--paper); stroke: var(--border); stroke-width: 2 }
+.vane path { fill: var(--primary-text); transition: rotate 0.5s }
+.vane text { font: italic 16px var(--font-heading); fill: var(--foreground) }
+
+.gusts path {
+  fill: none;
+  stroke: #fff8;
+  stroke-width: 2;
+  stroke-linecap: round;
+  stroke-dasharray: 10 200;
+  animation: gust 5.4s linear infinite;
+}
+
+@keyframes gust {
+  from { stroke-dashoffset: 11 }
+  to { stroke-dashoffset: -130 }
+}
+
+@media (prefers-reduced-motion: reduce) {
+  .gusts { display: none }
+  .vane path { transition: none }
+}

@@ -1,0 +1,34 @@
+// Pictures of the wind. Each is drawn for a north wind, and then turned to the wind's bearing.
+import ./moor { Wind }
+
+const arrow = "M0 26 L-12 6 L-3.5 9 V-12 L-9 -18 V-28 L0 -21 L9 -28 V-18 L3.5 -12 V9 L12 6 Z"
+
+// An arrow that flies with the wind, to go in a line of text.
+pub view Arrow(wind: Wind) {
+  <svg class="arrow" viewBox="-28 -28 56 56" aria-hidden="true">
+    <path d={arrow} transform="rotate({wind.bearing})"/>
+  </svg>
+}
+
+pub view Vane(wind: Wind) {
+  <g class="vane">
+    <circle r="36"/>
+    <path d={arrow} style.rotate="{wind.bearing}deg"/>
+    <text y="54">"{wind.label} wind"</text>
+  </g>
+}
+
+// Streaks that drift across a moor of this radius.
+pub view Gusts(wind: Wind, reach: F64) {
+  <g class="gusts" transform="rotate({wind.bearing})">
+    for lane in -4..=4 {
+      x = F64(lane) * reach / 4.8
+      half = (reach * reach - x * x).sqrt()
+      <path
+        d="M{x} {-half} q14 {half / 2.0} 0 {half} t0 {half}"
+        pathLength="100"
+        style.animation-delay="{(lane + 4) * 4 % 9 * -600}ms"
+      />
+    }
+  </g>
+}
