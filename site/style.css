@@ -14,6 +14,8 @@
   --numbered: #27618f;
   --wyvern: #b8302f;
   --power: #ffd45c;
+  --met: #d8efbd;
+  --over: #ffd3c4;
 }
 
 body {

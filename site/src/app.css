@@ -5,3 +5,10 @@ h1 { margin: 0 auto 0 0; font-size: clamp(1.15rem, 3.6vw, 1.9rem) }
 h1 i { font-weight: 400; color: var(--primary-text) }
 
 .waiting { display: flex; align-items: center; justify-content: center; gap: 0.6rem; min-height: 60dvh }
+
+main { display: grid; grid-template-columns: minmax(0, 1fr) 26rem; gap: 0.5rem 1.5rem; align-items: start }
+aside { display: grid; grid-template-columns: minmax(0, 1fr); gap: 0.7rem }
+
+@media (max-width: 56rem) {
+  main { grid-template-columns: minmax(0, 1fr) }
+}

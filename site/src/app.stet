@@ -5,6 +5,7 @@ import ./book { PuzzleId }
 import ./days { DayTabs }
 import ./game { game }
 import ./setter { Farm }
+import ./toolbox { Counts, Toolbox }
 
 const config = site.Config { base: "./" }
 
@@ -36,5 +37,11 @@ view Table(farm: Farm) {
 
   <main>
     <section class="moor"><DayTabs play={@play}><Board play={@play}/></DayTabs></section>
+    <aside>
+      <section class="panel" aria-label="Marking">
+        <Toolbox play={@play}/>
+        <div class="row"><Counts play={@play}/></div>
+      </section>
+    </aside>
   </main>
 }

@@ -3,7 +3,10 @@ import ./game { game }
 import ./geometry
 import ./meters { CableLine, Meter }
 import ./moor { Hex }
+import ./pieces { Pieces }
+import ./power
 import ./puzzle { day_name }
+import ./tools { Tool }
 import ./weather
 
 pub view Board(play: game) {
@@ -19,6 +22,7 @@ pub view Board(play: game) {
     for hex in land.hexes { <Ground play={play} hex={hex}/> }
     <g class="scenery" aria-hidden="true">
       for cable in land.cables { <CableLine land={land} cable={cable}/> }
+      <Pieces play={play}/>
       <weather.Gusts wind={play.today.wind} reach={extent.y - 60.0}/>
       <g transform="translate({58.0 - extent.x} {46.0 - extent.y})">
         <weather.Vane wind={play.today.wind}/>
@@ -29,9 +33,36 @@ pub view Board(play: game) {
 }
 
 view Ground(play: game, hex: Hex) {
+  live description = {
+    var words: List<Text> = [moor.hex_name(hex)]
+    for tool in Tool.all {
+      if play.sheet.mark(tool.piece(play.day), hex) == tool.mark {
+        words.push(tool.label.lower_ascii())
+      }
+    }
+
+    if play.turbines[hex] {
+      words.push("makes {power.output(play.turbines, play.perch, play.today.wind, hex)}")
+    }
+
+    words.join(", ")
+  }
+
   at = geometry.center(play.given.land, hex)
 
-  <g class="ground" transform="translate({at.x} {at.y})">
+  <g
+    class="ground"
+    class.misty={play.sheet.mark(:turbine, hex) is none | some(:maybe)}
+    id="hex-{hex}"
+    transform="translate({at.x} {at.y})"
+    role="button"
+    tabindex="0"
+    aria-label={@description}
+    on.click={play.use_tool(hex)}
+    on.contextmenu.prevent={play.rule_out(hex)}
+    on.keydown.enter={play.use_tool(hex)}
+    on.keydown.space.prevent={play.use_tool(hex)}
+  >
     // The shades only make a patchwork, and say nothing about the puzzle.
     <polygon class="shade-{(hex * hex + hex / 3) % 4}" points={geometry.hex_outline}/>
     <text y="37">{moor.hex_name(hex)}</text>

@@ -1,7 +1,7 @@
-import test_tabs { css }
+import test_tabs { BrowserTab, css }
 import ./helpers { hex_at }
 import ./moor { Moor, Wind }
-import ./page_helpers { open_puzzle, show_day }
+import ./page_helpers { hex, mark, open_puzzle, show_day }
 
 test "each day has its own readings and wind" with test_tabs {
   tab = open_puzzle()
@@ -21,4 +21,60 @@ test "a wind's bearing points to where its upwind hexes are drawn" {
   angle = F64(wind.bearing).to_radians()
   expect (at.x - geometry.hex_spacing * angle.sin()).abs() < 1.0
   expect (at.y + geometry.hex_spacing * angle.cos()).abs() < 1.0
+}
+
+fn drawn_on(name: Str, selector: Str) -> Text {
+  css(".marks[data-hex='{hex_at(name)}'] {selector}")
+}
+
+fn gaps(tab: BrowserTab) -> Text { tab.texts(css(".meter .gap")).join(", ") }
+
+test "turbines show what they make, and the meters what's missing" with test_tabs {
+  tab = open_puzzle()
+  mark(tab, "Turbine", "C3 C4 C5 D4")
+  expect tab.texts(css(".marks .output")) == ["4", "4", "4", "3"]
+  expect gaps(tab) == "✓, ✓, ✓, 1 short, ✓, ✓, ✓, 4 short, 3 over, ✓"
+  expect tab.is_visible("4 of 5 turbines marked")
+
+  show_day(tab, "Tuesday")
+  expect tab.texts(css(".marks .output")) == ["4", "3", "2", "4"]
+  expect gaps(tab) == "✓, ✓, ✓, ✓, ✓, ✓, ✓, ✓, ✓, ✓"
+}
+
+test "the wyvern stops its turbine and that one's wake, on its own day alone" with test_tabs {
+  tab = open_puzzle()
+  mark(tab, "Turbine", "D4")
+  mark(tab, "Wyvern", "B2")
+  expect tab.texts(css(".marks .output")) == ["0", "4"]
+  expect tab.attribute(css(".wake"), "transform") == "translate(0 86) rotate(0)"
+  expect tab.attribute(css(".wake"), "d")?.contains("L-23 86 ") == true
+  expect tab.attribute(css(".roost.perched"), "style")?.contains("0px -100px") == true
+  expect tab.texts(css("[role=tab] small")) == ["wyvern on B2", "no perch yet"]
+
+  show_day(tab, "Tuesday")
+  expect tab.texts(css(".marks .output")) == ["4", "4"]
+  expect tab.count(css(".wake")) == 2 and tab.count(css(".roost.perched")) == 0
+}
+
+test "pencil notes count for nothing, and the wyvern's belong to one day" with test_tabs {
+  tab = open_puzzle()
+  mark(tab, "Maybe turbine", "C3")
+  mark(tab, "Maybe wyvern", "C3")
+  expect tab.name_of(hex("C3")) == "C3, maybe turbine, maybe wyvern"
+  expect tab.count(drawn_on("C3", ".wing-note:not(.ruled-out)")) == 1
+  expect tab.is_visible("0 of 5 turbines marked")
+
+  show_day(tab, "Tuesday")
+  expect tab.count(drawn_on("C3", ".pencil")) == 1 and tab.count(drawn_on("C3", ".wing-note")) == 0
+}
+
+test "a second click rubs a mark out, and a right click rules the tool's piece out" with test_tabs {
+  tab = open_puzzle()
+  mark(tab, "Turbine", "A1 A1")
+  expect tab.name_of(hex("A1")) == "A1"
+  tab.right_click(hex("A1"))
+  expect tab.count(drawn_on("A1", ".pasture")) == 1 and tab.count(css(".misty")) == 18
+  tab.click("Wyvern")
+  tab.right_click(hex("A2"))
+  expect tab.count(drawn_on("A2", ".ruled-out")) == 1
 }

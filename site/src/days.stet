@@ -1,6 +1,7 @@
 // The tabs that choose which day the moor shows.
 import widgets/tabs
 import ./game { game }
+import ./moor
 import ./puzzle { day_name }
 import ./weather
 
@@ -20,6 +21,13 @@ pub view DayTabs(play: game, children: view()) {
       <span class="day">
         <b>{day_name(day)}</b>
         <span class="sr-only">", {play.given.days[day].wind.label} wind, "</span>
+        <small>
+          if play.sheet.perch(play.given, day) is some(hex) {
+            "wyvern on {moor.hex_name(hex)}"
+          } else {
+            "no perch yet"
+          }
+        </small>
       </span>
     }
   </tabs.Tabs>

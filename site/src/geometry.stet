@@ -1,5 +1,5 @@
 // Where things go in the drawing of the moor, whose middle is at (0, 0).
-import ./moor { Cable, Hex, Moor, letter_of, number_of }
+import ./moor { Cable, Hex, Moor, Wind, letter_of, number_of }
 
 // One step along a cable goes this far across, and this far down.
 const step_across = 75.0
@@ -32,4 +32,10 @@ pub fn meter(land: Moor, cable: Cable) -> Point {
 // How far the drawing reaches from its middle.
 pub fn extent(land: Moor) -> Point {
   Point { x: F64(land.radius) * step_across + 128.0, y: F64(land.radius) * hex_spacing + 80.0 }
+}
+
+// How far a turbine's wake is drawn. It ends on the last hex of the moor that it shelters.
+pub fn wake_reach(land: Moor, hex: Hex, wind: Wind) -> F64 {
+  sheltered = land.hexes.count(other => moor.upwind(other, wind).has(hex))
+  F64(sheltered) * hex_spacing
 }

@@ -8,3 +8,6 @@
 .reading { font-size: 23px; font-weight: 700; fill: var(--peat) }
 .tag rect { fill: var(--wire) }
 .tag text { font-size: 15px; font-weight: 700; fill: white }
+.gap { font-size: 11.5px; fill: #554e60 }
+.met .dial { fill: var(--met) }
+.over .dial { fill: var(--over) }

@@ -15,14 +15,26 @@ pub view CableLine(land: Moor, cable: Cable) {
 pub view Meter(play: game, at: Int) {
   cable = play.given.land.cables[at]
   place = geometry.meter(play.given.land, cable)
-  reading = play.today.readings[at]
+  (reading, made) = (play.today.readings[at], play.totals[play.day][at])
 
-  <g class="meter" class.lettered={cable.is_lettered} transform="translate({place.x} {place.y})">
-    <g class="tag" transform="translate({if cable.is_lettered { -33 } else { 33 }} 19)">
+  <g
+    class="meter"
+    class.lettered={cable.is_lettered}
+    class.met={made == reading}
+    class.over={made > reading}
+    transform="translate({place.x} {place.y})"
+  >
+    <g class="tag" transform="translate({if cable.is_lettered { -35 } else { 35 }} 20)">
       <rect x="-12" y="-12" width="24" height="24" rx="6"/>
       <text y="5.5">{cable.name}</text>
     </g>
-    <circle class="dial" r="28"/>
-    <text class="reading" y="8">"{reading}"</text>
+    <circle class="dial" r="30"/>
+    <text class="reading" y="3">"{reading}"</text>
+    <text class="gap" y="17">{gap_text(reading, made)}</text>
   </g>
+}
+
+fn gap_text(reading: Int, made: Int) -> Text {
+  if made == reading { return "✓" }
+  if made < reading { "{reading - made} short" } else { "{made - reading} over" }
 }

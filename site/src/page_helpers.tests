@@ -1,6 +1,7 @@
 // The page opens on Croft 1. Its turbines are on C3, C4, C5, D3 and D4. On Monday the wind is from
 // the north and the wyvern is on D4. On Tuesday it is from the north-east, and the wyvern is on D3.
 import test_tabs { BrowserTab, css, open_tab, wait }
+import ./helpers { hex_at }
 
 // Opens the page, and waits for its puzzle to be set.
 pub fn open_puzzle(address: Str = "/") -> BrowserTab {
@@ -10,3 +11,11 @@ pub fn open_puzzle(address: Str = "/") -> BrowserTab {
 }
 
 pub fn show_day(tab: BrowserTab, name: Str) { tab.click(css("[role=tab] b", text: name)) }
+
+pub fn hex(name: Str) -> Text { css("#hex-{hex_at(name)}") }
+
+// Picks up a tool, and clicks each of the named hexes.
+pub fn mark(tab: BrowserTab, tool: Str, names: Str) {
+  tab.click(tool)
+  for name in names.words() { tab.click(hex(name)) }
+}

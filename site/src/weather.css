@@ -4,6 +4,8 @@
 .vane path { fill: var(--primary-text); transition: rotate 0.5s }
 .vane text { font: italic 16px var(--font-heading); fill: var(--foreground) }
 
+.wake { fill: #23365e26; stroke: #fff9; stroke-dasharray: 2 5; stroke-linecap: round; stroke-width: 1.5 }
+
 .gusts path {
   fill: none;
   stroke: #fff8;

@@ -1,4 +1,5 @@
 // Pictures of the wind. Each is drawn for a north wind, and then turned to the wind's bearing.
+import ./geometry { Point }
 import ./moor { Wind }
 
 const arrow = "M0 26 L-12 6 L-3.5 9 V-12 L-9 -18 V-28 L0 -21 L9 -28 V-18 L3.5 -12 V9 L12 6 Z"
@@ -31,4 +32,15 @@ pub view Gusts(wind: Wind, reach: F64) {
       />
     }
   </g>
+}
+
+// The slack air behind a turning turbine.
+pub view Wake(from: Point, wind: Wind, length: F64) {
+  if length > 0.0 {
+    <path
+      class="wake"
+      d="M-8 0 L-23 {length} a23 23 0 0 0 46 0 L8 0 Z"
+      transform="translate({from.x} {from.y}) rotate({wind.bearing})"
+    />
+  }
 }

@@ -1,0 +1,38 @@
+path { stroke-linecap: round; stroke-linejoin: round }
+
+.turbine { fill: white; stroke: #3b4454; stroke-width: 1.2 }
+.turbine.stopped { fill: #d9dbe0 }
+.shadow { fill: #0003; stroke: none }
+.rotor { animation: turn linear infinite }
+.stopped .rotor { animation-name: none }
+
+.pencil { fill: none; stroke: #474256; stroke-width: 2.2; stroke-dasharray: 4 4 }
+
+.grass { fill: none; stroke: #55702f; stroke-width: 2 }
+.heather { stroke: #96529c; stroke-width: 5; stroke-dasharray: 0 4.2 }
+.fleece { fill: #f4eedd; stroke: #7d7866 }
+.face { fill: var(--peat) }
+.legs { stroke: var(--peat); stroke-width: 2.5 }
+
+.wyvern { stroke: #4f1216; stroke-width: 1.6 }
+.hide { fill: var(--wyvern) }
+.belly { fill: #f3c57c; stroke: none }
+.horn { fill: #f8ead0 }
+.eye { fill: var(--power); stroke-width: 0.8 }
+.mouth { fill: none; stroke-width: 1.3 }
+.claws { fill: none; stroke-width: 3.2 }
+.wing { fill: #e2683f; transform-origin: 3px -25px; animation: stretch 3s ease-in-out infinite alternate }
+.wing.far { fill: #96302b }
+.flying .wing { animation: flap 0.55s ease-in-out infinite alternate }
+
+.wing-note { fill: #fff4e8; stroke: var(--wyvern); stroke-width: 1.6 }
+.wing-note.ruled-out { fill: none; stroke: #8a8296; stroke-width: 1.4; scale: 0.8 }
+.strike { stroke: #5a5266; stroke-width: 2 }
+
+@keyframes turn { to { rotate: 360deg } }
+@keyframes stretch { to { transform: rotate(7deg) } }
+@keyframes flap { to { transform: rotate(24deg) scaleY(0.6) } }
+
+@media (prefers-reduced-motion: reduce) {
+  .rotor, .wing, .flying .wing { animation-name: none }
+}
