@@ -4,6 +4,7 @@ import ./board { Board }
 import ./book { PuzzleId }
 import ./days { DayTabs }
 import ./game { game }
+import ./logbook { Logbook }
 import ./setter { Farm }
 import ./toolbox { Counts, Toolbox }
 
@@ -42,6 +43,7 @@ view Table(farm: Farm) {
         <Toolbox play={@play}/>
         <div class="row"><Counts play={@play}/></div>
       </section>
+      <Logbook play={@play}/>
     </aside>
   </main>
 }

@@ -21,7 +21,9 @@ pub view Board(play: game) {
   >
     for hex in land.hexes { <Ground play={play} hex={hex}/> }
     <g class="scenery" aria-hidden="true">
-      for cable in land.cables { <CableLine land={land} cable={cable}/> }
+      for at, cable in land.cables {
+        <CableLine land={land} cable={cable} is_chosen={play.cable == at}/>
+      }
       <Pieces play={play}/>
       <weather.Gusts wind={play.today.wind} reach={extent.y - 60.0}/>
       <g transform="translate({58.0 - extent.x} {46.0 - extent.y})">

@@ -14,6 +14,9 @@ pub helper game(farm: Farm) {
   pub var day = 0
   pub live today = @given.days[@day]
 
+  // The cable that the player is taking a closer look at.
+  pub var cable: Int? = none
+
   pub live turbines = @sheet.turbines(@given)
   pub live perch = @sheet.perch(@given, @day)
 
@@ -22,6 +25,22 @@ pub helper game(farm: Farm) {
 
   pub fn show_day(chosen: Int) { @day = chosen }
   pub fn pick_up(chosen: Tool) { @tool = chosen }
+
+  // Choosing the same reading again lets it go.
+  pub fn look_at(chosen: Int, on_day: Int) {
+    @cable = if @cable == chosen and @day == on_day { none } else { chosen }
+    @day = on_day
+  }
+
+  pub fn clear_rest_of(chosen: Int) {
+    @sheet.fill_blanks(:turbine, @given.land.cables[chosen].hexes, :not_here)
+  }
+
+  pub fn pencil_wyvern_along(chosen: Int) {
+    hexes =
+      @given.land.cables[chosen].hexes.filter(hex => @sheet.mark(:turbine, hex) != Mark.not_here)
+    @sheet.fill_blanks(:wyvern(@day), hexes, :maybe)
+  }
 
   pub fn use_tool(hex: Hex) { toggle(hex, @tool.mark) }
   pub fn rule_out(hex: Hex) { toggle(hex, :not_here) }

@@ -11,3 +11,7 @@
 .gap { font-size: 11.5px; fill: #554e60 }
 .met .dial { fill: var(--met) }
 .over .dial { fill: var(--over) }
+
+.meter { cursor: pointer }
+.cable.chosen { opacity: 1; filter: drop-shadow(0 0 5px var(--power)) }
+.chosen :is(line, .dial) { stroke-width: 6; stroke-linecap: round }

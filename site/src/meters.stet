@@ -3,15 +3,16 @@ import ./game { game }
 import ./geometry
 import ./moor { Cable, Moor }
 
-pub view CableLine(land: Moor, cable: Cable) {
+pub view CableLine(land: Moor, cable: Cable, is_chosen: Bool) {
   (from, to) = (geometry.center(land, cable.hexes[0]), geometry.meter(land, cable))
 
-  <g class="cable" class.lettered={cable.is_lettered}>
+  <g class="cable" class.chosen={is_chosen} class.lettered={cable.is_lettered}>
     <line x1={from.x} y1={from.y} x2={to.x} y2={to.y}/>
     <circle cx={from.x} cy={from.y} r="3.5"/>
   </g>
 }
 
+// The logbook has the same readings as buttons, for the keyboard and for screen readers.
 pub view Meter(play: game, at: Int) {
   cable = play.given.land.cables[at]
   place = geometry.meter(play.given.land, cable)
@@ -23,6 +24,9 @@ pub view Meter(play: game, at: Int) {
     class.met={made == reading}
     class.over={made > reading}
     transform="translate({place.x} {place.y})"
+    aria-hidden="true"
+    class.chosen={play.cable == at}
+    on.click={play.look_at(at, play.day)}
   >
     <g class="tag" transform="translate({if cable.is_lettered { -35 } else { 35 }} 20)">
       <rect x="-12" y="-12" width="24" height="24" rx="6"/>

@@ -1,0 +1,34 @@
+.pages { display: grid; grid-template-columns: repeat(2, minmax(0, 1fr)); gap: 0.9rem }
+
+.readings { overflow: visible; border: 0; background: none; --row-background: transparent }
+.readings :global(table) { width: 100%; min-width: 0; table-layout: fixed }
+
+.readings :global(:is(th, td, tr)) {
+  height: auto;
+  padding: 1.5px;
+  border: 0;
+  background: none;
+  box-shadow: none;
+  overflow: visible;
+  text-align: center;
+}
+
+th { font-size: 0.72rem; line-height: 1.2 }
+
+.name { display: block; width: 1.5rem; border-radius: 6px; background: var(--numbered); color: white; line-height: 1.5rem }
+.name.lettered { background: var(--lettered) }
+
+.reading {
+  display: block;
+  width: 100%;
+  border-radius: 6px;
+  background: var(--secondary);
+  font-variant-numeric: tabular-nums;
+  line-height: 1.5rem;
+  text-align: center;
+}
+
+.reading.today { font-weight: 700 }
+.reading.met { background: var(--met); color: var(--peat) }
+.reading.over { background: var(--over); color: var(--peat); text-decoration: underline }
+.reading[aria-pressed=true] { box-shadow: 0 0 0 2px var(--primary-text) }
