@@ -40,8 +40,6 @@ pub fn PuzzleId.next(self) -> PuzzleId? {
 }
 
 pub fn PuzzleId.farm(self) -> Farm {
-  claim result.given.has_only_solution(result.answer)
-
   seed = Int(@level) * 1000 + @number
   setter.set_farm(Moor(@level.radius), @level.turbine_count, @level.day_count, seed)
 }

@@ -40,21 +40,28 @@ pub fn solve(given: Puzzle) -> Answer? {
   found
 }
 
-// The simplest step that can be taken from here.
+// The first step that's found, or none if there's no step to take.
 pub fn next_step(given: Puzzle, known: Knowledge) -> Step? {
   claim if result is some(step) { follow(step.facts, given, known) }
 
   if by_elimination(given, known) is some(step) { return step }
   if by_counting(given, known) is some(step) { return step }
 
-  var single_days = List<List<Int>>(), pairs_of_days = List<List<Int>>()
+  if by_any_cable(given, known, single_days(given)) is some(step) { return step }
+  by_any_cable(given, known, pairs_of_days(given))
+}
+
+pub fn single_days(given: Puzzle) -> List<List<Int>> {
+  List.filled_by(given.days.size, day => [day])
+}
+
+pub fn pairs_of_days(given: Puzzle) -> List<List<Int>> {
+  var pairs = List<List<Int>>()
   for day in 0..given.days.size {
-    single_days.push([day])
-    for earlier in 0..day { pairs_of_days.push([earlier, day]) }
+    for earlier in 0..day { pairs.push([earlier, day]) }
   }
 
-  if by_any_cable(given, known, single_days) is some(step) { return step }
-  by_any_cable(given, known, pairs_of_days)
+  pairs
 }
 
 fn by_elimination(given: Puzzle, known: Knowledge) -> Step? {
@@ -100,15 +107,23 @@ fn by_any_cable(given: Puzzle, known: Knowledge, choices_of_days: [List<Int>]) -
     List.filled_by(cables.size, at => at).sorted_by(at => known.undecided(cables[at].hexes).size)
   for cable in order {
     for days in choices_of_days {
-      facts = forced_facts(known, cables[cable].hexes, clues_for(given, cable, days))
-      if not facts.is_empty() { return Step { reason: :readings(cable, days), facts } }
+      step = by_readings(given, known, cable, days)
+      if not step.facts.is_empty() { return step }
     }
   }
 
   none
 }
 
-pub fn clues_for(given: Puzzle, cable: Int, days: [Int]) -> List<Clue> {
+// All that one cable's readings on these days force, which may be nothing.
+pub fn by_readings(given: Puzzle, known: Knowledge, cable: Int, days: [Int]) -> Step {
+  claim follow(result.facts, given, known)
+
+  facts = forced_facts(known, given.land.cables[cable].hexes, clues_for(given, cable, days))
+  Step { reason: :readings(cable, days), facts }
+}
+
+fn clues_for(given: Puzzle, cable: Int, days: [Int]) -> List<Clue> {
   claim every answer: Answer {
     if given.is_solved_by(answer) { all_true(result, answer) }
   }

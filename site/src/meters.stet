@@ -24,6 +24,7 @@ pub view Meter(play: game, at: Int) {
     class.met={made == reading}
     class.over={made > reading}
     transform="translate({place.x} {place.y})"
+    role="presentation"
     aria-hidden="true"
     class.chosen={play.cable == at}
     on.click={play.look_at(at, play.day)}

@@ -8,11 +8,10 @@ import ./rivals
 
 // A puzzle that has been set, with its answer.
 pub type Farm { pub readonly given: Puzzle, pub readonly answer: Answer }
+  claim @given.has_only_solution(@answer)
 
 // Tries one layout after another, until it finds one that takes just this many days to deduce.
 pub fn set_farm(land: Moor, turbine_count: Size, day_count: Size, seed: Int) -> Farm {
-  claim result.given.has_only_solution(result.answer)
-
   var rng = random.new(seed)
   loop {
     farm = survey(land, turbine_count, day_count, edit rng) else continue
@@ -22,8 +21,6 @@ pub fn set_farm(land: Moor, turbine_count: Size, day_count: Size, seed: Int) -> 
 
 // Scatters the turbines, and then adds days until deduction can finish. Each has a new wind.
 fn survey(land: Moor, turbine_count: Size, most_days: Size, edit rng: Rng) -> Farm? {
-  claim if result is some(farm) { farm.given.has_only_solution(farm.answer) }
-
   hexes = rng.sample(land.hexes, turbine_count)
   turbines = power.layout_of(hexes)
   var given = Puzzle { land, turbine_count }

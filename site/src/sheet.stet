@@ -1,6 +1,6 @@
 // The marks that a player has made on one puzzle.
 import json { Json }
-import ./knowledge { Piece, Spot }
+import ./knowledge { Fact, Piece, Spot }
 import ./moor { Hex }
 import ./power { Layout }
 import ./puzzle { Answer, Puzzle }
@@ -81,6 +81,21 @@ pub fn Sheet.turbines(self, given: Puzzle) -> Layout {
 
 pub fn Sheet.perch(self, given: Puzzle, day: Int) -> Hex? {
   given.land.hexes.first_where(hex => @mark(:wyvern(day), hex) == Mark.here)
+}
+
+// What the marks say, leaving out the pencil notes.
+pub fn Sheet.facts(self, given: Puzzle) -> List<Fact> {
+  var facts = List<Fact>()
+  for piece in [Piece.turbine] + List.filled_by(given.days.size, day => Piece.wyvern(day)) {
+    for hex in given.land.hexes {
+      mark = @mark(piece, hex) else continue
+      if mark != :maybe {
+        facts.push(Fact { spot: Spot { piece, hex }, is_there: mark == :here })
+      }
+    }
+  }
+
+  facts
 }
 
 // What each cable would read on that day, if the marks were right.

@@ -1,0 +1,118 @@
+// Puts a hint into words.
+import ./deduction { Reason, Step }
+import ./hints { Hint }
+import ./knowledge { Fact, Knowledge, Piece }
+import ./moor { Hex, hex_name }
+import ./puzzle { Puzzle, day_name }
+import ./sheet { Sheet }
+import ./wording { series }
+
+// The nudge says where to look, and the conclusion gives the step away.
+pub data Explanation { nudge: Text, conclusion: Text }
+
+pub fn explain(given: Puzzle, marked: Sheet, hint: Hint) -> Explanation {
+  known = hints.knowing(given, marked.facts(given))
+  match hint {
+    :mistake(fact) => Explanation {
+      nudge: "One of your marks is wrong.",
+      conclusion: correction(fact),
+    }
+    :step(step) => Explanation {
+      nudge: nudge(given, known, step.reason),
+      conclusion: conclusion(given, known, step),
+    }
+  }
+}
+
+fn correction(wrong: Fact) -> Text {
+  name = hex_name(wrong.spot.hex)
+  match wrong.spot.piece {
+    :turbine if wrong.is_there => "There's no turbine on {name}."
+    :turbine => "{name} isn't empty."
+    :wyvern(day) if wrong.is_there => "The wyvern wasn't on {name} on {day_name(day)}."
+    :wyvern(day) => "The wyvern can't be ruled out of {name} on {day_name(day)}."
+  }
+}
+
+fn nudge(given: Puzzle, known: Knowledge, reason: Reason) -> Text {
+  match reason {
+    :only_perch(day) => "Your marks leave the wyvern just one place on {day_name(day)}."
+    :all_turbines_found => "You've found all {given.turbine_count} turbines."
+    :no_hexes_to_spare =>
+      "There are only just enough hexes left for {given.turbine_count} turbines."
+    :readings(cable, days) => days.map(day => about_clue(given, known, cable, day)).join(" ")
+  }
+}
+
+fn about_clue(given: Puzzle, known: Knowledge, cable: Int, day: Int) -> Text {
+  (hexes, wind) = (given.land.cables[cable].hexes, given.days[day].wind)
+  var text = wording.about_reading(given, cable, day)
+  is_wind_along = moor.upwind(hexes[1], wind).any(hex => hexes.has(hex))
+  if is_wind_along and given.days[day].readings[cable] > 0 { text.add(" The wind blew along it.") }
+  if not known.possible_perches(day).any(hex => hexes.has(hex)) {
+    text.add(" The wyvern was elsewhere.")
+  }
+
+  text
+}
+
+fn conclusion(given: Puzzle, known: Knowledge, step: Step) -> Text {
+  (built, empty) = (hexes_in(step, :turbine, true), hexes_in(step, :turbine, false))
+  var clauses = List<Text>()
+  if built.size == 1 { clauses.push("there's a turbine on {names(built, "and")}") }
+  if built.size > 1 { clauses.push("there are turbines on {names(built, "and")}") }
+  if not empty.is_empty() { clauses.push("there's no turbine on {names(empty, "or")}") }
+
+  var after = copy known
+  after.learn_all(step.facts)
+  for day in 0..given.days.size {
+    if not step.facts.any(fact => fact.spot.piece == :wyvern(day)) { continue }
+    if about_wyvern(given, after, step, day) is some(place) {
+      clauses.push("on {day_name(day)} the wyvern {place}")
+    }
+  }
+
+  "{opening(given, known, after, step.reason)} {clauses.join(", and ")}."
+}
+
+fn opening(given: Puzzle, known: Knowledge, after: Knowledge, reason: Reason) -> Text {
+  :readings(cable, days) = reason else return "So"
+  if days.all(day => given.days[day].readings[cable] == 0) { return "So" }
+  hexes = given.land.cables[cable].hexes
+  for day in days {
+    is_dip = days.any(other => given.days[day].readings[cable] < given.days[other].readings[cable])
+    if is_dip and is_confined(after, day, hexes) and not is_confined(known, day, hexes) {
+      return "Shelter alone can't explain the dip. So"
+    }
+  }
+
+  "For that to add up, wakes and all,"
+}
+
+fn is_confined(known: Knowledge, day: Int, hexes: [Hex]) -> Bool {
+  known.possible_perches(day).all(hex => hexes.has(hex))
+}
+
+// Says where the wyvern was or where it wasn't, whichever is shorter. It goes without saying that
+// it wasn't on an empty hex.
+fn about_wyvern(given: Puzzle, after: Knowledge, step: Step, day: Int) -> Text? {
+  left = after.possible_perches(day)
+  ruled_out = hexes_in(step, :wyvern(day), false).filter(hex => after.possible[hex])
+  if left.size == 1 { return "was on {names(left, "or")}" }
+  if ruled_out.is_empty() { return none }
+  if ruled_out.size < left.size { return "wasn't on {names(ruled_out, "or")}" }
+  if given.land.cables.first_where(cable => cable.hexes == left) is some(cable) {
+    return "was somewhere on cable {cable.name}"
+  }
+
+  "was on {names(left, "or")}"
+}
+
+fn hexes_in(step: Step, piece: Piece, is_there: Bool) -> List<Hex> {
+  matching = step.facts.filter(fact => fact.spot.piece == piece and fact.is_there == is_there)
+  matching.map(fact => fact.spot.hex).sorted()
+}
+
+fn names(hexes: [Hex], conjunction: Str) -> Text {
+  series(hexes.map(hex => hex_name(hex)), conjunction)
+}
