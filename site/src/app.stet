@@ -1,9 +1,11 @@
+import icons { Icon }
 import site
 import worker
 import ./board { Board }
 import ./book { PuzzleId }
 import ./days { DayTabs }
 import ./game { game }
+import ./hint_panel { HintPanel }
 import ./logbook { Logbook }
 import ./setter { Farm }
 import ./toolbox { Counts, Toolbox }
@@ -41,8 +43,14 @@ view Table(farm: Farm) {
     <aside>
       <section class="panel" aria-label="Marking">
         <Toolbox play={@play}/>
-        <div class="row"><Counts play={@play}/></div>
+        <div class="row">
+          <Counts play={@play}/>
+          <button class="small end" on.click={@play.advance_hint()}>
+            <Icon name={icons.lightbulb}/>"Hint"
+          </button>
+        </div>
       </section>
+      if @play.hint is some(hint) { <HintPanel play={@play} hint={hint}/> }
       <Logbook play={@play}/>
     </aside>
   </main>

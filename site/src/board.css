@@ -28,6 +28,7 @@
 .misty text { fill: #453a59 }
 
 .ground { cursor: pointer; outline: none }
+.hinted polygon { stroke: #d98a00; stroke-width: 4; stroke-dasharray: 9 7 }
 .ground:focus-visible polygon { stroke: #5b1f60; stroke-width: 5 }
 
 @media (hover: hover) {

@@ -55,6 +55,7 @@ view Ground(play: game, hex: Hex) {
   <g
     class="ground"
     class.misty={play.sheet.mark(:turbine, hex) is none | some(:maybe)}
+    class.hinted={play.is_hinted(hex)}
     id="hex-{hex}"
     transform="translate({at.x} {at.y})"
     role="button"

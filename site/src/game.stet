@@ -1,4 +1,5 @@
 // The state of the puzzle that's being played.
+import ./hints { Hint }
 import ./knowledge { Spot }
 import ./moor { Hex }
 import ./setter { Farm }
@@ -17,6 +18,9 @@ pub helper game(farm: Farm) {
   // The cable that the player is taking a closer look at.
   pub var cable: Int? = none
 
+  pub var hint: Hint? = none
+  pub var is_hint_revealed = false
+
   pub live turbines = @sheet.turbines(@given)
   pub live perch = @sheet.perch(@given, @day)
 
@@ -33,17 +37,54 @@ pub helper game(farm: Farm) {
   }
 
   pub fn clear_rest_of(chosen: Int) {
-    @sheet.fill_blanks(:turbine, @given.land.cables[chosen].hexes, :not_here)
+    change(it => it.fill_blanks(:turbine, @given.land.cables[chosen].hexes, :not_here))
   }
 
   pub fn pencil_wyvern_along(chosen: Int) {
     hexes =
       @given.land.cables[chosen].hexes.filter(hex => @sheet.mark(:turbine, hex) != Mark.not_here)
-    @sheet.fill_blanks(:wyvern(@day), hexes, :maybe)
+    change(it => it.fill_blanks(:wyvern(@day), hexes, :maybe))
   }
 
   pub fn use_tool(hex: Hex) { toggle(hex, @tool.mark) }
   pub fn rule_out(hex: Hex) { toggle(hex, :not_here) }
 
-  fn toggle(hex: Hex, mark: Mark) { @sheet.toggle(Spot { piece: @tool.piece(@day), hex }, mark) }
+  fn toggle(hex: Hex, mark: Mark) {
+    change(it => it.toggle(Spot { piece: @tool.piece(@day), hex }, mark))
+  }
+
+  fn change(make_change: fn(edit Sheet)) {
+    var changed = copy @sheet
+    make_change(edit changed)
+    if changed == @sheet { return }
+    @sheet = changed
+    drop_hint()
+  }
+
+  // The first call gives a nudge, the second the conclusion, and the third makes the marks.
+  pub fn advance_hint() {
+    shown = @hint else return start_hint()
+    if @is_hint_revealed {
+      change(it => shown.apply(edit it))
+    } else {
+      @is_hint_revealed = true
+      @day = shown.day() else @day
+    }
+  }
+
+  fn start_hint() {
+    found = hints.find(farm, @sheet) else return
+    @cable = found.cable()
+    if found is :step(_) { @day = found.day() else @day }
+    @hint = found
+  }
+
+  pub fn drop_hint() { (@hint, @is_hint_revealed) = (none, false) }
+
+  // Whether a hint has said something about this hex, for the day that's shown.
+  pub fn is_hinted(hex: Hex) -> Bool {
+    @is_hint_revealed and @hint is some(shown) and shown.facts().any(fact => {
+      fact.spot.hex == hex and (fact.spot.piece == :turbine or fact.spot.piece == :wyvern(@day))
+    })
+  }
 }

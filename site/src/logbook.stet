@@ -16,7 +16,9 @@ pub view Logbook(play: game) {
       <Readings play={play} is_lettered={true}/>
       <Readings play={play} is_lettered={false}/>
     </div>
-    if play.cable is some(cable) {
+    if play.hint is not none {
+      // The hint says all that a closer look would.
+    } else if play.cable is some(cable) {
       <CloseLook play={play} cable={cable}/>
     } else {
       <p class="muted">

@@ -1,0 +1,27 @@
+// A hint comes in two stages, so that a nudge needn't give the step away.
+import ./explain { explain }
+import ./game { game }
+import ./hints { Hint }
+
+pub view HintPanel(play: game, hint: Hint) {
+  live words = explain(play.given, play.sheet, hint)
+
+  <section class="panel hint" aria-label="Advice">
+    <p role="status">
+      {@words.nudge}
+      if play.is_hint_revealed { " " <b>{@words.conclusion}</b> }
+    </p>
+    <div class="row">
+      <button class="primary small" on.click={play.advance_hint()}>
+        if not play.is_hint_revealed {
+          "Tell me more"
+        } else if hint is :mistake(_) {
+          "Rub it out"
+        } else {
+          "Mark it for me"
+        }
+      </button>
+      <button class="ghost small" on.click={play.drop_hint()}>"I'll take it from here"</button>
+    </div>
+  </section>
+}

@@ -1,0 +1,40 @@
+import test_tabs { css }
+import ./page_helpers { hex, mark, open_puzzle }
+
+with test_tabs
+
+test "a hint nudges, then tells, and then marks" {
+  tab = open_puzzle()
+  tab.click("Hint")
+  expect tab.has_text(css(".hint"), "On Tuesday cable C read 9")
+  expect tab.texts(css(".meter.chosen .reading")) == ["9"]
+  expect tab.count(css(".hint b")) == 0 and tab.count(css(".hinted")) == 0
+
+  tab.click("Tell me more")
+  expect tab.has_text(css(".hint b"), "there's a turbine on C3")
+  expect tab.texts(css(".hinted")) == ["C3"]
+
+  tab.click("Mark it for me")
+  expect tab.name_of(hex("C3")) == "C3, turbine, no wyvern, makes 4"
+  expect tab.count(css(".hint")) == 0
+}
+
+test "a hint finds a wrong mark on another day, and leaves pencil notes alone" {
+  tab = open_puzzle()
+  mark(tab, "Maybe turbine", "A1")
+  mark(tab, "Wyvern", "C3")
+  page_helpers.show_day(tab, "Tuesday")
+  tab.click("Hint")
+  expect tab.is_visible("One of your marks is wrong.") and tab.is_visible("north-east wind")
+  tab.click("Tell me more")
+  expect tab.is_visible("The wyvern wasn't on C3 on Monday.") and tab.is_visible("north wind")
+  tab.click("Rub it out")
+  expect tab.name_of(hex("C3")) == "C3, turbine, makes 4"
+}
+
+test "a hint goes away when the marks that it was for change" {
+  tab = open_puzzle()
+  tab.click("Hint")
+  mark(tab, "Turbine", "A1")
+  expect tab.count(css(".hint")) == 0
+}
