@@ -1,6 +1,6 @@
-import icons { Icon }
 import site
 import worker
+import widgets/tooltips
 import ./board { Board }
 import ./book { PuzzleId }
 import ./days { DayTabs }
@@ -8,7 +8,7 @@ import ./game { game }
 import ./hint_panel { HintPanel }
 import ./logbook { Logbook }
 import ./setter { Farm }
-import ./toolbox { Counts, Toolbox }
+import ./toolbox { Toolbox }
 
 const config = site.Config { base: "./" }
 
@@ -16,6 +16,7 @@ view Page() {
   <div class="page">
     <header><h1>"Wyvern " <i>"on the"</i> " Wind Farm"</h1></header>
     <Survey id={book.first_puzzle}/>
+    <tooltips.Tooltips/>
   </div>
 }
 
@@ -29,27 +30,19 @@ view Survey(id: PuzzleId) {
   }
 
   if @farm is some(farm) {
-    <Table farm={farm}/>
+    <Table id={id} farm={farm}/>
   } else {
     <p class="waiting" role="status"><span class="spinner"></span>"Reading the meters…"</p>
   }
 }
 
-view Table(farm: Farm) {
-  live play = game(farm)
+view Table(id: PuzzleId, farm: Farm) {
+  live play = game(id, farm)
 
   <main>
     <section class="moor"><DayTabs play={@play}><Board play={@play}/></DayTabs></section>
     <aside>
-      <section class="panel" aria-label="Marking">
-        <Toolbox play={@play}/>
-        <div class="row">
-          <Counts play={@play}/>
-          <button class="small end" on.click={@play.advance_hint()}>
-            <Icon name={icons.lightbulb}/>"Hint"
-          </button>
-        </div>
-      </section>
+      <Toolbox play={@play}/>
       if @play.hint is some(hint) { <HintPanel play={@play} hint={hint}/> }
       <Logbook play={@play}/>
     </aside>

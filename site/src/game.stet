@@ -1,4 +1,7 @@
 // The state of the puzzle that's being played.
+import storage
+import extra/undo
+import ./book { PuzzleId }
 import ./hints { Hint }
 import ./knowledge { Spot }
 import ./moor { Hex }
@@ -6,9 +9,14 @@ import ./setter { Farm }
 import ./sheet { Mark, Sheet }
 import ./tools { Tool }
 
-pub helper game(farm: Farm) {
+pub helper game(id: PuzzleId, farm: Farm) {
+  live saved = storage.slot("sheet-{id.slug()}", Sheet(), on.outside_change: forget_history())
+  var history = undo.History<Sheet>.new()
+
   pub live given = farm.given
-  pub var sheet = Sheet()
+  pub live sheet = @saved.value
+  pub live can_undo = @history.can_undo()
+  pub live can_redo = @history.can_redo()
   pub var tool = Tool.turbine
 
   // The day that the moor shows.
@@ -57,7 +65,30 @@ pub helper game(farm: Farm) {
     var changed = copy @sheet
     make_change(edit changed)
     if changed == @sheet { return }
-    @sheet = changed
+    @history.record(@sheet)
+    save(changed)
+  }
+
+  fn save(changed: Sheet) {
+    @saved.set(changed)
+    drop_hint()
+  }
+
+  pub fn start_over() { change(it => it = Sheet()) }
+
+  pub fn step_back() {
+    var changed = copy @sheet
+    if @history.undo(edit changed) { save(changed) }
+  }
+
+  pub fn step_forward() {
+    var changed = copy @sheet
+    if @history.redo(edit changed) { save(changed) }
+  }
+
+  // Once another tab has changed the marks, Undo here would erase that work.
+  fn forget_history() {
+    @history.clear()
     drop_hint()
   }
 

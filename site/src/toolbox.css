@@ -18,6 +18,9 @@
 .tools button[aria-pressed=true] { border-color: var(--primary-text); background: var(--selected) }
 .tools svg { width: 2.9rem; height: 2.6rem; border-radius: 8px; background: #ddd3e6 }
 
+.actions { display: flex; align-items: center; gap: 0.15rem }
+.actions p { flex: 1; line-height: 1.2 }
+
 @media (max-width: 56rem) {
   .tools { grid-template-columns: repeat(6, minmax(0, 1fr)); gap: 0 }
   .tools button { font-size: 0.7rem }

@@ -1,9 +1,49 @@
 // The buttons that choose what a click on the moor does.
+import icons { Icon }
 import ./art
 import ./game { game }
 import ./tools { Tool }
 
 pub view Toolbox(play: game) {
+  (built, wanted) = (play.turbines.count(is_built => is_built), play.given.turbine_count)
+
+  <section class="panel" aria-label="Marking">
+    <Tools play={play}/>
+    <div class="actions">
+      <p class.danger={built > wanted}><b>"{built} of {wanted}"</b> " turbines marked"</p>
+      <button
+        class="ghost icon"
+        aria-label="Undo"
+        data-tip="Undo"
+        disabled={not play.can_undo}
+        on.click={play.step_back()}
+      >
+        <Icon name={icons.undo_2}/>
+      </button>
+      <button
+        class="ghost icon"
+        aria-label="Redo"
+        data-tip="Redo"
+        disabled={not play.can_redo}
+        on.click={play.step_forward()}
+      >
+        <Icon name={icons.redo_2}/>
+      </button>
+      <button
+        class="ghost icon"
+        aria-label="Start over"
+        data-tip="Start over"
+        disabled={play.sheet.is_blank()}
+        on.click={play.start_over()}
+      >
+        <Icon name={icons.trash_2}/>
+      </button>
+      <button on.click={play.advance_hint()}><Icon name={icons.lightbulb}/>"Hint"</button>
+    </div>
+  </section>
+}
+
+view Tools(play: game) {
   <div class="tools" role="group" aria-label="Tools">
     for tool in Tool.all {
       <button class="plain" aria-pressed={play.tool == tool} on.click={play.pick_up(tool)}>
@@ -24,10 +64,4 @@ view Picture(tool: Tool) {
       <art.WingNote is_ruled_out={tool == :no_wyvern}/>
     </g>
   }
-}
-
-pub view Counts(play: game) {
-  (built, wanted) = (play.turbines.count(is_built => is_built), play.given.turbine_count)
-
-  <p class="count" class.danger={built > wanted}><b>"{built} of {wanted}"</b> " turbines marked"</p>
 }

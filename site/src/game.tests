@@ -1,0 +1,50 @@
+import test_tabs { css, wait }
+import ./page_helpers { hex, mark, open_puzzle }
+
+with test_tabs
+
+test "Undo brings back a turbine with its wyvern, and Redo takes both again" {
+  tab = open_puzzle()
+  expect tab.is_disabled("Undo") and tab.is_disabled("Start over")
+  mark(tab, "Wyvern", "D4")
+  mark(tab, "No turbine", "D4")
+  tab.click("Undo")
+  expect tab.name_of(hex("D4")) == "D4, turbine, wyvern, makes 0"
+  tab.click("Redo")
+  expect tab.name_of(hex("D4")) == "D4, no turbine" and tab.is_disabled("Redo")
+}
+
+test "starting over can be undone" {
+  tab = open_puzzle()
+  mark(tab, "Turbine", "A1 A2")
+  tab.click("Start over")
+  expect tab.is_visible("0 of 5 turbines marked")
+  tab.click("Undo")
+  expect tab.is_visible("2 of 5 turbines marked")
+}
+
+test "marks outlast a reload" {
+  tab = open_puzzle()
+  mark(tab, "Maybe wyvern", "B2")
+  tab.reload()
+  wait(50ms)
+  expect tab.name_of(hex("B2")) == "B2, maybe wyvern"
+}
+
+test "two tabs share their marks, and neither undoes the other's" {
+  (first, second) = (open_puzzle(), open_puzzle())
+  mark(first, "Turbine", "C3")
+  first.click("Hint")
+  mark(second, "Turbine", "C4")
+  expect first.is_visible("2 of 5 turbines marked")
+  expect first.is_disabled("Undo") and first.count(css(".hint")) == 0
+}
+
+test "play goes on if what's saved is damaged, or if nothing can be saved" {
+  tab = open_puzzle()
+  tab.store(:local, "sheet-croft-1", "scorched")
+  mark(tab, "Turbine", "C3")
+  tab.set_storage_full(true)
+  mark(tab, "Turbine", "C4 C5")
+  expect tab.is_visible("3 of 5 turbines marked")
+}
