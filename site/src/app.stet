@@ -4,6 +4,7 @@ import widgets/tooltips
 import ./board { Board }
 import ./book { PuzzleId }
 import ./days { DayTabs }
+import ./finish { Finish }
 import ./game { game }
 import ./hint_panel { HintPanel }
 import ./logbook { Logbook }
@@ -42,7 +43,7 @@ view Table(id: PuzzleId, farm: Farm) {
   <main>
     <section class="moor"><DayTabs play={@play}><Board play={@play}/></DayTabs></section>
     <aside>
-      <Toolbox play={@play}/>
+      if @play.is_solved { <Finish play={@play}></Finish> } else { <Toolbox play={@play}/> }
       if @play.hint is some(hint) { <HintPanel play={@play} hint={hint}/> }
       <Logbook play={@play}/>
     </aside>

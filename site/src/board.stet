@@ -38,7 +38,7 @@ view Ground(play: game, hex: Hex) {
   live description = {
     var words: List<Text> = [moor.hex_name(hex)]
     for tool in Tool.all {
-      if play.sheet.mark(tool.piece(play.day), hex) == tool.mark {
+      if play.shown_mark(tool.piece(play.day), hex) == tool.mark {
         words.push(tool.label.lower_ascii())
       }
     }
@@ -54,7 +54,7 @@ view Ground(play: game, hex: Hex) {
 
   <g
     class="ground"
-    class.misty={play.sheet.mark(:turbine, hex) is none | some(:maybe)}
+    class.misty={play.shown_mark(:turbine, hex) is none | some(:maybe)}
     class.hinted={play.is_hinted(hex)}
     id="hex-{hex}"
     transform="translate({at.x} {at.y})"

@@ -3,7 +3,7 @@ import storage
 import extra/undo
 import ./book { PuzzleId }
 import ./hints { Hint }
-import ./knowledge { Spot }
+import ./knowledge { Piece, Spot }
 import ./moor { Hex }
 import ./setter { Farm }
 import ./sheet { Mark, Sheet }
@@ -29,19 +29,41 @@ pub helper game(id: PuzzleId, farm: Farm) {
   pub var hint: Hint? = none
   pub var is_hint_revealed = false
 
+  pub live is_solved = @sheet.solves(@given)
   pub live turbines = @sheet.turbines(@given)
   pub live perch = @sheet.perch(@given, @day)
 
   // What the player's turbines make, by day and then by cable.
   pub live totals = List.filled_by(@given.days.size, at => @sheet.totals(@given, at))
 
-  pub fn show_day(chosen: Int) { @day = chosen }
+  // On a solved moor the notes are put away, and every hex that has no turbine is shown as empty.
+  pub fn shown_mark(piece: Piece, hex: Hex) -> Mark? {
+    mark = @sheet.mark(piece, hex)
+    if not @is_solved or mark == Mark.here { return mark }
+    if piece == :turbine { Mark.not_here } else { none }
+  }
+
+  pub fn show_day(chosen: Int) {
+    replay_days.stop()
+    @day = chosen
+  }
+
+  action replay_days() {
+    restart if running
+
+    for at in 0..@given.days.size {
+      await sleep(2s)
+      if not @is_solved { return }
+      @day = at
+    }
+  }
+
   pub fn pick_up(chosen: Tool) { @tool = chosen }
 
   // Choosing the same reading again lets it go.
   pub fn look_at(chosen: Int, on_day: Int) {
     @cable = if @cable == chosen and @day == on_day { none } else { chosen }
-    @day = on_day
+    show_day(on_day)
   }
 
   pub fn clear_rest_of(chosen: Int) {
@@ -65,6 +87,9 @@ pub helper game(id: PuzzleId, farm: Farm) {
     var changed = copy @sheet
     make_change(edit changed)
     if changed == @sheet { return }
+
+    // A solved puzzle can only be wiped, so that a stray click doesn't spoil it.
+    if @is_solved and not changed.is_blank() { return }
     @history.record(@sheet)
     save(changed)
   }
@@ -72,6 +97,10 @@ pub helper game(id: PuzzleId, farm: Farm) {
   fn save(changed: Sheet) {
     @saved.set(changed)
     drop_hint()
+    if changed.solves(@given) {
+      @cable = none
+      replay_days()
+    }
   }
 
   pub fn start_over() { change(it => it = Sheet()) }

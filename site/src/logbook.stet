@@ -87,8 +87,10 @@ view CloseLook(play: game, cable: Int) {
     "Your turbines make {play.totals[play.day][cable]}."
   </p>
   <div class="row">
-    <button class="small" on.click={play.clear_rest_of(cable)}>"Mark the rest empty"</button>
-    <button class="small" on.click={play.pencil_wyvern_along(cable)}>
+    <button class="small" disabled={play.is_solved} on.click={play.clear_rest_of(cable)}>
+      "Mark the rest empty"
+    </button>
+    <button class="small" disabled={play.is_solved} on.click={play.pencil_wyvern_along(cable)}>
       "Pencil the wyvern along it"
     </button>
   </div>

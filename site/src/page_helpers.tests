@@ -19,3 +19,10 @@ pub fn mark(tab: BrowserTab, tool: Str, names: Str) {
   tab.click(tool)
   for name in names.words() { tab.click(hex(name)) }
 }
+
+pub fn solve(tab: BrowserTab) {
+  mark(tab, "Turbine", "C3 C4 C5")
+  mark(tab, "Wyvern", "D4")
+  show_day(tab, "Tuesday")
+  mark(tab, "Wyvern", "D3")
+}

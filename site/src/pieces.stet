@@ -25,7 +25,7 @@ view Marks(play: game, hex: Hex) {
   at = geometry.center(play.given.land, hex)
 
   <g class="marks" data-hex={hex} transform="translate({at.x} {at.y})">
-    match play.sheet.mark(:turbine, hex) {
+    match play.shown_mark(:turbine, hex) {
       some(:here) => <RatedTurbine
         output={power.output(play.turbines, play.perch, play.today.wind, hex)}
       />
@@ -34,8 +34,8 @@ view Marks(play: game, hex: Hex) {
       none => {}
     }
     // A hex that has no turbine needs no note about the wyvern.
-    if play.sheet.mark(:turbine, hex) != Mark.not_here
-        and play.sheet.mark(:wyvern(play.day), hex) is some(note)
+    if play.shown_mark(:turbine, hex) != Mark.not_here
+        and play.shown_mark(:wyvern(play.day), hex) is some(note)
         and note != :here {
       <g transform="translate(-25 14)"><art.WingNote is_ruled_out={note == :not_here}/></g>
     }

@@ -1,0 +1,3 @@
+.finish { grid-template-columns: 5.5rem 1fr; align-items: center; border: 2px solid var(--power) }
+.finish svg { grid-row: span 2 }
+.finish h2 { margin-bottom: 0.25rem; font-size: 1.5rem }
