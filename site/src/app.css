@@ -1,6 +1,6 @@
-.page { max-width: 78rem; margin-inline: auto; padding: 0.75rem clamp(0.5rem, 2vw, 1.5rem) }
+header, main { max-width: 78rem; margin-inline: auto; padding: 0.5rem clamp(0.5rem, 2vw, 1.5rem) }
 
-header { display: flex; flex-wrap: wrap; align-items: center; gap: 0.5rem; margin-bottom: 0.75rem }
+header { display: flex; flex-wrap: wrap; align-items: center; gap: 0.4rem }
 h1 { margin: 0 auto 0 0; font-size: clamp(1.15rem, 3.6vw, 1.9rem) }
 h1 i { font-weight: 400; color: var(--primary-text) }
 

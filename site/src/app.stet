@@ -1,6 +1,10 @@
+import icons { Icon }
+import router
 import site
 import worker
 import widgets/tooltips
+import ./progress
+import ./shelf { Shelf }
 import ./board { Board }
 import ./book { PuzzleId }
 import ./days { DayTabs }
@@ -13,12 +17,37 @@ import ./toolbox { Toolbox }
 
 const config = site.Config { base: "./" }
 
+live linked = book.find(router.query("moor") else "")
+
+// The address always names the puzzle, so that it can be shared, and so that Back works.
+task keep_address {
+  restart on @linked
+
+  if @linked is some(id) {
+    progress.note_opened(id)
+  } else {
+    router.replace("?moor={progress.latest.slug()}")
+  }
+}
+
 view Page() {
-  <div class="page">
-    <header><h1>"Wyvern " <i>"on the"</i> " Wind Farm"</h1></header>
-    <Survey id={book.first_puzzle}/>
-    <tooltips.Tooltips/>
-  </div>
+  id = @linked else progress.latest
+
+  <Masthead id={id}/>
+  <Survey key={id.slug()} id={id}/>
+  <tooltips.Tooltips/>
+}
+
+view Masthead(id: PuzzleId) {
+  var is_choosing = false
+
+  <header>
+    <h1>"Wyvern " <i>"on the"</i> " Wind Farm"</h1>
+    <button class="chooser" aria-haspopup="dialog" on.click={@is_choosing = true}>
+      {id.title()}<Icon name={icons.chevron_down}/>
+    </button>
+  </header>
+  if @is_choosing { <Shelf current={id} on.close={@is_choosing = false}/> }
 }
 
 // The hardest puzzles take a few seconds to set, so that's done off the page's thread.
@@ -40,10 +69,24 @@ view Survey(id: PuzzleId) {
 view Table(id: PuzzleId, farm: Farm) {
   live play = game(id, farm)
 
+  task tick_off {
+    run while @play.is_solved
+
+    progress.note_solved(id)
+  }
+
   <main>
     <section class="moor"><DayTabs play={@play}><Board play={@play}/></DayTabs></section>
     <aside>
-      if @play.is_solved { <Finish play={@play}></Finish> } else { <Toolbox play={@play}/> }
+      if @play.is_solved {
+        <Finish play={@play}>
+          if id.next() is some(next) {
+            <a class="button primary" href="?moor={next.slug()}">"On to {next.title()}"</a>
+          }
+        </Finish>
+      } else {
+        <Toolbox play={@play}/>
+      }
       if @play.hint is some(hint) { <HintPanel play={@play} hint={hint}/> }
       <Logbook play={@play}/>
     </aside>

@@ -1,0 +1,50 @@
+import test_tabs { BrowserTab, css, wait }
+import ./page_helpers { mark, open_puzzle, solve }
+
+with test_tabs
+
+fn choose(tab: BrowserTab, title: Str) {
+  tab.click(css(".chooser"))
+  tab.click(css("a[aria-label='{title}']"))
+  wait(50ms)
+}
+
+test "each moor keeps its own marks, and Back returns to the last one" {
+  tab = open_puzzle("/")
+  mark(tab, "Turbine", "C3")
+  choose(tab, "Fell 1")
+  expect tab.address() == "/?moor=fell-1" and tab.count(css("dialog")) == 0
+  expect tab.count(css(".ground")) == 37 and tab.count(css("[role=tab]")) == 3
+  expect tab.is_visible("0 of 11 turbines marked") and tab.is_disabled("Undo")
+
+  tab.back()
+  wait(50ms)
+  expect tab.is_visible("1 of 5 turbines marked")
+}
+
+test "the page opens on the last moor, unless a link names one that exists" {
+  _ = open_puzzle("/?moor=glen-5")
+  expect open_puzzle(each("/", "/?moor=bog-99")).texts(css(".chooser")) == ["Glen 5"]
+}
+
+test "a solved moor is ticked off, and leads to the next" {
+  tab = open_puzzle()
+  solve(tab)
+  tab.click("On to Croft 2")
+  wait(50ms)
+  expect tab.is_visible("0 of 5 turbines marked")
+  tab.click(css(".chooser"))
+  expect tab.name_of(css("a.solved")) == "Croft 1, solved"
+}
+
+test "the largest moor fits a phone" {
+  set_time_limit(120s)
+  tab = open_puzzle("/?moor=summit-1")
+  tab.resize(360, 740)
+  expect tab.count(css("[role=tab]")) == 4 and not tab.overflows_horizontally(css("html"))
+}
+
+test "random play never breaks the page" {
+  set_time_limit(120s)
+  open_puzzle().run_random_steps(150)
+}
