@@ -2,7 +2,9 @@ import icons { Icon }
 import router
 import site
 import worker
+import widgets/shortcuts
 import widgets/tooltips
+import ./commands
 import ./progress
 import ./shelf { Shelf }
 import ./board { Board }
@@ -68,6 +70,7 @@ view Survey(id: PuzzleId) {
 
 view Table(id: PuzzleId, farm: Farm) {
   live play = game(id, farm)
+  var listener = shortcuts.Listener()
 
   task tick_off {
     run while @play.is_solved
@@ -75,7 +78,11 @@ view Table(id: PuzzleId, farm: Farm) {
     progress.note_solved(id)
   }
 
-  <main>
+  <main
+    on.keydown={
+      if @listener.press(event, commands.all) is some(shortcut) { commands.run(@play, shortcut) }
+    }
+  >
     <section class="moor"><DayTabs play={@play}><Board play={@play}/></DayTabs></section>
     <aside>
       if @play.is_solved {

@@ -10,6 +10,16 @@ import ./tools { Tool }
 import ./weather
 
 pub view Board(play: game) {
+  // The moor is one stop for the Tab key, and the arrows move within it.
+  var cursor = play.given.land.hexes[0]
+
+  fn move_cursor(event: KeyEvent) {
+    if not event.key.starts_with("Arrow") or event.alt or event.meta { return }
+    event.prevent_default()
+    next = geometry.beside(play.given.land, @cursor, event.key) else return
+    Window.focus("hex-{next}")
+  }
+
   land = play.given.land
   extent = geometry.extent(land)
 
@@ -17,9 +27,12 @@ pub view Board(play: game) {
     class="board"
     viewBox="{-extent.x} {-extent.y} {2.0 * extent.x} {2.0 * extent.y}"
     role="group"
+    on.keydown={move_cursor(event)}
     aria-label="The moor on {day_name(play.day)}"
   >
-    for hex in land.hexes { <Ground play={play} hex={hex}/> }
+    for hex in land.hexes {
+      <Ground play={play} hex={hex} has_cursor={hex == @cursor} on.focus={@cursor = hex}/>
+    }
     <g class="scenery" aria-hidden="true">
       for at, cable in land.cables {
         <CableLine land={land} cable={cable} is_chosen={play.cable == at}/>
@@ -34,7 +47,7 @@ pub view Board(play: game) {
   </svg>
 }
 
-view Ground(play: game, hex: Hex) {
+view Ground(play: game, hex: Hex, has_cursor: Bool, on.focus) {
   live description = {
     var words: List<Text> = [moor.hex_name(hex)]
     for tool in Tool.all {
@@ -59,7 +72,8 @@ view Ground(play: game, hex: Hex) {
     id="hex-{hex}"
     transform="translate({at.x} {at.y})"
     role="button"
-    tabindex="0"
+    tabindex={if has_cursor { 0 } else { -1 }}
+    on.focus={on.focus()}
     aria-label={@description}
     on.click={play.use_tool(hex)}
     on.contextmenu.prevent={play.rule_out(hex)}

@@ -133,6 +133,7 @@ pub helper game(id: PuzzleId, farm: Farm) {
   }
 
   fn start_hint() {
+    if @is_solved { return }
     found = hints.find(farm, @sheet) else return
     @cable = found.cable()
     if found is :step(_) { @day = found.day() else @day }

@@ -39,3 +39,17 @@ pub fn wake_reach(land: Moor, hex: Hex, wind: Wind) -> F64 {
   sheltered = land.hexes.count(other => moor.upwind(other, wind).has(hex))
   F64(sheltered) * hex_spacing
 }
+
+// The hex that an arrow key leads to. Left and right zigzag, so as to stay level.
+pub fn beside(land: Moor, hex: Hex, key: Str) -> Hex? {
+  var ways: List<Wind> = match key {
+    "ArrowUp" => [:north]
+    "ArrowDown" => [:south]
+    "ArrowLeft" => [:south_west, :north_west]
+    "ArrowRight" => [:south_east, :north_east]
+    else => []
+  }
+
+  if (letter_of(hex) + number_of(hex)) % 2 == 1 { ways.reverse() }
+  ways.filter_map(way => moor.walk(hex, way, 1)).first_where(other => land.hexes.has(other))
+}
