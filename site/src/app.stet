@@ -12,6 +12,7 @@ import ./book { PuzzleId }
 import ./days { DayTabs }
 import ./finish { Finish }
 import ./game { game }
+import ./help { Help, Primer }
 import ./hint_panel { HintPanel }
 import ./logbook { Logbook }
 import ./setter { Farm }
@@ -42,13 +43,18 @@ view Page() {
 
 view Masthead(id: PuzzleId) {
   var is_choosing = false
+  var is_reading_help = false
 
   <header>
     <h1>"Wyvern " <i>"on the"</i> " Wind Farm"</h1>
     <button class="chooser" aria-haspopup="dialog" on.click={@is_choosing = true}>
       {id.title()}<Icon name={icons.chevron_down}/>
     </button>
+    <button aria-label="How to play" on.click={@is_reading_help = true}>
+      <Icon name={icons.book_open}/><span class="wide-only">"How to play"</span>
+    </button>
   </header>
+  if @is_reading_help { <Help on.close={@is_reading_help = false}/> }
   if @is_choosing { <Shelf current={id} on.close={@is_choosing = false}/> }
 }
 
@@ -85,6 +91,9 @@ view Table(id: PuzzleId, farm: Farm) {
   >
     <section class="moor"><DayTabs play={@play}><Board play={@play}/></DayTabs></section>
     <aside>
+      if id == book.first_puzzle or progress.solved.is_empty() {
+        <Primer turbine_count={farm.given.turbine_count}/>
+      }
       if @play.is_solved {
         <Finish play={@play}>
           if id.next() is some(next) {

@@ -37,6 +37,15 @@ test "a solved moor is ticked off, and leads to the next" {
   expect tab.name_of(css("a.solved")) == "Croft 1, solved"
 }
 
+test "a newcomer is told the rules, and the help's pictures follow them" {
+  tab = open_puzzle()
+  expect tab.is_visible("Find 5 turbines, and each day's perch")
+  tab.click("How to play")
+  expect tab.texts(css("figure .output")).join(" ") == "4 3 2 2 4 0 3 3"
+  tab.press("escape")
+  expect tab.count(css("dialog")) == 0
+}
+
 test "the largest moor fits a phone" {
   set_time_limit(120s)
   tab = open_puzzle("/?moor=summit-1")
