@@ -18,6 +18,8 @@
   --over: #ffd3c4;
 }
 
+h2, h3 { font-family: var(--font-heading) }
+
 body {
   min-height: 100dvh;
   background:
@@ -35,4 +37,4 @@ body {
 }
 
 .panel :is(h2, p) { margin: 0 }
-.panel h2 { font-size: 1.15rem }
+.panel h2 { font-size: 1.25rem }

@@ -68,13 +68,13 @@ view Survey(id: PuzzleId) {
   }
 
   if @farm is some(farm) {
-    <Table id={id} farm={farm}/>
+    <PlayArea id={id} farm={farm}/>
   } else {
     <p class="waiting" role="status"><span class="spinner"></span>"Reading the meters…"</p>
   }
 }
 
-view Table(id: PuzzleId, farm: Farm) {
+view PlayArea(id: PuzzleId, farm: Farm) {
   live play = game(id, farm)
   var listener = shortcuts.Listener()
 

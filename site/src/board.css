@@ -34,3 +34,7 @@
 @media (hover: hover) {
   .ground:hover polygon { stroke: #7a3f7d; stroke-width: 3 }
 }
+
+@media (max-width: 36rem) {
+  .ground text { font-size: 16px }
+}

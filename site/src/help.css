@@ -9,3 +9,8 @@ figure { margin: 0 }
 figure svg { width: 100% }
 polygon { fill: #a6b87a }
 .blowing { fill: none; stroke: var(--primary-text); stroke-width: 4; stroke-linecap: round; stroke-linejoin: round }
+
+/* On a phone the tools have to stay next to the moor. */
+@media (max-width: 56rem) {
+  .primer { order: 1 }
+}

@@ -48,7 +48,7 @@ pub view Help(on.close) {
       <li>
         "Compare a cable across the days. If it reads 4 and then 0, the wyvern has landed on it."
       </li>
-      <li>"The perch is where a lettered cable's dip crosses a numbered cable's."</li>
+      <li>"Look for the perch where a lettered cable's dip crosses a numbered cable's."</li>
       <li>"A reading of 3 is one turbine, with another close upwind."</li>
       <li>
         "The two “maybe” tools are pencil notes. The wyvern's marks belong to the day that's shown."

@@ -1,4 +1,4 @@
-.pages { display: grid; grid-template-columns: repeat(2, minmax(0, 1fr)); gap: 0.9rem }
+.pages { display: grid; grid-template-columns: repeat(2, minmax(0, 1fr)); gap: 1.3rem }
 
 .readings { overflow: visible; border: 0; background: none; --row-background: transparent }
 .readings :global(table) { width: 100%; min-width: 0; table-layout: fixed }
@@ -14,6 +14,7 @@
 }
 
 th { font-size: 0.72rem; line-height: 1.2 }
+th:first-child { width: 1.8rem }
 
 .name { display: block; width: 1.5rem; border-radius: 6px; background: var(--numbered); color: white; line-height: 1.5rem }
 .name.lettered { background: var(--lettered) }

@@ -8,10 +8,16 @@
 .reading { font-size: 23px; font-weight: 700; fill: var(--peat) }
 .tag rect { fill: var(--wire) }
 .tag text { font-size: 15px; font-weight: 700; fill: white }
-.gap { font-size: 11.5px; fill: #554e60 }
+.gap { font-size: 11px; fill: #554e60 }
 .met .dial { fill: var(--met) }
 .over .dial { fill: var(--over) }
 
 .meter { cursor: pointer }
 .cable.chosen { opacity: 1; filter: drop-shadow(0 0 5px var(--power)) }
 .chosen :is(line, .dial) { stroke-width: 6; stroke-linecap: round }
+
+/* The drawing shrinks on a phone, so its lettering has to grow. */
+@media (max-width: 36rem) {
+  .reading { font-size: 27px }
+  .tag text { font-size: 20px; translate: 0 1.5px }
+}

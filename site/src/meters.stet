@@ -34,8 +34,8 @@ pub view Meter(play: game, at: Int) {
       <text y="5.5">{cable.name}</text>
     </g>
     <circle class="dial" r="30"/>
-    <text class="reading" y="3">"{reading}"</text>
-    <text class="gap" y="17">{gap_text(reading, made)}</text>
+    <text class="reading" y="2">"{reading}"</text>
+    <text class="gap" y="15">{gap_text(reading, made)}</text>
   </g>
 }
 
