@@ -27,6 +27,7 @@ pub fn solve(given: Puzzle) -> Answer? {
 
   var known = Knowledge(given)
   loop {
+    // No solution is ever ruled out. So if just one answer is left at the end, there's no other.
     invariant every answer: Answer {
       if given.is_solved_by(answer) { known.allows(answer) }
     }

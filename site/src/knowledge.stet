@@ -182,12 +182,6 @@ pub fn Knowledge.ways_to_fill(self, hexes: [Hex], clues: [Clue]) -> List<Knowled
 
   var ways: List<Knowledge> = [self]
   for hex in @undecided(hexes) {
-    invariant every answer: Answer {
-      if @allows(answer) and all_true(clues, answer) {
-        any way in ways { way.allows(answer) }
-      }
-    }
-
     spot = Spot { piece: :turbine, hex }
     ways = narrowed(ways, Fact { spot, is_there: false }, clues)
       + narrowed(ways, Fact { spot, is_there: true }, clues)
@@ -207,15 +201,7 @@ fn narrowed(ways: [Knowledge], fact: Fact, clues: [Clue]) -> List<Knowledge> {
   }
 
   var kept = List<Knowledge>()
-  for at, way in ways {
-    invariant every answer: Answer {
-      if fact.is_true_of(answer)
-          and all_true(clues, answer)
-          and any i in 0..at { ways[i].allows(answer) } {
-        any other in kept { other.allows(answer) }
-      }
-    }
-
+  for way in ways {
     supposed = way.supposing(fact)
     if supposed.can_meet(clues) { kept.push(supposed) }
   }

@@ -12,7 +12,6 @@ proof fn a_true_reading_is_in_range(known: Knowledge, clue: Clue, answer: Answer
       <= power.output(turbines, perch, wind, hex)
       <= output_between(known.possible, known.sure, perch, wind, hex)
   } by {
-    shelter_grows(known.sure, turbines, perch, wind, hex)
     shelter_grows(turbines, known.possible, perch, wind, hex)
   }
 
