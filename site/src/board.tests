@@ -78,3 +78,34 @@ test "a second click rubs a mark out, and a right click rules the tool's piece o
   tab.right_click(hex("A2"))
   expect tab.count(drawn_on("A2", ".ruled-out")) == 1
 }
+
+test "a meter is colored by whether the marks meet it or overshoot it" with test_tabs {
+  tab = open_puzzle()
+  mark(tab, "Turbine", "D2")
+  expect tab.texts(css(".meter.met .tag")) == ["A", "B", "D", "E", "1"]
+  expect tab.texts(css(".meter.over .tag")) == ["2"]
+}
+
+test "a cable is drawn over its own hexes, and ends at its meter" with test_tabs {
+  tab = open_puzzle()
+  tab.click("Monday, cable C: 0 of 12")
+  expect tab.attribute(hex("C1"), "transform") == "translate(150 -86)"
+  expect tab.attribute(hex("C5"), "transform") == "translate(-150 86)"
+  ends = ["x1", "y1", "x2", "y2"].filter_map(name => tab.attribute(css(".chosen line"), name))
+  expect ends == ["150", "-86", "-225", "129"]
+  expect tab.attribute(css(".meter.chosen"), "transform") == "translate(-225 129)"
+}
+
+test "every arrow flies with its own day's wind" with test_tabs {
+  tab = open_puzzle()
+  show_day(tab, "Tuesday")
+  places = [
+    "[role=tab]:first-of-type",
+    "[role=tab]:last-of-type",
+    ".readings:first-child th[aria-label=Monday]",
+    ".readings:last-child th[aria-label=Tuesday]",
+  ]
+  expect places.filter_map(place => tab.attribute(css("{place} .arrow path"), "transform"))
+    == ["rotate(0)", "rotate(60)", "rotate(0)", "rotate(60)"]
+  expect tab.attribute(css(".vane path"), "style")?.contains(" 60deg") == true
+}

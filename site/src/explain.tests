@@ -24,3 +24,8 @@ test "the hints explain a dip, and then what follows from it" {
     == "On Monday cable C read 0, so nothing on it was turning. "
       + "The wyvern was elsewhere. So there's no turbine on C1, C2, C3, C4 or C5."
 }
+
+test "a hint names the perches that are left, when those are few" {
+  expect walkthrough("croft-1")
+    .any(said => said.ends_with("on Tuesday the wyvern was on A3, B3, D3 or E3."))
+}
