@@ -34,32 +34,33 @@ task keep_address {
 }
 
 view Page() {
-  id = @linked else progress.latest
-
-  <Masthead id={id}/>
-  <Survey key={id.slug()} id={id}/>
-  <tooltips.Tooltips/>
-}
-
-view Masthead(id: PuzzleId) {
   var is_choosing = false
   var is_reading_help = false
 
+  id = @linked else progress.latest
+
+  <Survey key={id.slug()} id={id}>
+    <Masthead id={id} on.choose={@is_choosing = true} on.help={@is_reading_help = true}/>
+  </Survey>
+  if @is_reading_help { <Help on.close={@is_reading_help = false}/> }
+  if @is_choosing { <Shelf current={id} on.close={@is_choosing = false}/> }
+  <tooltips.Tooltips/>
+}
+
+view Masthead(id: PuzzleId, on.choose, on.help) {
   <header>
     <h1>"Wyvern " <i>"on the"</i> " Wind Farm"</h1>
-    <button class="chooser" aria-haspopup="dialog" on.click={@is_choosing = true}>
+    <button class="chooser" aria-haspopup="dialog" on.click={on.choose()}>
       {id.title()}<Icon name={icons.chevron_down}/>
     </button>
-    <button aria-label="How to play" on.click={@is_reading_help = true}>
+    <button aria-label="How to play" on.click={on.help()}>
       <Icon name={icons.book_open}/><span class="wide-only">"How to play"</span>
     </button>
   </header>
-  if @is_reading_help { <Help on.close={@is_reading_help = false}/> }
-  if @is_choosing { <Shelf current={id} on.close={@is_choosing = false}/> }
 }
 
 // The hardest puzzles take a few seconds to set, so that's done off the page's thread.
-view Survey(id: PuzzleId) {
+view Survey(id: PuzzleId, children: view()) {
   var farm: Farm? = none
 
   task set_farm {
@@ -68,13 +69,16 @@ view Survey(id: PuzzleId) {
   }
 
   if @farm is some(farm) {
-    <PlayArea id={id} farm={farm}/>
+    <PlayArea id={id} farm={farm}>children()</PlayArea>
   } else {
+    children()
     <p class="waiting" role="status"><span class="spinner"></span>"Reading the meters…"</p>
   }
 }
 
-view PlayArea(id: PuzzleId, farm: Farm) {
+// The masthead goes inside, so that the shortcuts are heard while one of its buttons has the focus,
+// as it does after a dialog.
+view PlayArea(id: PuzzleId, farm: Farm, children: view()) {
   live play = game(id, farm)
   var listener = shortcuts.Listener()
 
@@ -84,27 +88,30 @@ view PlayArea(id: PuzzleId, farm: Farm) {
     progress.note_solved(id)
   }
 
-  <main
+  <div
     on.keydown={
       if @listener.press(event, commands.all) is some(shortcut) { commands.run(@play, shortcut) }
     }
   >
-    <section class="moor"><DayTabs play={@play}><Board play={@play}/></DayTabs></section>
-    <aside>
-      if id == book.first_puzzle or progress.solved.is_empty() {
-        <Primer turbine_count={farm.given.turbine_count}/>
-      }
-      if @play.is_solved {
-        <Finish play={@play}>
-          if id.next() is some(next) {
-            <a class="button primary" href="?moor={next.slug()}">"On to {next.title()}"</a>
-          }
-        </Finish>
-      } else {
-        <Toolbox play={@play}/>
-      }
-      if @play.hint is some(hint) { <HintPanel play={@play} hint={hint}/> }
-      <Logbook play={@play}/>
-    </aside>
-  </main>
+    children()
+    <main>
+      <section class="moor"><DayTabs play={@play}><Board play={@play}/></DayTabs></section>
+      <aside>
+        if id == book.first_puzzle or progress.solved.is_empty() {
+          <Primer turbine_count={farm.given.turbine_count}/>
+        }
+        if @play.is_solved {
+          <Finish play={@play}>
+            if id.next() is some(next) {
+              <a class="button primary" href="?moor={next.slug()}">"On to {next.title()}"</a>
+            }
+          </Finish>
+        } else {
+          <Toolbox play={@play}/>
+        }
+        if @play.hint is some(hint) { <HintPanel play={@play} hint={hint}/> }
+        <Logbook play={@play}/>
+      </aside>
+    </main>
+  </div>
 }

@@ -1,13 +1,7 @@
-import test_tabs { BrowserTab, css, wait }
-import ./page_helpers { mark, open_puzzle, solve }
+import test_tabs { css, open_tab, wait }
+import ./page_helpers { choose, mark, open_puzzle, solve }
 
 with test_tabs
-
-fn choose(tab: BrowserTab, title: Str) {
-  tab.click(css(".chooser"))
-  tab.click(css("a[aria-label='{title}']"))
-  wait(50ms)
-}
 
 test "each moor keeps its own marks, and Back returns to the last one" {
   tab = open_puzzle("/")
@@ -44,6 +38,17 @@ test "a newcomer is told the rules, and the help's pictures follow them" {
   expect tab.texts(css("figure .output")).join(" ") == "4 3 2 2 4 0 3 3"
   tab.press("escape")
   expect tab.count(css("dialog")) == 0
+}
+
+test "the help can be opened while a moor is being set, and stays open" {
+  tab = open_tab("/")
+  expect tab.is_visible("Reading the meters…")
+  tab.click("How to play")
+  wait(50ms)
+  expect tab.count(css("dialog")) == 1 and tab.count(css(".ground")) == 19
+  tab.press("escape")
+  tab.press("d")
+  expect tab.is_visible("north-east wind")
 }
 
 test "the largest moor fits a phone" {

@@ -1,5 +1,5 @@
-import test_tabs { css }
-import ./page_helpers { hex, open_puzzle, solve }
+import test_tabs { BrowserTab, css, wait }
+import ./page_helpers { choose, hex, open_puzzle, solve }
 
 with test_tabs
 
@@ -21,4 +21,62 @@ test "a solved puzzle has no hints left" {
   solve(tab)
   tab.press("h")
   expect tab.count(css(".hint")) == 0
+}
+
+// Tries 4, d and h, on a moor that has no marks and shows Monday.
+fn expect_keys_to_work(tab: BrowserTab) {
+  tab.press("4")
+  tab.press("d")
+  expect tab.texts(css(".tools [aria-pressed=true]")) == ["Wyvern"]
+  expect tab.name_of(css(".board")) == "The moor on Tuesday"
+  tab.press("h")
+  expect tab.count(css(".hint")) == 1
+}
+
+test "the keys work after a dialog is closed, and not while it's open" {
+  tab = open_puzzle()
+  opener = each("How to play", "Croft 1")
+  tab.click(opener)
+  for key in ["4", "d", "h"] { tab.press(key) }
+  if each(true, false) { tab.press("escape") } else { tab.click("Close") }
+  expect tab.is_focused(opener) and tab.count(css(".hint")) == 0
+  expect tab.texts(css(".tools [aria-pressed=true]")) == ["Turbine"]
+  expect_keys_to_work(tab)
+}
+
+test "the keys work on a moor that's chosen from the list" {
+  tab = open_puzzle()
+  choose(tab, each("Croft 2", "Croft 1"))
+  expect_keys_to_work(tab)
+}
+
+test "the keys work on the moor that follows a solved one" {
+  tab = open_puzzle()
+  solve(tab)
+  tab.click("On to Croft 2")
+  wait(50ms)
+  expect_keys_to_work(tab)
+}
+
+test "the keys work wherever the focus is" {
+  tab = open_puzzle()
+  tab.focus(
+    each(
+      "How to play",
+      "Hint",
+      "Monday, cable C: 0 of 12",
+      hex("C3"),
+      css("[role=tab][aria-selected=true]"),
+    )
+  )
+  expect_keys_to_work(tab)
+}
+
+test "the keys undo and redo" {
+  tab = open_puzzle()
+  tab.press_in(hex("C3"), "space")
+  tab.press("ctrl+z")
+  expect tab.name_of(hex("C3")) == "C3"
+  tab.press("ctrl+shift+z")
+  expect tab.name_of(hex("C3")) == "C3, turbine, makes 4"
 }

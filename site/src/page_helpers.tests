@@ -10,6 +10,13 @@ pub fn open_puzzle(address: Str = "/") -> BrowserTab {
   tab
 }
 
+// Picks a moor from the list.
+pub fn choose(tab: BrowserTab, title: Str) {
+  tab.click(css(".chooser"))
+  tab.click(css("a[aria-label='{title}']"))
+  wait(50ms)
+}
+
 pub fn show_day(tab: BrowserTab, name: Str) { tab.click(css("[role=tab] b", text: name)) }
 
 pub fn hex(name: Str) -> Text { css("#hex-{hex_at(name)}") }
