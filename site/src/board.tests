@@ -23,6 +23,23 @@ test "a wind's bearing points to where its upwind hexes are drawn" {
   expect (at.y + geometry.hex_spacing * angle.cos()).abs() < 1.0
 }
 
+test "a hex is sheltered by just those that are drawn one or two hexes into the wind" {
+  (land, wind) = (Moor(each(2, 3)), Wind.all[each(0..6)])
+  angle = F64(wind.bearing).to_radians()
+  for here in land.hexes {
+    for other in land.hexes {
+      (from, to) = (geometry.center(land, here), geometry.center(land, other))
+      is_drawn_upwind = [1.0, 2.0].any(steps => {
+        distance = steps * geometry.hex_spacing
+        (to.x - from.x - distance * angle.sin()).abs() < 2.0
+          and (to.y - from.y + distance * angle.cos()).abs() < 2.0
+      })
+
+      expect moor.upwind(here, wind).has(other) == is_drawn_upwind
+    }
+  }
+}
+
 fn drawn_on(name: Str, selector: Str) -> Text {
   css(".marks[data-hex='{hex_at(name)}'] {selector}")
 }

@@ -57,7 +57,14 @@ const upwind_table: List<List<List<Hex>>> =
   Wind.all.map(wind => List.filled_by(hex_count, hex => walk_upwind(hex, wind)))
 
 // The hexes whose turbines would shelter this one, nearest first.
-pub fn upwind(hex: Hex, wind: Wind) -> [Hex] { upwind_table[Int(wind)][hex] }
+pub fn upwind(hex: Hex, wind: Wind) -> [Hex] {
+  claim result.size <= 2
+  claim every other: Hex {
+    result.has(other) == (walk(hex, wind, 1) == other or walk(hex, wind, 2) == other)
+  }
+
+  upwind_table[Int(wind)][hex]
+}
 
 // A cable's hexes are in order, and the last is next to its meter.
 pub data Cable { key name: Text, is_lettered: Bool, hexes: List<Hex> }

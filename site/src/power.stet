@@ -30,12 +30,17 @@ pub fn output(turbines: Layout, perch: Hex?, wind: Wind, hex: Hex) -> Int {
   claim if perch == hex or not turbines[hex] { result == 0 }
   claim 0 <= result <= 4
 
+  // Shelter never stops a turbine. The logbook's sums and the hints' words rely on this.
+  claim if turbines[hex] and perch != hex { 2 <= result <= 4 }
+
   if not is_turning(turbines, perch, hex) { return 0 }
   max(0, full_power - shelter(turbines, perch, wind, hex))
 }
 
 // What a cable over these hexes reads.
 pub fn total(turbines: Layout, perch: Hex?, wind: Wind, hexes: [Hex]) -> Int {
+  claim (result == 0) == every hex in hexes { not turbines[hex] or perch == hex }
+
   hexes.sum(hex => output(turbines, perch, wind, hex))
 }
 

@@ -46,6 +46,10 @@ pub proof fn one_turbine_stops(puzzle: Puzzle, answer: Answer, day: Int, hex: He
   require puzzle.is_solved_by(answer) and 0 <= day < puzzle.days.size
 
   spec perch = answer.perches[day]
+  spec made = power.output(answer.turbines, perch, puzzle.days[day].wind, hex)
   claim (answer.turbines[hex] and not power.is_turning(answer.turbines, perch, hex))
     == (hex == perch)
+  claim (answer.turbines[hex] and made == 0) == (hex == perch)
+  claim if answer.turbines[hex] and hex != perch { 2 <= made <= 4 }
+  claim puzzle.land.hexes.has(perch)
 }

@@ -5,16 +5,40 @@ import ./power { full_power }
 // What a turning turbine makes when it's as sheltered as it can be.
 const least_power = full_power - wake_length
 
+// Whether the terms add up to the reading, and fall from `largest` or less to 2 or more.
+pub spec fn is_sum(terms: [Int], reading: Int, most_terms: Int, largest: Int) -> Bool {
+  terms.sum() == reading
+    and terms.size <= most_terms
+    and (every term in terms { 2 <= term <= largest })
+    and every at in 1..terms.size { terms[at] <= terms[at - 1] }
+}
+
 // Each sum has its largest terms first. They take no account of the wind.
-pub fn sums_to(reading: Int, most_terms: Int, largest: Int = full_power) -> List<List<Int>> {
+pub fn sums_to(reading: Int, most_terms: Size, largest: Int = full_power) -> List<List<Int>> {
+  claim every sum in result { is_sum(sum, reading, most_terms, largest) }
+  claim every sum: List<Int> {
+    if is_sum(sum, reading, most_terms, largest) { result.has(sum) }
+  }
+
   if reading == 0 { return [[]] }
   if most_terms == 0 { return [] }
 
   var sums = List<List<Int>>()
   for first in reverse least_power..=min(largest, reading) {
-    for rest in sums_to(reading - first, most_terms - 1, largest: first) {
-      sums.push([first] + rest)
+    invariant every sum: List<Int> {
+      if is_sum(sum, reading, most_terms, largest) and sum[0] > first { sums.has(sum) }
     }
+
+    rests = sums_to(reading - first, most_terms - 1, largest: first)
+    prove every sum: List<Int> {
+      if is_sum(sum, reading, most_terms, largest) and sum[0] == first {
+        is_sum(sum[1..], reading - first, most_terms - 1, first)
+          and rests.has(sum[1..])
+          and sum == [first] + sum[1..]
+      }
+    }
+
+    sums.append(rests.map(rest => [first] + rest))
   }
 
   sums
