@@ -1,4 +1,4 @@
-import ./moor { Hex, Moor }
+import ./moor { Hex, Moor, Wind }
 import ./power
 import ./puzzle { Answer, Day, Puzzle }
 
@@ -21,4 +21,29 @@ pub fn sample_puzzle() -> Puzzle {
   monday = Day { wind: :north, readings: [0, 4, 7, 0, 0, 0, 4, 3, 4, 0] }
   tuesday = Day { wind: :south_west, readings: [0, 0, 7, 0, 4, 0, 0, 7, 4, 0] }
   Puzzle { land: Moor(2), turbine_count: 4, days: [monday, tuesday] }
+}
+
+// The rest of this file is a plain model of the power rule. It works on names such as "C3", and is
+// kept apart from the real code so that one slip can't change both.
+table step_into(wind: Wind) -> (Int, Int) {
+  :north      => (-1, -1)
+  :north_east => (0, -1)
+  :south_east => (1, 0)
+  :south      => (1, 1)
+  :south_west => (0, 1)
+  :north_west => (-1, 0)
+}
+
+// `turning` leaves out the wyvern's turbine.
+pub fn plain_output(turning: [Text], wind: Wind, name: Str) -> Int {
+  if not turning.has(name) { return 0 }
+  (letters, numbers) = step_into(wind)
+  4 - turning.count(other => {
+    apart = (Int(other[0]) - Int(name[0]), Int(other[1]) - Int(name[1]))
+    apart == (letters, numbers) or apart == (2 * letters, 2 * numbers)
+  })
+}
+
+pub fn plain_total(turning: [Text], wind: Wind, cable: Str) -> Int {
+  turning.filter(name => name.contains(cable)).sum(name => plain_output(turning, wind, name))
 }

@@ -14,6 +14,9 @@ const weekdays: List<Text> = ["Monday", "Tuesday", "Wednesday", "Thursday", "Fri
 
 pub fn day_name(day: Int) -> Text { weekdays[day] }
 
+// The puzzle as it stood when it had only this many days.
+pub fn Puzzle.first_days(self, count: Size) -> Puzzle { Puzzle { ..self, days: @days[..count] } }
+
 // Reads every meter on the moor.
 pub fn observe(land: Moor, turbines: Layout, perch: Hex, wind: Wind) -> Day {
   Day { wind, readings: land.cables.map(cable => power.total(turbines, perch, wind, cable.hexes)) }

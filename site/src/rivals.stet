@@ -54,6 +54,18 @@ pub fn most_telling_day(
   perch: Hex,
   winds: [Wind],
 ) -> Day? {
+  claim (result is none) == winds.is_empty()
+  claim if result is some(day) {
+    winds.has(day.wind) and day == puzzle.observe(land, turbines, perch, day.wind)
+  }
+
+  claim if result is some(day) {
+    every wind in winds {
+      survivors(rivals, land, day).size
+        <= survivors(rivals, land, puzzle.observe(land, turbines, perch, wind)).size
+    }
+  }
+
   days = winds.map(wind => puzzle.observe(land, turbines, perch, wind))
   days.min_by(day => survivors(rivals, land, day).size)
 }

@@ -1,16 +1,27 @@
+import ./book { Level }
+import ./helpers { plain_total }
+
 test "the setter stops adding days as soon as deduction can finish" (seed: Int) {
   set_time_limit(120s)
   farm = set_farm(Moor(2), 6, 3, seed)
-  var given = copy farm.given
-  expect given.days.size == 3 and Set.of(given.days.map(day => day.wind)).size == 3
+  expect farm.given.days.size == 3
   expect farm.answer.turbines.count(is_built => is_built) == 6
+  expect_no_day_to_spare(farm)
+}
+
+fn expect_no_day_to_spare(farm: Farm) {
+  var given = copy farm.given
+  expect Set.of(given.days.map(day => day.wind)).size == given.days.size
   expect deduction.solve(given) == farm.answer
 
   while given.days.pop() is not none { expect deduction.solve(given) is none }
 }
 
 test "no unused wind would have told more rivals apart" {
-  farm = set_farm(Moor(3), 11, 3, each(0..5))
+  expect_the_most_telling_winds(set_farm(Moor(3), 11, 3, each(0..5)))
+}
+
+fn expect_the_most_telling_winds(farm: Farm) {
   (land, turbines) = (farm.given.land, farm.answer.turbines)
   var standing = rivals.rivals_of(land, turbines)
   for at, day in farm.given.days {
@@ -22,5 +33,26 @@ test "no unused wind would have told more rivals apart" {
     }
 
     standing = left
+  }
+}
+
+fn expect_true_readings(farm: Farm) {
+  built = farm.given.land.hexes.filter(hex => farm.answer.turbines[hex])
+  for at, day in farm.given.days {
+    turning = built.filter(hex => hex != farm.answer.perches[at]).map(hex => moor.hex_name(hex))
+    expect turning.size == farm.given.turbine_count - 1
+    expect day.readings
+      == farm.given.land.cables.map(cable => plain_total(turning, day.wind, cable.name))
+  }
+}
+
+test "every published moor has true readings, telling winds and no day to spare" {
+  set_time_limit(5m)
+  for id in Level.all[each(0..Level.all.size)].puzzles() {
+    farm = id.farm()
+    expect_true_readings(farm)
+    expect_the_most_telling_winds(farm)
+    expect_no_day_to_spare(farm)
+    expect Set.of(farm.answer.perches).size == id.level.day_count
   }
 }
