@@ -12,6 +12,14 @@ pub type Piece = turbine | wyvern(day: Int)
 // A question with a yes or a no for its answer: is this piece on this hex?
 pub data Spot { piece: Piece, hex: Hex }
 
+// Whether it's about one of the puzzle's hexes and, for the wyvern, one of its days.
+pub spec fn Spot.is_in(self, given: Puzzle) -> Bool {
+  given.land.hexes.has(@hex) and match @piece {
+    :turbine => true
+    :wyvern(day) => 0 <= day < given.days.size
+  }
+}
+
 pub data Fact { spot: Spot, is_there: Bool }
 
 pub fn Fact.is_true_of(self, answer: Answer) -> Bool {

@@ -33,6 +33,24 @@ pub fn Sheet.is_blank(self) -> Bool { @marks.is_empty() }
 
 pub fn Sheet.mark(self, piece: Piece, hex: Hex) -> Mark? { @marks.get(Spot { piece, hex }) }
 
+// What a firm mark says of a spot. A pencil note says nothing, just as a blank does.
+pub spec fn Sheet.says(self, spot: Spot) -> Bool? {
+  match @marks.get(spot) {
+    some(:here) => true
+    some(:not_here) => false
+    some(:maybe) | none => none
+  }
+}
+
+// Whether the turbines and perches that are firmly marked on the moor are just the answer's.
+pub spec fn Sheet.shows(self, given: Puzzle, answer: Answer) -> Bool {
+  every spot: Spot {
+    if spot.is_in(given) {
+      (@says(spot) == true) == Fact { spot, is_there: true }.is_true_of(answer)
+    }
+  }
+}
+
 // Placing the wyvern moves it from its old perch, and builds a turbine under it if there's none.
 pub fn Sheet.write(edit self, spot: Spot, mark: Mark) {
   claim @marks.get(spot) == mark
@@ -66,51 +84,108 @@ pub fn Sheet.erase(edit self, spot: Spot) {
 }
 
 pub fn Sheet.toggle(edit self, spot: Spot, mark: Mark) {
+  claim @marks.get(spot) == if (old @marks).get(spot) == mark { none } else { some(mark) }
+
+  // A pencil note disturbs no firm mark, unless it's written over one.
+  claim if mark == :maybe and (old self).says(spot) is none {
+    every other: Spot { @says(other) == (old self).says(other) }
+  }
+
   if @marks.get(spot) == mark { @erase(spot) } else { @write(spot, mark) }
 }
 
 pub fn Sheet.fill_blanks(edit self, piece: Piece, hexes: [Hex], mark: Mark) {
+  claim if mark != :here {
+    every spot: Spot {
+      is_filled = spot.piece == piece and hexes.has(spot.hex) and not (old @marks).has(spot)
+      @marks.get(spot) == if is_filled { some(mark) } else { (old @marks).get(spot) }
+    }
+  }
+
   for hex in hexes {
     if @mark(piece, hex) is none { @write(Spot { piece, hex }, mark) }
   }
 }
 
 pub fn Sheet.turbines(self, given: Puzzle) -> Layout {
+  claim every hex: Hex {
+    result[hex] == (given.land.hexes.has(hex) and @says(Spot { piece: :turbine, hex }) == true)
+  }
+
   power.layout_of(given.land.hexes.filter(hex => @mark(:turbine, hex) == Mark.here))
 }
 
 pub fn Sheet.perch(self, given: Puzzle, day: Int) -> Hex? {
+  claim every hex: Hex {
+    (result == hex)
+      == (given.land.hexes.has(hex) and @says(Spot { piece: :wyvern(day), hex }) == true)
+  }
+
   given.land.hexes.first_where(hex => @mark(:wyvern(day), hex) == Mark.here)
 }
 
 // What the marks say, leaving out the pencil notes.
 pub fn Sheet.facts(self, given: Puzzle) -> List<Fact> {
-  var facts = List<Fact>()
-  for piece in [Piece.turbine] + List.filled_by(given.days.size, day => Piece.wyvern(day)) {
-    for hex in given.land.hexes {
-      mark = @mark(piece, hex) else continue
-      if mark != :maybe {
-        facts.push(Fact { spot: Spot { piece, hex }, is_there: mark == :here })
-      }
-    }
+  claim every fact: Fact {
+    result.has(fact) == (fact.spot.is_in(given) and @says(fact.spot) == fact.is_there)
   }
 
-  facts
+  pieces = [Piece.turbine] + List.filled_by(given.days.size, day => Piece.wyvern(day))
+  prove every day in 0..given.days.size { pieces[day + 1] == :wyvern(day) }
+  spots = pieces.flat_map(piece => given.land.hexes.map(hex => Spot { piece, hex }))
+  prove every spot: Spot {
+    if spot.is_in(given) { pieces.has(spot.piece) }
+  }
+
+  prove every spot: Spot { spots.has(spot) == spot.is_in(given) }
+  spots.filter_map(spot => match @marks.get(spot) {
+    some(:here) => some(Fact { spot, is_there: true })
+    some(:not_here) => some(Fact { spot, is_there: false })
+    some(:maybe) | none => none
+  })
 }
 
 // What each cable would read on that day, if the marks were right.
 pub fn Sheet.totals(self, given: Puzzle, day: Int) -> List<Int> {
+  require 0 <= day < given.days.size
+
+  // A moor never counts as solved while a meter is short or over.
+  claim if @solves(given) {
+    every cable in 0..given.land.cables.size { result[cable] == given.days[day].readings[cable] }
+  }
+
   (turbines, perch) = (@turbines(given), @perch(given, day))
   given.land.cables.map(cable => power.total(turbines, perch, given.days[day].wind, cable.hexes))
 }
 
 // Returns none until there's a perch for every day.
 pub fn Sheet.answer(self, given: Puzzle) -> Answer? {
+  claim (result is none) == any day in 0..given.days.size { @perch(given, day) is none }
+  claim if result is some(answer) {
+    answer.turbines == @turbines(given)
+      and answer.perches.size == given.days.size
+      and every day, hex in answer.perches { @perch(given, day) == hex }
+  }
+
   var perches = List<Hex>()
   for day in 0..given.days.size { perches.push(try @perch(given, day)) }
   Answer { turbines: @turbines(given), perches }
 }
 
 pub fn Sheet.solves(self, given: Puzzle) -> Bool {
+  claim every answer: Answer {
+    if given.has_only_solution(answer) { result == @shows(given, answer) }
+  }
+
   @answer(given) is some(answer) and given.is_solved_by(answer)
+}
+
+// Sheets that differ only in their pencil notes give the same totals, and are solved or not alike.
+pub proof fn pencil_notes_count_for_nothing(a: Sheet, b: Sheet, given: Puzzle, day: Int) {
+  require every spot: Spot { a.says(spot) == b.says(spot) }
+  require 0 <= day < given.days.size
+
+  claim a.turbines(given) == b.turbines(given) and a.perch(given, day) == b.perch(given, day)
+  claim a.totals(given, day) == b.totals(given, day)
+  claim a.solves(given) == b.solves(given)
 }
