@@ -21,6 +21,11 @@ pub spec fn follow(facts: [Fact], given: Puzzle, known: Knowledge) -> Bool {
   }
 }
 
+// Whether there's a fact, and each one settles something that was open.
+pub spec fn are_news(facts: [Fact], known: Knowledge) -> Bool {
+  not facts.is_empty() and every fact in facts { known.is_open(fact.spot) }
+}
+
 // Returns none if deduction gets stuck.
 pub fn solve(given: Puzzle) -> Answer? {
   claim if result is some(found) { given.has_only_solution(found) }
@@ -44,6 +49,7 @@ pub fn solve(given: Puzzle) -> Answer? {
 // The first step that's found, or none if there's no step to take.
 pub fn next_step(given: Puzzle, known: Knowledge) -> Step? {
   claim if result is some(step) { follow(step.facts, given, known) }
+  claim if result is some(step) { are_news(step.facts, known) }
 
   if by_elimination(given, known) is some(step) { return step }
   if by_counting(given, known) is some(step) { return step }
@@ -67,6 +73,7 @@ pub fn pairs_of_days(given: Puzzle) -> List<List<Int>> {
 
 fn by_elimination(given: Puzzle, known: Knowledge) -> Step? {
   claim if result is some(step) { follow(step.facts, given, known) }
+  claim if result is some(step) { are_news(step.facts, known) }
 
   for day in 0..given.days.size {
     if known.has_found_perch(day) { continue }
@@ -80,6 +87,7 @@ fn by_elimination(given: Puzzle, known: Knowledge) -> Step? {
 
 fn by_counting(given: Puzzle, known: Knowledge) -> Step? {
   claim if result is some(step) { follow(step.facts, given, known) }
+  claim if result is some(step) { are_news(step.facts, known) }
 
   hexes = given.land.hexes
   undecided = known.undecided(hexes)
@@ -102,6 +110,7 @@ fn turbine_facts(hexes: [Hex], is_there: Bool) -> List<Fact> {
 // Cables with the least left to decide are tried first, since they're the easiest to think about.
 fn by_any_cable(given: Puzzle, known: Knowledge, choices_of_days: [List<Int>]) -> Step? {
   claim if result is some(step) { follow(step.facts, given, known) }
+  claim if result is some(step) { are_news(step.facts, known) }
 
   cables = given.land.cables
   order =
@@ -119,6 +128,7 @@ fn by_any_cable(given: Puzzle, known: Knowledge, choices_of_days: [List<Int>]) -
 // All that one cable's readings on these days force, which may be nothing.
 pub fn by_readings(given: Puzzle, known: Knowledge, cable: Int, days: [Int]) -> Step {
   claim follow(result.facts, given, known)
+  claim every fact in result.facts { known.is_open(fact.spot) }
 
   facts = forced_facts(known, given.land.cables[cable].hexes, clues_for(given, cable, days))
   Step { reason: :readings(cable, days), facts }
@@ -140,6 +150,7 @@ fn clues_for(given: Puzzle, cable: Int, days: [Int]) -> List<Clue> {
 
 // A fact is forced if its opposite leaves no way to fill the cable and meet the clues.
 fn forced_facts(known: Knowledge, hexes: [Hex], clues: [Clue]) -> List<Fact> {
+  claim every fact in result { known.is_open(fact.spot) }
   claim every answer: Answer {
     if known.allows(answer) and all_true(clues, answer) {
       every fact in result { fact.is_true_of(answer) }
@@ -175,6 +186,8 @@ fn is_refuted(fact: Fact, ways: [Knowledge], clues: [Clue]) -> Bool {
 
 // The open questions that these clues could settle.
 fn open_spots(known: Knowledge, hexes: [Hex], clues: [Clue]) -> Set<Spot> {
+  claim every spot in result { known.is_open(spot) }
+
   var spots = Set<Spot>()
   for clue in clues {
     nearby = hexes + hexes.flat_map(hex => moor.upwind(hex, clue.wind))

@@ -1,12 +1,27 @@
 // A hint points out a wrong mark, or else a step that follows from the player's marks.
 import ./deduction { Step }
-import ./knowledge { Fact, Knowledge }
-import ./puzzle { Puzzle }
+import ./knowledge { Fact, Knowledge, Spot }
+import ./puzzle { Answer, Puzzle }
 import ./setter { Farm }
 import ./sheet { Sheet }
 import ./sums
 
 pub type Hint = mistake(Fact) | step(Step)
+
+// Whether the hint blames a wrong mark that the player really made, or else has true things to say,
+// all of them about spots on the moor that have no firm mark yet.
+pub spec fn Hint.suits(self, farm: Farm, marked: Sheet) -> Bool {
+  match self {
+    :mistake(fact) => fact.spot.is_in(farm.given)
+      and marked.says(fact.spot) == fact.is_there
+      and not fact.is_true_of(farm.answer)
+    :step(step) => not step.facts.is_empty() and every fact in step.facts {
+      fact.spot.is_in(farm.given)
+        and marked.says(fact.spot) is none
+        and fact.is_true_of(farm.answer)
+    }
+  }
+}
 
 // Returns none once every hex and every perch is rightly marked.
 pub fn find(farm: Farm, marked: Sheet) -> Hint? {
@@ -16,19 +31,33 @@ pub fn find(farm: Farm, marked: Sheet) -> Hint? {
   }
 
   claim if result is some(:mistake(fact)) { not fact.is_true_of(farm.answer) }
+  claim if result is some(hint) { hint.suits(farm, marked) }
+
+  // A wrong mark is always pointed out, before anything is built on it.
+  claim (result is some(:mistake(_))) == any spot: Spot {
+    spot.is_in(farm.given) and marked.is_wrong_at(spot, farm.answer)
+  }
 
   facts = marked.facts(farm.given)
   for fact in facts {
     if not fact.is_true_of(farm.answer) { return Hint.mistake(fact) }
   }
 
-  Hint.step(try best_step(farm.given, knowing(farm.given, facts)))
+  known = knowing(farm.given, facts)
+  prove every spot: Spot {
+    if spot.is_in(farm.given) and marked.says(spot) is some(is_there) {
+      facts.has(Fact { spot, is_there }) and not known.is_open(spot)
+    }
+  }
+
+  Hint.step(try best_step(farm.given, known))
 }
 
 // Any step does for the setter, but a person wants the one that gives the most for the least
 // thought.
 fn best_step(given: Puzzle, known: Knowledge) -> Step? {
   claim if result is some(step) { deduction.follow(step.facts, given, known) }
+  claim if result is some(step) { deduction.are_news(step.facts, known) }
 
   var best = try deduction.next_step(given, known)
   for cable in 0..given.land.cables.size {
@@ -59,12 +88,62 @@ pub fn knowing(given: Puzzle, facts: [Fact]) -> Knowledge {
   known
 }
 
+// Whether each mark is as it was, unless it was wrong and has gone, or it's now right and the facts
+// call for it. A perch calls for a turbine under it.
+pub spec fn does_no_harm(before: Sheet, after: Sheet, facts: [Fact], answer: Answer) -> Bool {
+  every spot: Spot {
+    (was, now) = (before.mark(spot.piece, spot.hex), after.mark(spot.piece, spot.hex))
+    is_called_for = any fact in facts {
+      fact.spot == spot or (fact.is_there and spot == Spot { piece: :turbine, hex: fact.spot.hex })
+    }
+
+    now == was
+      or (now is none and before.is_wrong_at(spot, answer))
+      or (is_called_for and after.says(spot) is not none and not after.is_wrong_at(spot, answer))
+  }
+}
+
 pub fn Hint.apply(self, edit marked: Sheet) {
+  // It rubs out the mark that it blamed, or makes every mark that it promised.
+  claim if self is :mistake(fact) { marked.mark(fact.spot.piece, fact.spot.hex) is none }
+  claim every farm: Farm {
+    if @suits(farm, old marked) and self is :step(step) {
+      every fact in step.facts { marked.says(fact.spot) == fact.is_there }
+    }
+  }
+
+  claim every farm: Farm {
+    if @suits(farm, old marked) { does_no_harm(old marked, marked, @facts(), farm.answer) }
+  }
+
   match self {
     :mistake(fact) => marked.erase(fact.spot)
-    :step(step) => for fact in step.facts {
-      marked.write(fact.spot, if fact.is_there { :here } else { :not_here })
+    :step(step) => write_all(step.facts, edit marked)
+  }
+}
+
+fn write_all(facts: [Fact], edit marked: Sheet) {
+  claim every farm: Farm {
+    if every fact in facts { fact.is_true_of(farm.answer) } {
+      does_no_harm(old marked, marked, facts, farm.answer)
+        and every fact in facts { marked.says(fact.spot) == fact.is_there }
     }
+  }
+
+  for done, next in facts {
+    invariant every farm: Farm {
+      if every fact in facts { fact.is_true_of(farm.answer) } {
+        does_no_harm(old marked, marked, facts, farm.answer)
+      }
+    }
+
+    invariant every farm: Farm {
+      if every fact in facts { fact.is_true_of(farm.answer) } {
+        every fact in facts[..done] { marked.says(fact.spot) == fact.is_there }
+      }
+    }
+
+    marked.write(next.spot, if next.is_there { :here } else { :not_here })
   }
 }
 

@@ -64,7 +64,17 @@ pub spec fn Knowledge.allows(self, answer: Answer) -> Bool {
     }
 }
 
+// Whether it's still to be settled if the piece is on the hex.
+pub spec fn Knowledge.is_open(self, spot: Spot) -> Bool {
+  @possible[spot.hex] and match spot.piece {
+    :turbine => not @sure[spot.hex]
+    :wyvern(day) =>
+      0 <= day < @perches.size and not @perches[day].is_found and @perches[day].hexes.has(spot.hex)
+  }
+}
+
 pub fn Knowledge.new(given: Puzzle) -> Knowledge {
+  claim every spot: Spot { result.is_open(spot) == spot.is_in(given) }
   claim every answer: Answer {
     if given.is_solved_by(answer) { result.allows(answer) }
   }
@@ -77,6 +87,10 @@ pub fn Knowledge.new(given: Puzzle) -> Knowledge {
 }
 
 pub fn Knowledge.learn(edit self, fact: Fact) {
+  claim every spot: Spot {
+    if @is_open(spot) { (old self).is_open(spot) and spot != fact.spot }
+  }
+
   claim every answer: Answer {
     if (old self).allows(answer) and fact.is_true_of(answer) { @allows(answer) }
   }
@@ -94,6 +108,12 @@ pub fn Knowledge.learn(edit self, fact: Fact) {
 }
 
 pub fn Knowledge.learn_all(edit self, facts: [Fact]) {
+  claim every spot: Spot {
+    if @is_open(spot) {
+      (old self).is_open(spot) and every fact in facts { fact.spot != spot }
+    }
+  }
+
   claim every answer: Answer {
     if (old self).allows(answer) and every fact in facts { fact.is_true_of(answer) } {
       @allows(answer)

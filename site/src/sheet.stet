@@ -42,6 +42,10 @@ pub spec fn Sheet.says(self, spot: Spot) -> Bool? {
   }
 }
 
+pub spec fn Sheet.is_wrong_at(self, spot: Spot, answer: Answer) -> Bool {
+  @says(spot) is some(is_there) and not Fact { spot, is_there }.is_true_of(answer)
+}
+
 // Whether the turbines and perches that are firmly marked on the moor are just the answer's.
 pub spec fn Sheet.shows(self, given: Puzzle, answer: Answer) -> Bool {
   every spot: Spot {
@@ -51,12 +55,35 @@ pub spec fn Sheet.shows(self, given: Puzzle, answer: Answer) -> Bool {
   }
 }
 
+// Whether a new mark puts the wyvern somewhere else that day, or takes the turbine from under it.
+spec fn displaces(spot: Spot, mark: Mark, perch: Spot) -> Bool {
+  if mark == :here {
+    spot.piece == perch.piece
+  } else {
+    spot == Spot { piece: :turbine, hex: perch.hex }
+  }
+}
+
 // Placing the wyvern moves it from its old perch, and builds a turbine under it if there's none.
 pub fn Sheet.write(edit self, spot: Spot, mark: Mark) {
   claim @marks.get(spot) == mark
   claim every other, was in old @marks {
     if other.hex != spot.hex and not (other.piece == spot.piece and is_perch(other, was)) {
       @marks.get(other) == was
+    }
+  }
+
+  claim every other: Spot {
+    was = (old @marks).get(other)
+    if other != spot {
+      @marks.get(other)
+        == if is_perch(spot, mark) and other == Spot { piece: :turbine, hex: spot.hex } {
+          some(Mark.here)
+        } else if was == Mark.here and other.piece is :wyvern(_) and displaces(spot, mark, other) {
+          none
+        } else {
+          was
+        }
     }
   }
 
