@@ -4,6 +4,8 @@ import ./knowledge { Clue, Fact, Knowledge, Spot, all_true }
 import ./moor { Hex }
 import ./puzzle { Answer, Puzzle }
 
+part deduction_order
+
 pub type Reason =
   | only_perch(day: Int)
   | all_turbines_found
@@ -29,12 +31,25 @@ pub spec fn are_news(facts: [Fact], known: Knowledge) -> Bool {
 // Returns none if deduction gets stuck.
 pub fn solve(given: Puzzle) -> Answer? {
   claim if result is some(found) { given.has_only_solution(found) }
+  claim if result is some(found) { never_sticks(given, found) }
 
   var known = Knowledge(given)
   loop {
     // No solution is ever ruled out. So if just one answer is left at the end, there's no other.
     invariant every answer: Answer {
       if given.is_solved_by(answer) { known.allows(answer) }
+    }
+
+    // Nor does it get ahead of a player who is stuck.
+    invariant every finer: Knowledge {
+      every answer: Answer {
+        if given.is_solved_by(answer)
+            and finer.is_about(given)
+            and finer.allows(answer)
+            and is_stuck(given, finer) {
+          finer.refines(known)
+        }
+      }
     }
 
     step = next_step(given, known) else break
@@ -50,6 +65,8 @@ pub fn solve(given: Puzzle) -> Answer? {
 pub fn next_step(given: Puzzle, known: Knowledge) -> Step? {
   claim if result is some(step) { follow(step.facts, given, known) }
   claim if result is some(step) { are_news(step.facts, known) }
+  claim if result is none and known.is_about(given) { is_stuck(given, known) }
+  claim if result is some(step) { are_behind_the_stuck(step.facts, given, known) }
 
   if by_elimination(given, known) is some(step) { return step }
   if by_counting(given, known) is some(step) { return step }
@@ -74,6 +91,8 @@ pub fn pairs_of_days(given: Puzzle) -> List<List<Int>> {
 fn by_elimination(given: Puzzle, known: Knowledge) -> Step? {
   claim if result is some(step) { follow(step.facts, given, known) }
   claim if result is some(step) { are_news(step.facts, known) }
+  claim if result is none and known.is_about(given) { has_two_perches_each(known) }
+  claim if result is some(step) { are_behind_the_stuck(step.facts, given, known) }
 
   for day in 0..given.days.size {
     if known.has_found_perch(day) { continue }
@@ -88,6 +107,8 @@ fn by_elimination(given: Puzzle, known: Knowledge) -> Step? {
 fn by_counting(given: Puzzle, known: Knowledge) -> Step? {
   claim if result is some(step) { follow(step.facts, given, known) }
   claim if result is some(step) { are_news(step.facts, known) }
+  claim if result is none { has_slack(given, known) }
+  claim if result is some(step) { are_behind_the_stuck(step.facts, given, known) }
 
   hexes = given.land.hexes
   undecided = known.undecided(hexes)
@@ -111,12 +132,30 @@ fn turbine_facts(hexes: [Hex], is_there: Bool) -> List<Fact> {
 fn by_any_cable(given: Puzzle, known: Knowledge, choices_of_days: [List<Int>]) -> Step? {
   claim if result is some(step) { follow(step.facts, given, known) }
   claim if result is some(step) { are_news(step.facts, known) }
+  claim if result is none { is_stuck_on(given, known, choices_of_days) }
+  claim if result is some(step) {
+    every finer: Knowledge {
+      if finer.refines(known) and is_stuck_on(given, finer, choices_of_days) {
+        has_settled(finer, step.facts)
+      }
+    }
+  }
 
   cables = given.land.cables
   order =
     List.filled_by(cables.size, at => at).sorted_by(at => known.undecided(cables[at].hexes).size)
-  for cable in order {
-    for days in choices_of_days {
+  prove every cable in 0..cables.size {
+    List.filled_by(cables.size, at => at)[cable] == cable and order.has(cable)
+  }
+
+  for done, cable in order {
+    invariant every tried in order[..done] {
+      every days in choices_of_days { is_cable_stuck(given, known, tried, days) }
+    }
+
+    for at, days in choices_of_days {
+      invariant every tried in choices_of_days[..at] { is_cable_stuck(given, known, cable, tried) }
+
       step = by_readings(given, known, cable, days)
       if not step.facts.is_empty() { return step }
     }
@@ -129,6 +168,12 @@ fn by_any_cable(given: Puzzle, known: Knowledge, choices_of_days: [List<Int>]) -
 pub fn by_readings(given: Puzzle, known: Knowledge, cable: Int, days: [Int]) -> Step {
   claim follow(result.facts, given, known)
   claim every fact in result.facts { known.is_open(fact.spot) }
+  claim if result.facts.is_empty() { is_cable_stuck(given, known, cable, days) }
+  claim every finer: Knowledge {
+    if finer.refines(known) and is_cable_stuck(given, finer, cable, days) {
+      has_settled(finer, result.facts)
+    }
+  }
 
   facts = forced_facts(known, given.land.cables[cable].hexes, clues_for(given, cable, days))
   Step { reason: :readings(cable, days), facts }
@@ -151,6 +196,11 @@ fn clues_for(given: Puzzle, cable: Int, days: [Int]) -> List<Clue> {
 // A fact is forced if its opposite leaves no way to fill the cable and meet the clues.
 fn forced_facts(known: Knowledge, hexes: [Hex], clues: [Clue]) -> List<Fact> {
   claim every fact in result { known.is_open(fact.spot) }
+  claim if result.is_empty() { forces_nothing(known, hexes, clues) }
+  claim every finer: Knowledge {
+    if finer.refines(known) and forces_nothing(finer, hexes, clues) { has_settled(finer, result) }
+  }
+
   claim every answer: Answer {
     if known.allows(answer) and all_true(clues, answer) {
       every fact in result { fact.is_true_of(answer) }
@@ -160,10 +210,27 @@ fn forced_facts(known: Knowledge, hexes: [Hex], clues: [Clue]) -> List<Fact> {
   ways = known.ways_to_fill(hexes, clues)
   var facts = List<Fact>()
   for spot in open_spots(known, hexes, clues) {
+    invariant every fact in facts {
+      bears_on(fact.spot, hexes, clues)
+        and not known.has_room_for(
+          Fact { spot: fact.spot, is_there: not fact.is_there },
+          hexes,
+          clues,
+        )
+    }
+
     if is_refuted(Fact { spot, is_there: true }, ways, clues) {
       facts.push(Fact { spot, is_there: false })
     } else if is_refuted(Fact { spot, is_there: false }, ways, clues) {
       facts.push(Fact { spot, is_there: true })
+    }
+  }
+
+  prove every finer: Knowledge {
+    every fact: Fact {
+      if finer.refines(known) and finer.has_room_for(fact, hexes, clues) {
+        known.has_room_for(fact, hexes, clues)
+      }
     }
   }
 
@@ -177,8 +244,34 @@ fn is_refuted(fact: Fact, ways: [Knowledge], clues: [Clue]) -> Bool {
     }
   }
 
-  for way in ways {
-    if not way.contradicts(fact) and way.supposing(fact).can_meet(clues) { return false }
+  claim every known: Knowledge {
+    every hexes: List<Hex> {
+      if known.is_open(fact.spot) and known.splits_into(ways, hexes, clues) {
+        result == not known.has_room_for(fact, hexes, clues)
+      }
+    }
+  }
+
+  for done, way in ways {
+    invariant every finer: Knowledge {
+      if any earlier in ways[..done] { finer.refines(earlier) } {
+        not finer.knows(fact) or finer.contradicts(fact) or not finer.meets(clues)
+      }
+    }
+
+    if way.contradicts(fact) { continue }
+    supposed = way.supposing(fact)
+    if supposed.can_meet(clues) {
+      prove every known: Knowledge {
+        every hexes: List<Hex> {
+          if known.is_open(fact.spot) and known.splits_into(ways, hexes, clues) {
+            supposed.refines(known) and supposed.makes_room_for(fact, hexes, clues)
+          }
+        }
+      }
+
+      return false
+    }
   }
 
   true
@@ -186,17 +279,29 @@ fn is_refuted(fact: Fact, ways: [Knowledge], clues: [Clue]) -> Bool {
 
 // The open questions that these clues could settle.
 fn open_spots(known: Knowledge, hexes: [Hex], clues: [Clue]) -> Set<Spot> {
-  claim every spot in result { known.is_open(spot) }
+  claim every spot: Spot {
+    result.has(spot) == (known.is_open(spot) and bears_on(spot, hexes, clues))
+  }
 
   var spots = Set<Spot>()
-  for clue in clues {
-    nearby = hexes + hexes.flat_map(hex => moor.upwind(hex, clue.wind))
-    for hex in known.undecided(nearby) { spots.add(Spot { piece: :turbine, hex }) }
-    if known.has_found_perch(clue.day) { continue }
-    for hex in known.possible_perches(clue.day) {
-      spots.add(Spot { piece: :wyvern(clue.day), hex })
+  for done, clue in clues {
+    invariant every spot: Spot {
+      spots.has(spot) == (known.is_open(spot) and bears_on(spot, hexes, clues[..done]))
     }
+
+    for spot in open_spots_for(known, hexes, clue) { spots.add(spot) }
   }
 
   spots
+}
+
+fn open_spots_for(known: Knowledge, hexes: [Hex], clue: Clue) -> List<Spot> {
+  claim every spot: Spot {
+    result.has(spot) == (known.is_open(spot) and clue_bears_on(spot, hexes, clue))
+  }
+
+  nearby = hexes + hexes.flat_map(hex => moor.upwind(hex, clue.wind))
+  turbines = known.undecided(nearby).map(hex => Spot { piece: :turbine, hex })
+  if known.has_found_perch(clue.day) { return turbines }
+  turbines + known.possible_perches(clue.day).map(hex => Spot { piece: :wyvern(clue.day), hex })
 }

@@ -9,17 +9,12 @@ import ./sums
 pub type Hint = mistake(Fact) | step(Step)
 
 // Whether the hint blames a wrong mark that the player really made, or else has true things to say,
-// all of them about spots on the moor that have no firm mark yet.
-pub spec fn Hint.suits(self, farm: Farm, marked: Sheet) -> Bool {
-  match self {
-    :mistake(fact) => fact.spot.is_in(farm.given)
-      and marked.says(fact.spot) == fact.is_there
-      and not fact.is_true_of(farm.answer)
-    :step(step) => not step.facts.is_empty() and every fact in step.facts {
-      fact.spot.is_in(farm.given)
-        and marked.says(fact.spot) is none
-        and fact.is_true_of(farm.answer)
-    }
+// all of them about spots that have no firm mark yet.
+pub spec fn Hint.suits(self, answer: Answer, marked: Sheet) -> Bool {
+  answer.has_perches_on_turbines() and match self {
+    :mistake(fact) => marked.says(fact.spot) == fact.is_there and not fact.is_true_of(answer)
+    :step(step) => not step.facts.is_empty()
+      and every fact in step.facts { marked.says(fact.spot) is none and fact.is_true_of(answer) }
   }
 }
 
@@ -31,7 +26,13 @@ pub fn find(farm: Farm, marked: Sheet) -> Hint? {
   }
 
   claim if result is some(:mistake(fact)) { not fact.is_true_of(farm.answer) }
-  claim if result is some(hint) { hint.suits(farm, marked) }
+  claim if result is some(hint) { hint.suits(farm.answer, marked) }
+  claim if result is some(hint) {
+    every fact in hint.facts() { fact.spot.is_in(farm.given) }
+  }
+
+  // There's always a hint until the moor is solved, whatever the player has marked.
+  claim if result is none { marked.shows(farm.given, farm.answer) }
 
   // A wrong mark is always pointed out, before anything is built on it.
   claim (result is some(:mistake(_))) == any spot: Spot {
@@ -58,6 +59,7 @@ pub fn find(farm: Farm, marked: Sheet) -> Hint? {
 fn best_step(given: Puzzle, known: Knowledge) -> Step? {
   claim if result is some(step) { deduction.follow(step.facts, given, known) }
   claim if result is some(step) { deduction.are_news(step.facts, known) }
+  claim if result is none and known.is_about(given) { deduction.is_stuck(given, known) }
 
   var best = try deduction.next_step(given, known)
   for cable in 0..given.land.cables.size {
@@ -89,13 +91,11 @@ pub fn knowing(given: Puzzle, facts: [Fact]) -> Knowledge {
 }
 
 // Whether each mark is as it was, unless it was wrong and has gone, or it's now right and the facts
-// call for it. A perch calls for a turbine under it.
+// call for it.
 pub spec fn does_no_harm(before: Sheet, after: Sheet, facts: [Fact], answer: Answer) -> Bool {
   every spot: Spot {
     (was, now) = (before.mark(spot.piece, spot.hex), after.mark(spot.piece, spot.hex))
-    is_called_for = any fact in facts {
-      fact.spot == spot or (fact.is_there and spot == Spot { piece: :turbine, hex: fact.spot.hex })
-    }
+    is_called_for = any fact in facts { fact.spot == spot or fact.places(spot) }
 
     now == was
       or (now is none and before.is_wrong_at(spot, answer))
@@ -106,14 +106,14 @@ pub spec fn does_no_harm(before: Sheet, after: Sheet, facts: [Fact], answer: Ans
 pub fn Hint.apply(self, edit marked: Sheet) {
   // It rubs out the mark that it blamed, or makes every mark that it promised.
   claim if self is :mistake(fact) { marked.mark(fact.spot.piece, fact.spot.hex) is none }
-  claim every farm: Farm {
-    if @suits(farm, old marked) and self is :step(step) {
+  claim every answer: Answer {
+    if @suits(answer, old marked) and self is :step(step) {
       every fact in step.facts { marked.says(fact.spot) == fact.is_there }
     }
   }
 
-  claim every farm: Farm {
-    if @suits(farm, old marked) { does_no_harm(old marked, marked, @facts(), farm.answer) }
+  claim every answer: Answer {
+    if @suits(answer, old marked) { does_no_harm(old marked, marked, @facts(), answer) }
   }
 
   match self {
@@ -123,22 +123,22 @@ pub fn Hint.apply(self, edit marked: Sheet) {
 }
 
 fn write_all(facts: [Fact], edit marked: Sheet) {
-  claim every farm: Farm {
-    if every fact in facts { fact.is_true_of(farm.answer) } {
-      does_no_harm(old marked, marked, facts, farm.answer)
+  claim every answer: Answer {
+    if answer.has_perches_on_turbines() and every fact in facts { fact.is_true_of(answer) } {
+      does_no_harm(old marked, marked, facts, answer)
         and every fact in facts { marked.says(fact.spot) == fact.is_there }
     }
   }
 
   for done, next in facts {
-    invariant every farm: Farm {
-      if every fact in facts { fact.is_true_of(farm.answer) } {
-        does_no_harm(old marked, marked, facts, farm.answer)
+    invariant every answer: Answer {
+      if answer.has_perches_on_turbines() and every fact in facts { fact.is_true_of(answer) } {
+        does_no_harm(old marked, marked, facts, answer)
       }
     }
 
-    invariant every farm: Farm {
-      if every fact in facts { fact.is_true_of(farm.answer) } {
+    invariant every answer: Answer {
+      if answer.has_perches_on_turbines() and every fact in facts { fact.is_true_of(answer) } {
         every fact in facts[..done] { marked.says(fact.spot) == fact.is_there }
       }
     }

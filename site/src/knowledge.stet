@@ -1,11 +1,13 @@
 // What's known part of the way through a puzzle, and which readings could still be met.
 //
-// The claims here all have one aim: an answer that fits is never thrown away.
+// The claims here have two aims. An answer that fits is never thrown away, and knowing more never
+// makes a step harder to find (see knowledge_order.stet).
 import ./moor { Hex, Wind, upwind }
 import ./power { Layout, is_turning }
 import ./puzzle { Answer, Puzzle }
 
 part knowledge_lemmas
+part knowledge_order
 
 pub type Piece = turbine | wyvern(day: Int)
 
@@ -29,6 +31,11 @@ pub fn Fact.is_true_of(self, answer: Answer) -> Bool {
   }
 }
 
+// Whether the fact says that the spot is taken. A perch has a turbine under it.
+pub spec fn Fact.places(self, spot: Spot) -> Bool {
+  @is_there and (spot == @spot or spot == Spot { piece: :turbine, hex: @spot.hex })
+}
+
 // One cable's reading on one day.
 pub data Clue { day: Int, wind: Wind, hexes: List<Hex>, reading: Int }
 
@@ -49,6 +56,12 @@ pub type Knowledge {
   pub readonly possible: Layout,  // No other hex has one.
   perches: List<Perch>,
 }
+  claim every perch in @perches { perch.hexes.all_distinct(hex => hex) }
+  claim every perch in @perches {
+    if perch.is_found {
+      perch.hexes.size <= 1 and every hex in perch.hexes { @sure[hex] }
+    }
+  }
 
 // Whether an answer agrees with all that's known.
 pub spec fn Knowledge.allows(self, answer: Answer) -> Bool {
@@ -74,6 +87,11 @@ pub spec fn Knowledge.is_open(self, spot: Spot) -> Bool {
 }
 
 pub fn Knowledge.new(given: Puzzle) -> Knowledge {
+  claim result.is_about(given)
+  claim every finer: Knowledge {
+    if finer.is_about(given) { finer.refines(result) }
+  }
+
   claim every spot: Spot { result.is_open(spot) == spot.is_in(given) }
   claim every answer: Answer {
     if given.is_solved_by(answer) { result.allows(answer) }
@@ -87,6 +105,10 @@ pub fn Knowledge.new(given: Puzzle) -> Knowledge {
 }
 
 pub fn Knowledge.learn(edit self, fact: Fact) {
+  claim every finer: Knowledge {
+    if finer.refines(old self) and finer.knows(fact) { finer.refines(self) }
+  }
+
   claim every spot: Spot {
     if @is_open(spot) { (old self).is_open(spot) and spot != fact.spot }
   }
@@ -108,6 +130,32 @@ pub fn Knowledge.learn(edit self, fact: Fact) {
 }
 
 pub fn Knowledge.learn_all(edit self, facts: [Fact]) {
+  claim every given: Puzzle {
+    if (old self).is_about(given) { @is_about(given) }
+  }
+
+  // Nothing that's really there gets settled, unless a fact places it.
+  claim every answer: Answer {
+    every spot: Spot {
+      if (old self).allows(answer)
+          and (every fact in facts { fact.is_true_of(answer) })
+          and Fact { spot, is_there: true }.is_true_of(answer)
+          and (old self).is_open(spot) {
+        @is_open(spot) or any fact in facts { fact.places(spot) }
+      }
+    }
+  }
+
+  claim every finer: Knowledge {
+    every answer: Answer {
+      if finer.refines(old self)
+          and finer.allows(answer)
+          and every fact in facts { fact.is_true_of(answer) and not finer.is_open(fact.spot) } {
+        finer.refines(self)
+      }
+    }
+  }
+
   claim every spot: Spot {
     if @is_open(spot) {
       (old self).is_open(spot) and every fact in facts { fact.spot != spot }
@@ -124,6 +172,20 @@ pub fn Knowledge.learn_all(edit self, facts: [Fact]) {
 }
 
 pub fn Knowledge.supposing(self, fact: Fact) -> Knowledge {
+  claim result.knows(fact) and result.contradicts(fact) == @contradicts(fact)
+  claim every finer: Knowledge {
+    if finer.refines(self) and finer.knows(fact) { finer.refines(result) }
+  }
+
+  claim every coarser: Knowledge {
+    if @refines(coarser) and coarser.is_open(fact.spot) { result.refines(coarser) }
+  }
+
+  claim if fact.spot.piece == :turbine { result.refines(self) }
+  claim every hex: Hex {
+    if @sure[hex] or not @possible[hex] { result.sure[hex] or not result.possible[hex] }
+  }
+
   claim every answer: Answer {
     if @allows(answer) and fact.is_true_of(answer) { result.allows(answer) }
   }
@@ -180,6 +242,13 @@ fn Knowledge.can_meet_from(self, clue: Clue, perch: Hex) -> Bool {
 }
 
 pub fn Knowledge.can_meet(self, clues: [Clue]) -> Bool {
+  claim result == @meets(clues)
+  claim every finer: Knowledge {
+    if finer.refines(self) and finer.meets(clues) { result }
+  } by {
+    knowing_less_meets_as_much(finer, self, clues)
+  }
+
   claim every answer: Answer {
     if @allows(answer) and all_true(clues, answer) { result }
   }
@@ -202,6 +271,7 @@ pub fn Knowledge.can_meet(self, clues: [Clue]) -> Bool {
 
 // Each way to decide all of these hexes that could still meet the clues.
 pub fn Knowledge.ways_to_fill(self, hexes: [Hex], clues: [Clue]) -> List<Knowledge> {
+  claim @splits_into(result, hexes, clues)
   claim every answer: Answer {
     if @allows(answer) and all_true(clues, answer) {
       any way in result { way.allows(answer) }
@@ -209,7 +279,10 @@ pub fn Knowledge.ways_to_fill(self, hexes: [Hex], clues: [Clue]) -> List<Knowled
   }
 
   var ways: List<Knowledge> = [self]
-  for hex in @undecided(hexes) {
+  open = @undecided(hexes)
+  for done, hex in open {
+    invariant every way in ways { way.refines(self) and way.decides(open[..done]) }
+
     spot = Spot { piece: :turbine, hex }
     ways = narrowed(ways, Fact { spot, is_there: false }, clues)
       + narrowed(ways, Fact { spot, is_there: true }, clues)
@@ -220,6 +293,18 @@ pub fn Knowledge.ways_to_fill(self, hexes: [Hex], clues: [Clue]) -> List<Knowled
 
 // Adds the fact to each way, and keeps those that could still meet the clues.
 fn narrowed(ways: [Knowledge], fact: Fact, clues: [Clue]) -> List<Knowledge> {
+  claim if fact.spot.piece == :turbine {
+    every kept in result {
+      kept.knows(fact) and any way in ways { kept.refines(way) }
+    }
+  }
+
+  claim every finer: Knowledge {
+    if finer.knows(fact) and finer.meets(clues) and any way in ways { finer.refines(way) } {
+      any way in result { finer.refines(way) }
+    }
+  }
+
   claim every answer: Answer {
     if fact.is_true_of(answer)
         and all_true(clues, answer)

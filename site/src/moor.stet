@@ -69,7 +69,12 @@ pub fn upwind(hex: Hex, wind: Wind) -> [Hex] {
 // A cable's hexes are in order, and the last is next to its meter.
 pub data Cable { key name: Text, is_lettered: Bool, hexes: List<Hex> }
 
-pub data Moor { radius: Int, hexes: List<Hex>, cables: List<Cable> }
+pub type Moor {
+  pub readonly radius: Int,
+  pub readonly hexes: List<Hex>,
+  pub readonly cables: List<Cable>,
+}
+  claim @hexes.all_distinct(hex => hex)
 
 // A hexagon that reaches `radius` hexes from its middle one.
 pub fn Moor.new(radius: Int) -> Moor {

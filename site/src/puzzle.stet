@@ -10,6 +10,10 @@ pub data Puzzle { land: Moor, turbine_count: Int, days: List<Day> = [] }
 // There's a perch for each day.
 pub data Answer { turbines: Layout, perches: List<Hex> }
 
+pub spec fn Answer.has_perches_on_turbines(self) -> Bool {
+  every perch in @perches { @turbines[perch] }
+}
+
 const weekdays: List<Text> = ["Monday", "Tuesday", "Wednesday", "Thursday", "Friday", "Saturday"]
 
 pub fn day_name(day: Int) -> Text { weekdays[day] }

@@ -9,6 +9,7 @@ import ./rivals
 // A puzzle that has been set, with its answer.
 pub type Farm { pub readonly given: Puzzle, pub readonly answer: Answer }
   claim @given.has_only_solution(@answer)
+  claim deduction.never_sticks(@given, @answer)
 
 // Whether deduction finishes on all of the days, and gets stuck on any shorter run from the first.
 pub spec fn needs_every_day(given: Puzzle) -> Bool {

@@ -177,7 +177,7 @@ pub fn Sheet.totals(self, given: Puzzle, day: Int) -> List<Int> {
   require 0 <= day < given.days.size
 
   // A moor never counts as solved while a meter is short or over.
-  claim if @solves(given) {
+  claim if @solves(given) returns true {
     every cable in 0..given.land.cables.size { result[cable] == given.days[day].readings[cable] }
   }
 

@@ -1,0 +1,115 @@
+// What it means to know more. The setter deduces a puzzle in one order, and a player in any other,
+// so it takes these to prove that the player is never left without a hint.
+part of knowledge
+
+spec fn Knowledge.may_perch(self, day: Int, hex: Hex) -> Bool {
+  0 <= day < @perches.size and @perches[day].hexes.has(hex) and @possible[hex]
+}
+
+// Whether it has the puzzle's days, and keeps to its moor.
+pub spec fn Knowledge.is_about(self, given: Puzzle) -> Bool {
+  @perches.size == given.days.size and every hex: Hex {
+    if @possible[hex] { given.land.hexes.has(hex) }
+  }
+}
+
+// Whether all that's known there is known here too.
+pub spec fn Knowledge.refines(self, coarser: Knowledge) -> Bool {
+  (every hex: Hex {
+    if coarser.sure[hex] { @sure[hex] }
+  })
+    and (every hex: Hex {
+      if @possible[hex] { coarser.possible[hex] }
+    })
+    and @perches.size == coarser.perches.size
+    and every day in 0..@perches.size {
+      every hex: Hex {
+        if @may_perch(day, hex) { coarser.may_perch(day, hex) }
+      }
+    }
+}
+
+pub spec fn Knowledge.knows(self, fact: Fact) -> Bool {
+  hex = fact.spot.hex
+  match fact.spot.piece {
+    :turbine => if fact.is_there { @sure[hex] } else { not @possible[hex] }
+    :wyvern(day) if fact.is_there => @sure[hex] and every other: Hex {
+      if @may_perch(day, other) { other == hex }
+    }
+    :wyvern(day) => not @may_perch(day, hex)
+  }
+}
+
+pub spec fn Knowledge.decides(self, hexes: [Hex]) -> Bool {
+  every hex in hexes { @sure[hex] or not @possible[hex] }
+}
+
+// Whether each reading is in range, with the wyvern on some perch that's left.
+pub spec fn Knowledge.meets(self, clues: [Clue]) -> Bool {
+  every clue in clues {
+    any perch: Hex { @may_perch(clue.day, perch) and @can_meet_from(clue, perch) }
+  }
+}
+
+// Whether this is a way to fill the hexes that has the fact and could meet the clues.
+pub spec fn Knowledge.makes_room_for(self, fact: Fact, hexes: [Hex], clues: [Clue]) -> Bool {
+  @decides(hexes) and @knows(fact) and not @contradicts(fact) and @meets(clues)
+}
+
+pub spec fn Knowledge.has_room_for(self, fact: Fact, hexes: [Hex], clues: [Clue]) -> Bool {
+  any way: Knowledge { way.refines(self) and way.makes_room_for(fact, hexes, clues) }
+}
+
+// Whether each of the ways fills the hexes, and together they cover all that could meet the clues.
+pub spec fn Knowledge.splits_into(self, ways: [Knowledge], hexes: [Hex], clues: [Clue]) -> Bool {
+  (every way in ways { way.refines(self) and way.decides(hexes) }) and every finer: Knowledge {
+    if finer.refines(self) and finer.decides(hexes) and finer.meets(clues) {
+      any way in ways { finer.refines(way) }
+    }
+  }
+}
+
+proof fn knowing_less_meets_as_much(finer: Knowledge, coarser: Knowledge, clues: [Clue]) {
+  require finer.refines(coarser) and finer.meets(clues)
+  claim coarser.meets(clues)
+
+  prove every clue in clues {
+    every perch: Hex {
+      if finer.can_meet_from(clue, perch) { coarser.can_meet_from(clue, perch) }
+    }
+  } by {
+    knowing_less_widens_the_range(finer, coarser, clue, perch)
+  }
+}
+
+proof fn knowing_less_widens_the_range(
+  finer: Knowledge,
+  coarser: Knowledge,
+  clue: Clue,
+  perch: Hex,
+) {
+  require finer.refines(coarser) and finer.can_meet_from(clue, perch)
+  claim coarser.can_meet_from(clue, perch)
+
+  wind = clue.wind
+  prove every hex in clue.hexes {
+    output_between(coarser.sure, coarser.possible, perch, wind, hex)
+        <= output_between(finer.sure, finer.possible, perch, wind, hex)
+      and output_between(finer.possible, finer.sure, perch, wind, hex)
+        <= output_between(coarser.possible, coarser.sure, perch, wind, hex)
+  } by {
+    shelter_grows(finer.possible, coarser.possible, perch, wind, hex)
+    shelter_grows(coarser.sure, finer.sure, perch, wind, hex)
+  }
+
+  sum_le(
+    clue.hexes,
+    hex => output_between(coarser.sure, coarser.possible, perch, wind, hex),
+    hex => output_between(finer.sure, finer.possible, perch, wind, hex),
+  )
+  sum_le(
+    clue.hexes,
+    hex => output_between(finer.possible, finer.sure, perch, wind, hex),
+    hex => output_between(coarser.possible, coarser.sure, perch, wind, hex),
+  )
+}
