@@ -1,6 +1,6 @@
 // Solves a puzzle as a person would, a step at a time and with no guesses. No step looks at more
 // than two readings, and those are of one cable. The setter and the hints both use it.
-import ./knowledge { Clue, Fact, Knowledge, Spot, all_true }
+import ./knowledge { Clue, Fact, Knowledge, Piece, Spot, all_true }
 import ./moor { Hex }
 import ./puzzle { Answer, Puzzle }
 
@@ -144,9 +144,6 @@ fn by_any_cable(given: Puzzle, known: Knowledge, choices_of_days: [List<Int>]) -
   cables = given.land.cables
   order =
     List.filled_by(cables.size, at => at).sorted_by(at => known.undecided(cables[at].hexes).size)
-  prove every cable in 0..cables.size {
-    List.filled_by(cables.size, at => at)[cable] == cable and order.has(cable)
-  }
 
   for done, cable in order {
     invariant every tried in order[..done] {
@@ -261,17 +258,7 @@ fn is_refuted(fact: Fact, ways: [Knowledge], clues: [Clue]) -> Bool {
 
     if way.contradicts(fact) { continue }
     supposed = way.supposing(fact)
-    if supposed.can_meet(clues) {
-      prove every known: Knowledge {
-        every hexes: List<Hex> {
-          if known.is_open(fact.spot) and known.splits_into(ways, hexes, clues) {
-            supposed.refines(known) and supposed.makes_room_for(fact, hexes, clues)
-          }
-        }
-      }
-
-      return false
-    }
+    if supposed.can_meet(clues) { return false }
   }
 
   true
@@ -289,19 +276,19 @@ fn open_spots(known: Knowledge, hexes: [Hex], clues: [Clue]) -> Set<Spot> {
       spots.has(spot) == (known.is_open(spot) and bears_on(spot, hexes, clues[..done]))
     }
 
-    for spot in open_spots_for(known, hexes, clue) { spots.add(spot) }
+    nearby = hexes + hexes.flat_map(hex => moor.upwind(hex, clue.wind))
+    add_spots(edit spots, :turbine, known.undecided(nearby))
+    if known.has_found_perch(clue.day) { continue }
+    add_spots(edit spots, :wyvern(clue.day), known.possible_perches(clue.day))
   }
 
   spots
 }
 
-fn open_spots_for(known: Knowledge, hexes: [Hex], clue: Clue) -> List<Spot> {
+fn add_spots(edit spots: Set<Spot>, piece: Piece, hexes: [Hex]) {
   claim every spot: Spot {
-    result.has(spot) == (known.is_open(spot) and clue_bears_on(spot, hexes, clue))
+    spots.has(spot) == ((old spots).has(spot) or (spot.piece == piece and hexes.has(spot.hex)))
   }
 
-  nearby = hexes + hexes.flat_map(hex => moor.upwind(hex, clue.wind))
-  turbines = known.undecided(nearby).map(hex => Spot { piece: :turbine, hex })
-  if known.has_found_perch(clue.day) { return turbines }
-  turbines + known.possible_perches(clue.day).map(hex => Spot { piece: :wyvern(clue.day), hex })
+  for hex in hexes { spots.add(Spot { piece, hex }) }
 }

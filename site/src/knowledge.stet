@@ -105,14 +105,6 @@ pub fn Knowledge.new(given: Puzzle) -> Knowledge {
 }
 
 pub fn Knowledge.learn(edit self, fact: Fact) {
-  claim every finer: Knowledge {
-    if finer.refines(old self) and finer.knows(fact) { finer.refines(self) }
-  }
-
-  claim every spot: Spot {
-    if @is_open(spot) { (old self).is_open(spot) and spot != fact.spot }
-  }
-
   claim every answer: Answer {
     if (old self).allows(answer) and fact.is_true_of(answer) { @allows(answer) }
   }

@@ -102,11 +102,14 @@ proof fn knowing_less_widens_the_range(
     shelter_grows(coarser.sure, finer.sure, perch, wind, hex)
   }
 
+  // The least that the cable could carry only falls.
   sum_le(
     clue.hexes,
     hex => output_between(coarser.sure, coarser.possible, perch, wind, hex),
     hex => output_between(finer.sure, finer.possible, perch, wind, hex),
   )
+
+  // And the most only rises.
   sum_le(
     clue.hexes,
     hex => output_between(finer.possible, finer.sure, perch, wind, hex),

@@ -215,4 +215,9 @@ pub proof fn pencil_notes_count_for_nothing(a: Sheet, b: Sheet, given: Puzzle, d
   claim a.turbines(given) == b.turbines(given) and a.perch(given, day) == b.perch(given, day)
   claim a.totals(given, day) == b.totals(given, day)
   claim a.solves(given) == b.solves(given)
+
+  // These make the search short.
+  prove a.turbines(given) == b.turbines(given)
+  prove every any_day: Int { a.perch(given, any_day) == b.perch(given, any_day) }
+  prove a.answer(given) == b.answer(given)
 }
