@@ -1,4 +1,10 @@
-import ./book
+import random
+import ./book { Level }
+import ./helpers { hex_at }
+import ./hint_reader { beliefs, follow_words }
+import ./knowledge { Spot }
+import ./setter { Farm }
+import ./sheet { Mark }
 
 fn walkthrough(slug: Str) -> List<Text> {
   farm = book.find(slug)?.farm() else panic("it's in the book")
@@ -28,4 +34,58 @@ test "the hints explain a dip, and then what follows from it" {
 test "a hint names the perches that are left, when those are few" {
   expect walkthrough("croft-1")
     .any(said => said.ends_with("on Tuesday the wyvern was on A3, B3, D3 or E3."))
+}
+
+// Takes one hint. Its words have to be true, and to come to just what "Mark it for me" marks.
+fn take_hint(farm: Farm, edit marked: Sheet) {
+  hint = hints.find(farm, marked) else panic("the hints ran out")
+  told = follow_words(farm, beliefs(farm, marked), explain(farm.given, marked, hint))
+  hint.apply(edit marked)
+  expect beliefs(farm, marked) == told
+}
+
+// A player who goes their own way, and has this share of the right marks.
+fn partly_marked(farm: Farm, share: F64, seed: Int) -> Sheet {
+  var rng = random.new(seed), marked = Sheet()
+  for piece in [Piece.turbine] + List.filled_by(farm.given.days.size, day => Piece.wyvern(day)) {
+    for hex in farm.given.land.hexes {
+      spot = Spot { piece, hex }
+      is_there = Fact { spot, is_there: true }.is_true_of(farm.answer)
+      if rng.chance(share) {
+        marked.write(spot, if is_there { :here } else { :not_here })
+      }
+    }
+  }
+
+  marked
+}
+
+test "on every moor, each hint's words are true and say what it marks" {
+  set_time_limit(10m)
+  for id in Level.all[each(0..Level.all.size)].puzzles() {
+    farm = id.farm()
+    for share in [0.0, 0.2, 0.5, 0.9] {
+      var marked = partly_marked(farm, share, id.number)
+      while not marked.solves(farm.given) { take_hint(farm, edit marked) }
+    }
+  }
+}
+
+fn said_about(piece: Piece, name: Str, mark: Mark) -> Text {
+  farm = book.first_puzzle.farm()
+  var marked = Sheet()
+  marked.write(Spot { piece, hex: hex_at(name) }, mark)
+  words = explain(farm.given, marked, hints.find(farm, marked) else panic("there's no hint"))
+  expect words.nudge == "One of your marks is wrong."
+  words.conclusion
+}
+
+// Croft 1 has turbines on C3, C4, C5, D3 and D4. The wyvern is on D4, and then on D3.
+test "each kind of wrong mark is corrected the right way round" {
+  expect said_about(:turbine, "B2", :here) == "There's no turbine on B2."
+  expect said_about(:turbine, "C4", :not_here) == "C4 isn't empty."
+  expect said_about(:wyvern(1), "D4", :here) == "The wyvern wasn't on D4 on Tuesday."
+  expect said_about(:wyvern(0), "D4", :not_here) == "The wyvern can't be ruled out of D4 on Monday."
+  expect said_about(:wyvern(1), "D3", :not_here)
+    == "The wyvern can't be ruled out of D3 on Tuesday."
 }
