@@ -49,10 +49,7 @@ fn about_clue(given: Puzzle, known: Knowledge, cable: Int, day: Int) -> Text {
   var text = wording.about_reading(given, cable, day)
   is_wind_along = moor.upwind(hexes[1], wind).any(hex => hexes.has(hex))
   if is_wind_along and given.days[day].readings[cable] > 0 { text.add(" The wind blew along it.") }
-  if not known.possible_perches(day).any(hex => hexes.has(hex)) {
-    text.add(" The wyvern was elsewhere.")
-  }
-
+  if is_elsewhere(known, day, hexes) { text.add(" The wyvern was elsewhere.") }
   text
 }
 
@@ -80,7 +77,12 @@ fn opening(given: Puzzle, known: Knowledge, after: Knowledge, reason: Reason) ->
   if days.all(day => given.days[day].readings[cable] == 0) { return "So" }
   hexes = given.land.cables[cable].hexes
   for day in days {
-    is_dip = days.any(other => given.days[day].readings[cable] < given.days[other].readings[cable])
+    // If the wyvern was on the cable on the better day too, the dip would be shelter after all.
+    is_dip = days.any(other => {
+      given.days[day].readings[cable] < given.days[other].readings[cable]
+        and is_elsewhere(after, other, hexes)
+    })
+
     if is_dip and is_confined(after, day, hexes) and not is_confined(known, day, hexes) {
       return "Shelter alone can't explain the dip. So"
     }
@@ -91,6 +93,10 @@ fn opening(given: Puzzle, known: Knowledge, after: Knowledge, reason: Reason) ->
 
 fn is_confined(known: Knowledge, day: Int, hexes: [Hex]) -> Bool {
   known.possible_perches(day).all(hex => hexes.has(hex))
+}
+
+fn is_elsewhere(known: Knowledge, day: Int, hexes: [Hex]) -> Bool {
+  not known.possible_perches(day).any(hex => hexes.has(hex))
 }
 
 // Says where the wyvern was or where it wasn't, whichever is shorter. It goes without saying that

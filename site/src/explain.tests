@@ -1,6 +1,6 @@
 import random
 import ./book { Level }
-import ./helpers { hex_at }
+import ./helpers { hex_at, hexes_at }
 import ./hint_reader { beliefs, follow_words }
 import ./knowledge { Spot }
 import ./setter { Farm }
@@ -88,4 +88,19 @@ test "each kind of wrong mark is corrected the right way round" {
   expect said_about(:wyvern(0), "D4", :not_here) == "The wyvern can't be ruled out of D4 on Monday."
   expect said_about(:wyvern(1), "D3", :not_here)
     == "The wyvern can't be ruled out of D3 on Tuesday."
+}
+
+// Cable 4 has B4, D4 and E4. The wyvern is on it both days, so the fall from 8 to 7 is all shelter.
+test "a dip isn't put down to the wyvern if it was on the cable both days" {
+  farm = book.find("croft-6")?.farm() else panic("it's in the book")
+  var marked = Sheet()
+  marked.fill_blanks(:turbine, hexes_at("B3 B4 E3 E4"), :here)
+  marked.fill_blanks(:turbine, hexes_at("A1 A2 A3 B1 B2 C1 C2 C3 C4 C5 D2 D5 E5"), :not_here)
+  marked.fill_blanks(:wyvern(0), hexes_at("E4"), :here)
+  marked.fill_blanks(:wyvern(1), hexes_at("D4 E4"), :not_here)
+  words = explain(farm.given, marked, hints.find(farm, marked) else panic("there's no hint"))
+  expect words.nudge.contains("cable 4 read 8") and words.nudge.contains("cable 4 read 7")
+  expect words.conclusion
+    == "For that to add up, wakes and all, there's a turbine on D4, and there's no turbine on D3, "
+      + "and on Tuesday the wyvern was on B4."
 }
