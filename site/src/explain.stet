@@ -104,7 +104,10 @@ fn is_elsewhere(known: Knowledge, day: Int, hexes: [Hex]) -> Bool {
 fn about_wyvern(given: Puzzle, after: Knowledge, step: Step, day: Int) -> Text? {
   left = after.possible_perches(day)
   ruled_out = hexes_in(step, :wyvern(day), false).filter(hex => after.possible[hex])
-  if left.size == 1 { return "was on {names(left, "or")}" }
+  if after.has_found_perch(day) { return "was on {names(left, "or")}" }
+
+  // The step only rules out the other hexes, and leaves the wyvern to be placed.
+  if left.size == 1 { return "can only have been on {names(left, "or")}" }
   if ruled_out.is_empty() { return none }
   if ruled_out.size < left.size { return "wasn't on {names(ruled_out, "or")}" }
   if given.land.cables.first_where(cable => cable.hexes == left) is some(cable) {

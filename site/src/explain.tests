@@ -104,3 +104,19 @@ test "a dip isn't put down to the wyvern if it was on the cable both days" {
     == "For that to add up, wakes and all, there's a turbine on D4, and there's no turbine on D3, "
       + "and on Tuesday the wyvern was on B4."
 }
+
+// This step rules out D2, which leaves A2. It takes another step to put the wyvern there.
+test "a hint only says where the wyvern was if it would mark it there" {
+  farm = book.find("glen-15")?.farm() else panic("it's in the book")
+  var marked = Sheet()
+  marked.fill_blanks(:turbine, hexes_at("C5 E4"), :here)
+  marked.fill_blanks(:turbine, hexes_at("B1 B2 B3 B4 C2 D5 E5"), :not_here)
+  marked.fill_blanks(:wyvern(0), hexes_at("A2 D2"), :not_here)
+  marked.fill_blanks(:wyvern(1), hexes_at("A2 C5 D4 E3"), :not_here)
+  marked.fill_blanks(:wyvern(2), hexes_at("A1 A3 C1 C3 C4 C5 D3 D4 E3 E4"), :not_here)
+  words = explain(farm.given, marked, hints.find(farm, marked) else panic("there's no hint"))
+  expect words.conclusion.ends_with(
+    "on Tuesday the wyvern was on E4, and on Wednesday the wyvern can only have been on A2."
+  )
+  take_hint(farm, edit marked)
+}

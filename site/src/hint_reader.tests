@@ -156,6 +156,8 @@ fn Beliefs.act_on(edit self, clause: Str) {
     edit left = @perches[day_called(weekday)]
     if place.strip_prefix("was somewhere on cable ") is some(cable) {
       left.retain(name => name.contains(cable))
+    } else if place.strip_prefix("can only have been on ") is some(only) {
+      left.retain(name => name == only)
     } else if place.strip_prefix("wasn't on ") is some(list) {
       left.retain(name => not names(list, "or").has(name))
     } else {
