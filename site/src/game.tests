@@ -1,4 +1,4 @@
-import test_tabs { css, wait }
+import test_tabs { BrowserTab, css, wait }
 import ./page_helpers { hex, mark, open_puzzle }
 
 with test_tabs
@@ -47,4 +47,35 @@ test "play goes on if what's saved is damaged, or if nothing can be saved" {
   tab.set_storage_full(true)
   mark(tab, "Turbine", "C4 C5")
   expect tab.is_visible("3 of 5 turbines marked")
+}
+
+// C3 is hex 16, and C4 is hex 17.
+const c3_turbine = `[{"piece":"turbine","hex":16},"here"]`
+const c4_turbine = `[{"piece":"turbine","hex":17},"here"]`
+const c3_perch = `[{"piece":{"wyvern":0},"hex":16},"here"]`
+const c4_perch = `[{"piece":{"wyvern":0},"hex":17},"here"]`
+
+fn open_with_saved(marks: [Str]) -> BrowserTab {
+  tab = open_puzzle()
+  tab.store(:local, "sheet-croft-1", "\{\"marks\":[{marks.join(",")}]\}")
+  tab.reload()
+  wait(50ms)
+  tab
+}
+
+test "marks that were saved on an earlier visit are read back" {
+  tab = open_with_saved([c3_turbine, c4_turbine, c3_perch])
+  expect tab.is_visible("2 of 5 turbines marked")
+  expect tab.texts(css("[role=tab] small")) == ["wyvern on C3", "no perch yet"]
+}
+
+test "saved marks with two perches in a day, or one on bare ground, aren't used" {
+  tab = if each(true, false) {
+    open_with_saved([c3_turbine, c4_turbine, c3_perch, c4_perch])
+  } else {
+    open_with_saved([c4_turbine, c3_perch])
+  }
+
+  expect tab.is_visible("0 of 5 turbines marked")
+  expect tab.texts(css("[role=tab] small")) == ["no perch yet", "no perch yet"]
 }

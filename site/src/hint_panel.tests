@@ -38,3 +38,29 @@ test "a hint goes away when the marks that it was for change" {
   mark(tab, "Turbine", "A1")
   expect tab.count(css(".hint")) == 0
 }
+
+test "the hints alone solve a moor of four days, and show the cable and the day that they speak of" {
+  set_time_limit(5m)
+  tab = open_puzzle("/?moor=summit-1")
+  for _ in 0..100 {
+    if tab.is_visible("The mist has lifted!") { break }
+    tab.press("h")
+    nudge = tab.texts(css(".hint p"))[0]
+    if nudge.starts_with("On ") {
+      (cable, day) =
+        (tab.texts(css(".meter.chosen .tag")), tab.texts(css("[aria-selected=true] b")))
+      reading = tab.texts(css(".meter.chosen .reading"))
+      expect nudge.contains("On {day[0]} cable {cable[0]} read {reading[0]},")
+    }
+
+    tab.press("h")
+    expect tab.count(css(".hinted")) > 0
+    tab.press("h")
+    expect tab.count(css(".hint")) == 0
+  }
+
+  expect tab.has_text(
+    css(".finish"),
+    "B2 on Monday, A3 on Tuesday, D4 on Wednesday and C2 on Thursday",
+  )
+}
