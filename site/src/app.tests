@@ -40,6 +40,18 @@ test "a newcomer is told the rules, and the help's pictures follow them" {
   expect tab.count(css("dialog")) == 0
 }
 
+test "the player is told how many turbines each level has" {
+  tab = open_puzzle("/?moor=glen-1")
+  expect tab.is_visible("Find 7 turbines, and each day's perch")
+  tab.click(css(".chooser"))
+  expect tab.texts(css(".shelf h3")) == [
+    "Croft 19 hexes, 5 turbines, 2 days",
+    "Glen 19 hexes, 7 turbines, 3 days",
+    "Fell 37 hexes, 11 turbines, 3 days",
+    "Summit 37 hexes, 14 turbines, 4 days",
+  ]
+}
+
 test "the help can be opened while a moor is being set, and stays open" {
   tab = open_tab("/")
   expect tab.is_visible("Reading the meters…")

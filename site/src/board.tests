@@ -103,6 +103,14 @@ test "a meter is colored by whether the marks meet it or overshoot it" with test
   expect tab.texts(css(".meter.over .tag")) == ["2"]
 }
 
+test "the count of turbines warns of one too many, and not before" with test_tabs {
+  tab = open_puzzle()
+  mark(tab, "Turbine", "A1 A2 A3 B1 B2")
+  expect tab.count(css(".danger")) == 0
+  mark(tab, "Turbine", "B3")
+  expect tab.texts(css(".danger")) == ["6 of 5 turbines marked"]
+}
+
 test "a cable is drawn over its own hexes, and ends at its meter" with test_tabs {
   tab = open_puzzle()
   tab.click("Monday, cable C: 0 of 12")
