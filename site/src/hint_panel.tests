@@ -39,7 +39,7 @@ test "a hint goes away when the marks that it was for change" {
   expect tab.count(css(".hint")) == 0
 }
 
-test "the hints alone solve a moor of four days, and show the cable and the day that they speak of" {
+test "the hints alone solve a moor of four days, and show the reading that they speak of" {
   set_time_limit(5m)
   tab = open_puzzle("/?moor=summit-1")
   for _ in 0..100 {
