@@ -219,5 +219,4 @@ pub proof fn pencil_notes_count_for_nothing(a: Sheet, b: Sheet, given: Puzzle, d
   // These make the search short.
   prove a.turbines(given) == b.turbines(given)
   prove every any_day: Int { a.perch(given, any_day) == b.perch(given, any_day) }
-  prove a.answer(given) == b.answer(given)
 }
