@@ -37,26 +37,69 @@ The brief left these open, so they're decided here.
 
 ## What's proved
 
-These hold for every call that returns.
+These hold for every call that returns. No proof says that a call ends or can't panic, and none
+covers the page's state or what it draws. A *solution* is whatever `Puzzle.is_solved_by` accepts:
+the right number of turbines, a perch on one of them each day, and every reading met. That
+definition is tested by examples.
 
-- A turbine's output follows the first rule, and is from 0 to 4. With the wyvern on a turbine, every
-  hex makes what it would if that turbine weren't there. Which hexes are upwind is only tested.
-- In any solution, exactly one turbine is stopped on each day.
+**Power**
+
+- A turbine's output follows the first rule. With the wyvern on a turbine, every hex makes what it
+  would if that turbine weren't there.
+- A turbine is sheltered only from one or two steps into the wind. Which way each wind's step goes,
+  and which hexes a cable crosses, are only tested.
+- In any solution, on each day, the wyvern's turbine makes 0 and every other makes 2 to 4. So a
+  cable reads 0 just when nothing on it turns.
+- The sums found for a reading are all the ways to make it from 2s, 3s and 4s, with no more terms
+  than they're allowed. Asking for the right reading and writing the sums out are only tested.
+
+**The setter**
+
 - No step of deduction rules out a solution, so a puzzle from the setter has no answer but its own.
   That its own answer fits the readings is checked on every call.
-- Whatever a hint concludes is true of the answer, and a mark that it calls wrong is wrong. Putting
-  a hint into words, and onto the moor, is only tested.
-- The player's marks never have two perches on one day, or a perch with no turbine under it.
+- A puzzle has the number of turbines and days that was asked for, and a new wind each day.
+  Deduction finishes on all of its days, and gets stuck on any shorter run of them from Monday.
+- Of the winds and rivals that it's given, the choice of wind leaves the fewest rivals standing.
+  Listing the rivals, judging which still stand, and giving it every unused wind are only tested.
+
+**The marks**
+
+- They never have two perches on one day, or a perch with no turbine under it. Saved marks are
+  checked for that as they're loaded.
+- A moor is solved just when the turbines and perches that are firmly marked on it are the answer's,
+  and then the marks meet every reading.
+- Pencil notes change no total, and don't affect whether a moor is solved. Making or rubbing out a
+  note disturbs no firm mark, unless it's written over one.
+- Filling a cable with notes or empty hexes changes only its blanks.
+
+**Hints**
+
+- There's a hint for any marks that don't solve the moor, in whatever order they were made.
+- If a firm mark on the moor is wrong, the hint points one out. A mark that it blames is one that
+  the player made, and is wrong.
+- Any other hint concludes at least one thing. All that it concludes is true of the answer, and is
+  about spots that have no firm mark yet.
+- "Rub it out" clears the mark that was blamed, and "Mark it for me" makes every mark that the hint
+  concluded, with a turbine under any perch. Neither adds a wrong mark, and no other mark changes
+  unless it was wrong. That's for the marks that the hint was found for. Dropping a hint when the
+  marks change is only tested, as is putting it into words and onto the moor.
 
 ## What's only tested
 
 - The setter finishes for all 96 moors. They all differ, and a fingerprint stops them from changing
   under people's saved marks.
-- It picks the most telling wind, and deduction can't finish on fewer of its days.
+- On all 96, the readings match a plain model of the rules, no unused wind would have told more
+  rivals apart, and the wyvern has a new perch each day.
+- The hexes that shelter one are those that are drawn upwind of it.
 - On small moors, a search of every layout finds the same single answer as deduction.
 - Following the hints leads to the solution, even from a muddle of wrong marks.
-- All that the page does: its readings, outputs and totals, knowing when a moor is solved, Undo,
-  saving, two tabs at once, links, the keyboard, and fitting a phone.
+- A hint's words. All 96 moors are played by their hints, from four sets of marks each. Every
+  sentence is read back and held to the answer, and acting on the words has to leave the same
+  turbines, empty hexes and possible perches as "Mark it for me". Each kind of correction has an
+  example. That a nudge is enough for a person to find the step isn't checked.
+- All that the page does: the readings, outputs and totals on each of four days, showing that a moor
+  is solved, saving, two tabs at once, links, the keyboard before and after a dialog, and fitting a
+  phone. The tools, Undo and Redo are also played at random against a plain model.
 
 ## The code
 
@@ -66,6 +109,7 @@ It's all in site/src.
 |-|-|
 | The rules | moor, power, puzzle |
 | Solving and setting | knowledge, deduction, rivals, setter, book |
+| Lemmas about solving | knowledge_lemmas, knowledge_order, deduction_order |
 | Marks and hints | sheet, tools, hints, explain, wording, sums |
 | State | game, progress, commands |
 | The drawing | board, geometry, meters, pieces, weather, art |
