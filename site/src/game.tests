@@ -31,6 +31,13 @@ test "marks outlast a reload" {
   expect tab.name_of(hex("B2")) == "B2, maybe wyvern"
 }
 
+// A test can't kill the browser, so this looks at where the marks are kept.
+test "marks are kept where a browser's crash can't take them" {
+  tab = open_puzzle()
+  mark(tab, "Turbine", "C3")
+  expect tab.stored_keys(:unsent) == ["sheet-croft-1"]
+}
+
 test "two tabs share their marks, and neither undoes the other's" {
   (first, second) = (open_puzzle(), open_puzzle())
   mark(first, "Turbine", "C3")
