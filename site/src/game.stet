@@ -10,7 +10,14 @@ import ./sheet { Mark, Sheet }
 import ./tools { Tool }
 
 pub helper game(id: PuzzleId, farm: Farm) {
-  live saved = storage.slot("sheet-{id.slug()}", Sheet(), on.outside_change: forget_history())
+  // The area :unsent outlasts a crash of the browser. Marks that an earlier version of the page
+  // left in :local stand in until the first change.
+  live key = "sheet-{id.slug()}"
+  live inherited = storage.slot(@key, Sheet())
+
+  live saved =
+    storage.slot(@key, @inherited.value, area: :unsent, on.outside_change: forget_history())
+
   var history = undo.History<Sheet>.new()
 
   pub live given = farm.given

@@ -1,4 +1,4 @@
-import test_tabs { BrowserTab, css, wait }
+import test_tabs { BrowserTab, TabStorageArea, css, wait }
 import ./page_helpers { hex, mark, open_puzzle }
 
 with test_tabs
@@ -47,9 +47,12 @@ test "two tabs share their marks, and neither undoes the other's" {
   expect first.is_disabled("Undo") and first.count(css(".hint")) == 0
 }
 
+// Earlier versions of the page kept the marks in :local.
+fn either_area() -> TabStorageArea { each(TabStorageArea.unsent, TabStorageArea.local) }
+
 test "play goes on if what's saved is damaged, or if nothing can be saved" {
   tab = open_puzzle()
-  tab.store(:local, "sheet-croft-1", "scorched")
+  tab.store(either_area(), "sheet-croft-1", "scorched")
   mark(tab, "Turbine", "C3")
   tab.set_storage_full(true)
   mark(tab, "Turbine", "C4 C5")
@@ -64,7 +67,7 @@ const c4_perch = `[{"piece":{"wyvern":0},"hex":17},"here"]`
 
 fn open_with_saved(marks: [Str]) -> BrowserTab {
   tab = open_puzzle()
-  tab.store(:local, "sheet-croft-1", "\{\"marks\":[{marks.join(",")}]\}")
+  tab.store(either_area(), "sheet-croft-1", "\{\"marks\":[{marks.join(",")}]\}")
   tab.reload()
   wait(50ms)
   tab
@@ -74,6 +77,19 @@ test "marks that were saved on an earlier visit are read back" {
   tab = open_with_saved([c3_turbine, c4_turbine, c3_perch])
   expect tab.is_visible("2 of 5 turbines marked")
   expect tab.texts(css("[role=tab] small")) == ["wyvern on C3", "no perch yet"]
+}
+
+test "marks from an earlier visit can be added to, and stay gone after starting over" {
+  tab = open_with_saved([c3_turbine])
+  mark(tab, "Turbine", "C4")
+  tab.reload()
+  wait(50ms)
+  expect tab.is_visible("2 of 5 turbines marked")
+
+  tab.click("Start over")
+  tab.reload()
+  wait(50ms)
+  expect tab.is_visible("0 of 5 turbines marked")
 }
 
 test "saved marks with two perches in a day, or one on bare ground, aren't used" {
