@@ -102,3 +102,17 @@ test "saved marks with two perches in a day, or one on bare ground, aren't used"
   expect tab.is_visible("0 of 5 turbines marked")
   expect tab.texts(css("[role=tab] small")) == ["no perch yet", "no perch yet"]
 }
+
+// Saves a turbine on C3 as another tab would, before this one can hear of it.
+fn save_behind_its_back(tab: BrowserTab) {
+  tab.store(:unsent, "sheet-croft-1", "\{\"marks\":[{c3_turbine}]\}", is_heard: false)
+}
+
+test "a click doesn't wipe out a mark that another tab has just made" {
+  tab = open_puzzle()
+  save_behind_its_back(tab)
+  mark(tab, "Turbine", "C4")
+  tab.reload()
+  wait(50ms)
+  expect tab.name_of(hex("C3")).starts_with("C3, turbine")
+}
