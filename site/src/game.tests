@@ -116,3 +116,35 @@ test "a click doesn't wipe out a mark that another tab has just made" {
   wait(50ms)
   expect tab.name_of(hex("C3")).starts_with("C3, turbine")
 }
+
+test "no control changes marks that the player has yet to see" {
+  tab = open_puzzle()
+  mark(tab, "Turbine", "D3 D4")
+  tab.click("Undo")
+  control = each(
+    hex("C3"),
+    hex("A1"),
+    "Undo",
+    "Redo",
+    "Start over",
+    "Mark the rest empty",
+    "Pencil the wyvern along it",
+    "Mark it for me",
+  )
+  tab.click("Monday, cable C: 0 of 12")
+  if control == "Mark it for me" {
+    tab.click("Hint")
+    tab.click("Tell me more")
+  }
+
+  save_behind_its_back(tab)
+  theirs = tab.stored(:unsent, "sheet-croft-1")
+  tab.click(control)
+  expect tab.stored(:unsent, "sheet-croft-1") == theirs
+
+  // The page catches up, and forgets all that was about the marks that it had.
+  expect tab.texts(css(".ground:not(.misty)")) == ["C3"]
+  expect tab.is_disabled("Undo") and tab.is_disabled("Redo") and tab.count(css(".hint")) == 0
+  mark(tab, "Turbine", "C4")
+  expect tab.texts(css(".ground:not(.misty)")) == ["C3", "C4"]
+}
