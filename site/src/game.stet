@@ -101,8 +101,16 @@ pub helper game(id: PuzzleId, farm: Farm) {
     save(changed)
   }
 
+  // If another tab has saved marks that aren't shown here yet, those win, and the move is dropped.
   fn save(changed: Sheet) {
-    @saved.set(changed)
+    shown = copy @sheet
+    was_current = @saved.change(newest => {
+      if newest != shown { return false }
+      newest = copy changed
+      true
+    })
+
+    if not was_current { return forget_history() }
     drop_hint()
     if changed.solves(@given) {
       @cable = none
