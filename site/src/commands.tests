@@ -80,3 +80,15 @@ test "the keys undo and redo" {
   tab.press("ctrl+shift+z")
   expect tab.name_of(hex("C3")) == "C3, turbine, makes 4"
 }
+
+fn hold(tab: BrowserTab, key: Str, repeats: Int) {
+  tab.key_down(key)
+  for _ in 0..repeats { tab.key_repeat(key) }
+  tab.key_up(key)
+}
+
+test "holding h down for two seconds only gives a nudge" {
+  tab = open_puzzle()
+  hold(tab, "h", 60)
+  expect tab.count(css(".finish")) == 0 and tab.is_visible("Tell me more")
+}
