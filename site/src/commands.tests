@@ -1,5 +1,5 @@
-import test_tabs { BrowserTab, css, wait }
-import ./page_helpers { choose, hex, open_puzzle, solve }
+import test_tabs { BrowserTab, css, open_blank_tab, wait }
+import ./page_helpers { choose, hex, mark, open_puzzle, solve }
 
 with test_tabs
 
@@ -91,4 +91,37 @@ test "holding h down for two seconds only gives a nudge" {
   tab = open_puzzle()
   hold(tab, "h", 60)
   expect tab.count(css(".finish")) == 0 and tab.is_visible("Tell me more")
+}
+
+test "a key that's held down does just what one press does" {
+  single_keys = all.map(command => command.keys).filter(keys => not keys.has('+'))
+  for key in single_keys + ["enter", "space"] {
+    (pressed, held) =
+      (open_blank_tab(browser: "pressed {key}"), open_blank_tab(browser: "held {key}"))
+    for tab in [pressed, held] {
+      tab.visit("/")
+      wait(50ms)
+      tab.focus(hex("C3"))
+    }
+
+    pressed.press(key)
+    hold(held, key, 1)
+    expect held.screen() == pressed.screen()
+    pressed.close()
+    held.close()
+  }
+}
+
+test "the arrows, Undo and Redo do repeat" {
+  tab = open_puzzle()
+  mark(tab, "Turbine", "C3 B2 A1")
+  hold(tab, "down", 2)
+  expect tab.is_focused(hex("D4"))
+
+  tab.key_down("ctrl")
+  hold(tab, "z", 2)
+  expect tab.is_visible("0 of 5 turbines marked")
+  tab.key_down("shift")
+  hold(tab, "z", 1)
+  expect tab.is_visible("2 of 5 turbines marked")
 }
