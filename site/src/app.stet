@@ -90,7 +90,8 @@ view PlayArea(id: PuzzleId, farm: Farm, children: view()) {
 
   <div
     on.keydown={
-      if @listener.press(event, commands.all) is some(shortcut) { commands.run(@play, shortcut) }
+      shortcut = @listener.press(event, commands.all) else return
+      if shortcut.repeats() or not event.repeat { commands.run(@play, shortcut) }
     }
   >
     children()

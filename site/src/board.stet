@@ -77,8 +77,8 @@ view Ground(play: game, hex: Hex, has_cursor: Bool, on.focus) {
     aria-label={@description}
     on.click={play.use_tool(hex)}
     on.contextmenu.prevent={play.rule_out(hex)}
-    on.keydown.enter={play.use_tool(hex)}
-    on.keydown.space.prevent={play.use_tool(hex)}
+    on.keydown.enter={if not event.repeat { play.use_tool(hex) }}
+    on.keydown.space.prevent={if not event.repeat { play.use_tool(hex) }}
   >
     // The shades only make a patchwork, and say nothing about the puzzle.
     <polygon class="shade-{(hex * hex + hex / 3) % 4}" points={geometry.hex_outline}/>

@@ -17,6 +17,9 @@ pub const all: List<Command<Shortcut>> = Tool.all.map(tool => Command {
     Command { id: Shortcut.redo, label: "Redo", keys: "mod+shift+z" },
   ]
 
+// Whether it goes on acting while its key is held down.
+pub fn Shortcut.repeats(self) -> Bool { self is :undo | :redo }
+
 pub fn run(play: game, shortcut: Shortcut) {
   match shortcut {
     :pick_up(tool) => play.pick_up(tool)
