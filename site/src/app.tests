@@ -63,6 +63,12 @@ test "the help can be opened while a moor is being set, and stays open" {
   expect tab.is_visible("north-east wind")
 }
 
+test "the focus goes back to the list's button after a moor is chosen" {
+  tab = open_puzzle()
+  choose(tab, "Croft 2")
+  expect tab.is_focused("Croft 2")
+}
+
 test "the largest moor fits a phone" {
   set_time_limit(120s)
   tab = open_puzzle("/?moor=summit-1")
