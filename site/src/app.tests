@@ -69,6 +69,27 @@ test "the focus goes back to the list's button after a moor is chosen" {
   expect tab.is_focused("Croft 2")
 }
 
+test "the masthead keeps the focus, however a moor comes to be loaded" {
+  tab = open_tab("/")
+  button = each(css(".chooser"), "How to play")
+  match each("on opening", "on going back", "behind a dialog") {
+    "on opening" => tab.focus(button)
+    "on going back" => {
+      choose(tab, "Croft 2")
+      tab.focus(button)
+      tab.back()
+    }
+    else => {
+      tab.click(button)
+      wait(50ms)
+      tab.press("escape")
+    }
+  }
+
+  wait(50ms)
+  expect tab.count(css(".ground")) == 19 and tab.is_focused(button)
+}
+
 test "the largest moor fits a phone" {
   set_time_limit(120s)
   tab = open_puzzle("/?moor=summit-1")
