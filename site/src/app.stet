@@ -2,7 +2,6 @@ import icons { Icon }
 import router
 import site
 import worker
-import widgets/shortcuts
 import widgets/tooltips
 import ./commands
 import ./progress
@@ -39,9 +38,10 @@ view Page() {
 
   id = @linked else progress.latest
 
-  <Survey key={id.slug()} id={id}>
+  <div on.keydown={commands.hear(event)}>
     <Masthead id={id} on.choose={@is_choosing = true} on.help={@is_reading_help = true}/>
-  </Survey>
+    <Survey key={id.slug()} id={id}/>
+  </div>
   if @is_reading_help { <Help on.close={@is_reading_help = false}/> }
   if @is_choosing { <Shelf current={id} on.close={@is_choosing = false}/> }
   <tooltips.Tooltips/>
@@ -60,7 +60,7 @@ view Masthead(id: PuzzleId, on.choose, on.help) {
 }
 
 // The hardest puzzles take a few seconds to set, so that's done off the page's thread.
-view Survey(id: PuzzleId, children: view()) {
+view Survey(id: PuzzleId) {
   var farm: Farm? = none
 
   task set_farm {
@@ -69,18 +69,14 @@ view Survey(id: PuzzleId, children: view()) {
   }
 
   if @farm is some(farm) {
-    <PlayArea id={id} farm={farm}>children()</PlayArea>
+    <PlayArea id={id} farm={farm}/>
   } else {
-    children()
     <p class="waiting" role="status"><span class="spinner"></span>"Reading the meters…"</p>
   }
 }
 
-// The masthead goes inside, so that the shortcuts are heard while one of its buttons has the focus,
-// as it does after a dialog.
-view PlayArea(id: PuzzleId, farm: Farm, children: view()) {
+view PlayArea(id: PuzzleId, farm: Farm) {
   live play = game(id, farm)
-  var listener = shortcuts.Listener()
 
   task tick_off {
     run while @play.is_solved
@@ -88,31 +84,24 @@ view PlayArea(id: PuzzleId, farm: Farm, children: view()) {
     progress.note_solved(id)
   }
 
-  <div
-    on.keydown={
-      shortcut = @listener.press(event, commands.all) else return
-      if shortcut.repeats() or not event.repeat { commands.run(@play, shortcut) }
-    }
-  >
-    children()
-    <main>
-      <section class="moor"><DayTabs play={@play}><Board play={@play}/></DayTabs></section>
-      <aside>
-        if id == book.first_puzzle or progress.solved.is_empty() {
-          <Primer turbine_count={farm.given.turbine_count}/>
-        }
-        if @play.is_solved {
-          <Finish play={@play}>
-            if id.next() is some(next) {
-              <a class="button primary" href="?moor={next.slug()}">"On to {next.title()}"</a>
-            }
-          </Finish>
-        } else {
-          <Toolbox play={@play}/>
-        }
-        if @play.hint is some(hint) { <HintPanel play={@play} hint={hint}/> }
-        <Logbook play={@play}/>
-      </aside>
-    </main>
-  </div>
+  <commands.Shortcuts play={@play}/>
+  <main>
+    <section class="moor"><DayTabs play={@play}><Board play={@play}/></DayTabs></section>
+    <aside>
+      if id == book.first_puzzle or progress.solved.is_empty() {
+        <Primer turbine_count={farm.given.turbine_count}/>
+      }
+      if @play.is_solved {
+        <Finish play={@play}>
+          if id.next() is some(next) {
+            <a class="button primary" href="?moor={next.slug()}">"On to {next.title()}"</a>
+          }
+        </Finish>
+      } else {
+        <Toolbox play={@play}/>
+      }
+      if @play.hint is some(hint) { <HintPanel play={@play} hint={hint}/> }
+      <Logbook play={@play}/>
+    </aside>
+  </main>
 }

@@ -18,9 +18,31 @@ pub const all: List<Command<Shortcut>> = Tool.all.map(tool => Command {
   ]
 
 // Whether it goes on acting while its key is held down.
-pub fn Shortcut.repeats(self) -> Bool { self is :undo | :redo }
+fn Shortcut.repeats(self) -> Bool { self is :undo | :redo }
 
-pub fn run(play: game, shortcut: Shortcut) {
+var listener = shortcuts.Listener()
+
+// The keys are heard by the whole page, which outlasts any one game, so a shortcut is handed over
+// here.
+var pending: Shortcut? = none
+
+pub fn hear(event: KeyEvent) {
+  shortcut = @listener.press(event, all) else return
+  if shortcut.repeats() or not event.repeat { @pending = shortcut }
+}
+
+// Runs the shortcuts on this game, apart from any that was pressed before it began.
+pub view Shortcuts(play: game) {
+  task obey {
+    loop {
+      @pending = none
+      await until @pending is not none
+      if @pending is some(shortcut) { run(play, shortcut) }
+    }
+  }
+}
+
+fn run(play: game, shortcut: Shortcut) {
   match shortcut {
     :pick_up(tool) => play.pick_up(tool)
     :next_day => play.show_day((play.day + 1) % play.given.days.size)

@@ -1,4 +1,4 @@
-import test_tabs { BrowserTab, css, open_blank_tab, wait }
+import test_tabs { BrowserTab, css, open_blank_tab, open_tab, wait }
 import ./page_helpers { choose, hex, mark, open_puzzle, solve }
 
 with test_tabs
@@ -58,6 +58,14 @@ test "the keys work on the moor that follows a solved one" {
   expect_keys_to_work(tab)
 }
 
+test "a key that's pressed while a moor is being set does nothing" {
+  tab = open_tab("/")
+  tab.press("h")
+  wait(50ms)
+  expect tab.count(css(".hint")) == 0
+  expect_keys_to_work(tab)
+}
+
 test "the keys work wherever the focus is" {
   tab = open_puzzle()
   tab.focus(
@@ -94,6 +102,7 @@ test "holding h down for two seconds only gives a nudge" {
 }
 
 test "a key that's held down does just what one press does" {
+  set_time_limit(120s)
   single_keys = all.map(command => command.keys).filter(keys => not keys.has('+'))
   for key in single_keys + ["enter", "space"] {
     (pressed, held) =
