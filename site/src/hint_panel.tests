@@ -39,6 +39,24 @@ test "a hint goes away when the marks that it was for change" {
   expect tab.count(css(".hint")) == 0
 }
 
+test "a hint's conclusion is shown on its own cable, after the player has looked at another" {
+  tab = open_puzzle()
+  tab.click("Hint")
+  tab.click("Monday, cable 3: 0 of 8")
+  tab.click("Tell me more")
+  expect tab.has_text(css(".hint"), "On Tuesday cable C read 9")
+  expect tab.texts(css(".meter.chosen .tag")) == ["C"]
+}
+
+test "the player can look into a reading while they hunt for a wrong mark" {
+  tab = open_puzzle()
+  mark(tab, "Turbine", "A1")
+  tab.click("Hint")
+  tab.click("Monday, cable A: 4 of 0")
+  expect tab.texts(css(".close-look"))
+    == ["On Monday cable A read 0, so nothing on it was turning. Your turbines make 4."]
+}
+
 test "the hints alone solve a moor of four days, and show the reading that they speak of" {
   set_time_limit(5m)
   tab = open_puzzle("/?moor=summit-1")
