@@ -1,4 +1,4 @@
-import test_tabs { css }
+import test_tabs { BrowserTab, css }
 import ./page_helpers { hex, mark, open_puzzle }
 
 with test_tabs
@@ -55,6 +55,32 @@ test "the player can look into a reading while they hunt for a wrong mark" {
   tab.click("Monday, cable A: 4 of 0")
   expect tab.texts(css(".close-look"))
     == ["On Monday cable A read 0, so nothing on it was turning. Your turbines make 4."]
+}
+
+// How many times the page spells out the reading that's chosen on the moor.
+fn times_spelled_out(tab: BrowserTab, within: Str) -> Int {
+  (cable, day) = (tab.texts(css(".meter.chosen .tag")), tab.texts(css("[aria-selected=true] b")))
+  tab.count(css(within), showing: "On {day[0]} cable {cable[0]} read")
+}
+
+// Croft 1's first hint is about one reading, and Croft 2's about two.
+test "with any hint open, any reading can be looked into, and the conclusion returns to its own" {
+  set_time_limit(120s)
+  tab = open_puzzle("/?moor=croft-{each(1, 2)}")
+  is_about_a_mistake = each(false, true)
+  if is_about_a_mistake { mark(tab, "No turbine", "C3 C4 D2 D3 D4 D5") }
+  for day in ["Monday", "Tuesday"] {
+    for cable in "A B C D E 1 2 3 4 5".words() {
+      tab.click("Hint")
+      reading = css("[aria-label^='{day}, cable {cable}:']")
+      if tab.attribute(reading, "aria-pressed") != "true" { tab.click(reading) }
+      expect times_spelled_out(tab, ".hint, .close-look") == 1
+
+      tab.click("Tell me more")
+      if not is_about_a_mistake { expect times_spelled_out(tab, ".hint") == 1 }
+      tab.click("I'll take it from here")
+    }
+  }
 }
 
 test "the hints alone solve a moor of four days, and show the reading that they speak of" {
