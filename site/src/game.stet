@@ -144,6 +144,7 @@ pub helper game(id: PuzzleId, farm: Farm) {
     } else {
       @is_hint_revealed = true
       @day = shown.day() else @day
+      if shown.cable() is some(its_cable) { @cable = its_cable }
     }
   }
 

@@ -168,3 +168,7 @@ pub fn Hint.cable(self) -> Int? {
   :step(Step { reason: :readings(cable, _), .. }) = self else return none
   cable
 }
+
+pub fn Hint.speaks_of(self, cable: Int, day: Int) -> Bool {
+  self is :step(Step { reason: :readings(its_cable, days), .. }) and its_cable == cable and days.has(day)
+}

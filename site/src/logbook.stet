@@ -16,11 +16,10 @@ pub view Logbook(play: game) {
       <Readings play={play} is_lettered={true}/>
       <Readings play={play} is_lettered={false}/>
     </div>
-    if play.hint is not none {
-      // The hint says all that a closer look would.
-    } else if play.cable is some(cable) {
-      <CloseLook play={play} cable={cable}/>
-    } else {
+    if play.cable is some(cable) {
+      // A hint spells out its own readings.
+      if play.hint?.speaks_of(cable, play.day) != true { <CloseLook play={play} cable={cable}/> }
+    } else if play.hint is none {
       <p class="muted">
         "Compare the days: a dip may be the wyvern. Choose a reading to see what could make it."
       </p>
