@@ -108,3 +108,18 @@ test "the hints alone solve a moor of four days, and show the reading that they 
     "B2 on Monday, A3 on Tuesday, D4 on Wednesday and C2 on Thursday",
   )
 }
+
+fn is_hint_in_view(tab: BrowserTab, window_height: Int) -> Bool {
+  box = tab.bounding_box(css(".hint"))
+
+  // A browser scrolls by whole pixels.
+  box.y.round() >= 0.0 and (box.y + box.height).floor() <= F64(window_height)
+}
+
+test "a nudge can be seen on a phone" {
+  set_time_limit(120s)
+  tab = open_puzzle()
+  tab.resize(375, 630)
+  tab.click("Hint")
+  expect is_hint_in_view(tab, 630)
+}
