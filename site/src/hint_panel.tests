@@ -123,3 +123,20 @@ test "a nudge can be seen on a phone" {
   tab.click("Hint")
   expect is_hint_in_view(tab, 630)
 }
+
+test "all of a hint comes into view at each stage, in a window of any shape" {
+  set_time_limit(120s)
+  tab = open_puzzle()
+  (width, height) = each((320, 500), (740, 340), (1280, 480))
+  tab.resize(width, height)
+  for _ in 0..2 {
+    for _ in ["nudge", "conclusion"] {
+      tab.focus("How to play")
+      tab.press("h")
+      expect is_hint_in_view(tab, height)
+    }
+
+    // The second round is about a wrong mark.
+    mark(tab, "Turbine", "A1")
+  }
+}
