@@ -6,7 +6,14 @@ import ./hints { Hint }
 pub view HintPanel(play: game, hint: Hint) {
   live words = explain(play.given, play.sheet, hint)
 
-  <section class="panel hint" aria-label="Advice">
+  // On a small screen, the panel is below the bottom of the window.
+  task come_into_view {
+    restart on play.is_hint_revealed
+
+    Window.scroll_into_view("hint")
+  }
+
+  <section id="hint" class="panel hint" aria-label="Advice">
     <p role="status">
       {@words.nudge}
       if play.is_hint_revealed { " " <b>{@words.conclusion}</b> }
