@@ -113,6 +113,18 @@ pub fn Sheet.erase(edit self, spot: Spot) {
 pub fn Sheet.toggle(edit self, spot: Spot, mark: Mark) {
   claim @marks.get(spot) == if (old @marks).get(spot) == mark { none } else { some(mark) }
 
+  // No other mark changes, but for a perch, or the turbine that goes under a new one.
+  claim every other: Spot {
+    was = (old @marks).get(other)
+    if other != spot and @marks.get(other) != was {
+      (is_perch(spot, mark) and other == Spot { piece: :turbine, hex: spot.hex })
+        or (was == Mark.here
+          and other.piece is :wyvern(_)
+          and not @marks.has(other)
+          and (other.piece == spot.piece or spot == Spot { piece: :turbine, hex: other.hex }))
+    }
+  }
+
   // A pencil note disturbs no firm mark, unless it's written over one.
   claim if mark == :maybe and (old self).says(spot) is none {
     every other: Spot { @says(other) == (old self).says(other) }
