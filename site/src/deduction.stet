@@ -2,6 +2,7 @@
 // than two readings, and those are of one cable. The setter and the hints both use it.
 import ./knowledge { Clue, Fact, Knowledge, Piece, Spot, all_true }
 import ./moor { Hex }
+import ./power
 import ./puzzle { Answer, Puzzle }
 
 part deduction_order
@@ -19,6 +20,42 @@ pub spec fn follow(facts: [Fact], given: Puzzle, known: Knowledge) -> Bool {
   every answer: Answer {
     if given.is_solved_by(answer) and known.allows(answer) {
       every fact in facts { fact.is_true_of(answer) }
+    }
+  }
+}
+
+// Whether an answer agrees with the part of the puzzle that a reason cites. It may be wrong about
+// all the rest.
+pub spec fn Reason.is_met_by(self, given: Puzzle, answer: Answer) -> Bool {
+  match self {
+    :only_perch(_) => true
+    :all_turbines_found | :no_hexes_to_spare =>
+      given.land.hexes.count(hex => answer.turbines[hex]) == given.turbine_count
+    :readings(cable, days) => every day in days {
+      given.days.get(day) is some(today)
+        and given.land.cables.get(cable) is some(line)
+        and answer.perches.get(day) is some(perch)
+        and today.readings.get(cable) == power.total(answer.turbines, perch, today.wind, line.hexes)
+    }
+  }
+}
+
+// A reason asks nothing of an answer that the puzzle doesn't.
+pub proof fn a_solution_meets_any_reason(given: Puzzle, answer: Answer, reason: Reason) {
+  require given.is_solved_by(answer)
+  require if reason is :readings(cable, days) {
+    0 <= cable < given.land.cables.size and every day in days { 0 <= day < given.days.size }
+  }
+
+  claim reason.is_met_by(given, answer)
+}
+
+// Whether the facts follow from what's known and from the reason, with no other help. `follow`
+// alone would let a step peek at the answer, since a puzzle has just one.
+pub spec fn Step.is_fair(self, given: Puzzle, known: Knowledge) -> Bool {
+  (if @reason is :readings(_, days) { days.size <= 2 }) and every answer: Answer {
+    if known.allows(answer) and @reason.is_met_by(given, answer) {
+      every fact in @facts { fact.is_true_of(answer) }
     }
   }
 }
@@ -63,6 +100,7 @@ pub fn solve(given: Puzzle) -> Answer? {
 
 // The first step that's found, or none if there's no step to take.
 pub fn next_step(given: Puzzle, known: Knowledge) -> Step? {
+  claim if result is some(step) { step.is_fair(given, known) }
   claim if result is some(step) { follow(step.facts, given, known) }
   claim if result is some(step) { are_news(step.facts, known) }
   claim if result is none and known.is_about(given) { is_stuck(given, known) }
@@ -80,6 +118,8 @@ pub fn single_days(given: Puzzle) -> List<List<Int>> {
 }
 
 pub fn pairs_of_days(given: Puzzle) -> List<List<Int>> {
+  claim every days in result { days.size == 2 }
+
   var pairs = List<List<Int>>()
   for day in 0..given.days.size {
     for earlier in 0..day { pairs.push([earlier, day]) }
@@ -89,6 +129,7 @@ pub fn pairs_of_days(given: Puzzle) -> List<List<Int>> {
 }
 
 fn by_elimination(given: Puzzle, known: Knowledge) -> Step? {
+  claim if result is some(step) { step.is_fair(given, known) }
   claim if result is some(step) { follow(step.facts, given, known) }
   claim if result is some(step) { are_news(step.facts, known) }
   claim if result is none and known.is_about(given) { has_two_perches_each(known) }
@@ -105,6 +146,7 @@ fn by_elimination(given: Puzzle, known: Knowledge) -> Step? {
 }
 
 fn by_counting(given: Puzzle, known: Knowledge) -> Step? {
+  claim if result is some(step) { step.is_fair(given, known) }
   claim if result is some(step) { follow(step.facts, given, known) }
   claim if result is some(step) { are_news(step.facts, known) }
   claim if result is none { has_slack(given, known) }
@@ -130,6 +172,10 @@ fn turbine_facts(hexes: [Hex], is_there: Bool) -> List<Fact> {
 
 // Cables with the least left to decide are tried first, since they're the easiest to think about.
 fn by_any_cable(given: Puzzle, known: Knowledge, choices_of_days: [List<Int>]) -> Step? {
+  claim if result is some(step) and every days in choices_of_days { days.size <= 2 } {
+    step.is_fair(given, known)
+  }
+
   claim if result is some(step) { follow(step.facts, given, known) }
   claim if result is some(step) { are_news(step.facts, known) }
   claim if result is none { is_stuck_on(given, known, choices_of_days) }
@@ -163,6 +209,7 @@ fn by_any_cable(given: Puzzle, known: Knowledge, choices_of_days: [List<Int>]) -
 
 // All that one cable's readings on these days force, which may be nothing.
 pub fn by_readings(given: Puzzle, known: Knowledge, cable: Int, days: [Int]) -> Step {
+  claim if days.size <= 2 { result.is_fair(given, known) }
   claim follow(result.facts, given, known)
   claim every fact in result.facts { known.is_open(fact.spot) }
   claim if result.facts.is_empty() { is_cable_stuck(given, known, cable, days) }
@@ -177,6 +224,10 @@ pub fn by_readings(given: Puzzle, known: Knowledge, cable: Int, days: [Int]) -> 
 }
 
 fn clues_for(given: Puzzle, cable: Int, days: [Int]) -> List<Clue> {
+  claim every answer: Answer {
+    if Reason.readings(cable, days).is_met_by(given, answer) { all_true(result, answer) }
+  }
+
   claim every answer: Answer {
     if given.is_solved_by(answer) { all_true(result, answer) }
   }

@@ -18,6 +18,12 @@ pub spec fn Hint.suits(self, answer: Answer, marked: Sheet) -> Bool {
   }
 }
 
+// Whether a player might believe this answer, before they look at any reading.
+pub spec fn fits_the_marks(given: Puzzle, marked: Sheet, answer: Answer) -> Bool {
+  answer.is_on(given)
+    and every spot: Spot { not (spot.is_in(given) and marked.is_wrong_at(spot, answer)) }
+}
+
 // Returns none once every hex and every perch is rightly marked.
 pub fn find(farm: Farm, marked: Sheet) -> Hint? {
   // A hint never leads the player astray, and never blames a mark that's right.
@@ -30,6 +36,17 @@ pub fn find(farm: Farm, marked: Sheet) -> Hint? {
   claim if result is some(hint) {
     every fact in hint.facts() { fact.spot.is_in(farm.given) }
   }
+
+  // The player could have found the step from their own marks and from what it cites.
+  claim if result is some(:step(step)) {
+    every answer: Answer {
+      if fits_the_marks(farm.given, marked, answer) and step.reason.is_met_by(farm.given, answer) {
+        every fact in step.facts { fact.is_true_of(answer) }
+      }
+    }
+  }
+
+  claim if result is some(:step(Step { reason: :readings(_, days), .. })) { days.size <= 2 }
 
   // There's always a hint until the moor is solved, whatever the player has marked.
   claim if result is none { marked.shows(farm.given, farm.answer) }
@@ -57,6 +74,7 @@ pub fn find(farm: Farm, marked: Sheet) -> Hint? {
 // Any step does for the setter, but a person wants the one that gives the most for the least
 // thought.
 fn best_step(given: Puzzle, known: Knowledge) -> Step? {
+  claim if result is some(step) { step.is_fair(given, known) }
   claim if result is some(step) { deduction.follow(step.facts, given, known) }
   claim if result is some(step) { deduction.are_news(step.facts, known) }
   claim if result is none and known.is_about(given) { deduction.is_stuck(given, known) }
@@ -170,5 +188,7 @@ pub fn Hint.cable(self) -> Int? {
 }
 
 pub fn Hint.speaks_of(self, cable: Int, day: Int) -> Bool {
-  self is :step(Step { reason: :readings(its_cable, days), .. }) and its_cable == cable and days.has(day)
+  self is :step(Step { reason: :readings(its_cable, days), .. })
+    and its_cable == cable
+    and days.has(day)
 }

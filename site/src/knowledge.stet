@@ -97,6 +97,8 @@ pub fn Knowledge.new(given: Puzzle) -> Knowledge {
     if given.is_solved_by(answer) { result.allows(answer) }
   }
 
+  claim every answer: Answer { result.allows(answer) == answer.is_on(given) }
+
   Knowledge {
     sure: power.layout_of([]),
     possible: power.layout_of(given.land.hexes),

@@ -14,6 +14,13 @@ pub spec fn Answer.has_perches_on_turbines(self) -> Bool {
   every perch in @perches { @turbines[perch] }
 }
 
+// Whether its turbines are on the moor, and it has a perch on one of them for each day.
+pub spec fn Answer.is_on(self, given: Puzzle) -> Bool {
+  (every hex: Hex { not @turbines[hex] or given.land.hexes.has(hex) })
+    and @perches.size == given.days.size
+    and @has_perches_on_turbines()
+}
+
 const weekdays: List<Text> = ["Monday", "Tuesday", "Wednesday", "Thursday", "Friday", "Saturday"]
 
 pub fn day_name(day: Int) -> Text { weekdays[day] }
