@@ -59,6 +59,19 @@ test "play goes on if what's saved is damaged, or if nothing can be saved" {
   expect tab.is_visible("3 of 5 turbines marked")
 }
 
+test "marks that couldn't be saved are saved with the next move, once there's room" {
+  tab = open_puzzle()
+  mark(tab, "Turbine", "C3")
+  tab.set_storage_full(true)
+  mark(tab, "Turbine", "C4")
+  expect tab.is_visible("Your changes couldn't be saved on this device.")
+  tab.set_storage_full(false)
+  mark(tab, "Turbine", "C5")
+  tab.reload()
+  wait(50ms)
+  expect tab.is_visible("3 of 5 turbines marked")
+}
+
 // C3 is hex 16, and C4 is hex 17.
 const c3_turbine = `[{"piece":"turbine","hex":16},"here"]`
 const c4_turbine = `[{"piece":"turbine","hex":17},"here"]`
