@@ -16,6 +16,16 @@ with its own address, and your marks are saved in the browser.
 
 It's written in Stet, whose pages are experimental. It has only been tried in Chromium.
 
+## Questions for the owner
+
+- **Should the later winds be chosen with more care?** Rivals are near misses, and two days always
+  rule them all out. So every Wednesday's and Thursday's wind is drawn at random, and on 83 of the 96
+  Tuesdays all the winds tie. Each moor still has one answer and needs its last day. The setter could
+  instead look for rivals among the layouts that deduction has left open, but that would change the
+  moors under people's links and saved marks.
+- **Should "Start over" ask first?** It takes one click, and Undo brings the marks back only until
+  the player reloads or opens another moor.
+
 ## The rules
 
 - A turbine makes 4 units, less 1 for each turning turbine close upwind, and never less than 0.
@@ -34,6 +44,16 @@ The brief left these open, so they're decided here.
   readings of a single cable. Each level has a set number of days, and the setter throws away a
   layout that needs more or fewer.
 - The setter's wyvern picks a new turbine each day, but no puzzle needs that to be known.
+
+And these are how the page behaves.
+
+- Placing the wyvern marks a turbine under it, which stays when the wyvern goes. Taking a turbine
+  away takes its perches too, on every day. Notes about the wyvern are hidden on an empty hex.
+- Marks outlast a crash of the browser. A solved moor's tick may not, but comes back when that moor
+  is opened. If nothing can be saved, the page says so, and the marks last until the moor is left.
+- Tabs share their marks. If another tab has saved some that aren't shown yet, a move is dropped and
+  those are shown instead. Another tab's change also clears Undo.
+- A key that's held down acts once, except for the arrows, Undo and Redo.
 
 ## What's proved
 
@@ -60,7 +80,8 @@ definition is tested by examples.
 - A puzzle has the number of turbines and days that was asked for, and a new wind each day.
   Deduction finishes on all of its days, and gets stuck on any shorter run of them from Monday.
 - Of the winds and rivals that it's given, the choice of wind leaves the fewest rivals standing.
-  Listing the rivals, judging which still stand, and giving it every unused wind are only tested.
+  That says nothing once no rivals are left. Listing the rivals, judging which still stand, and
+  giving it every unused wind are only tested.
 
 **The marks**
 
@@ -70,6 +91,8 @@ definition is tested by examples.
   and then the marks meet every reading.
 - Pencil notes change no total, and don't affect whether a moor is solved. Making or rubbing out a
   note disturbs no firm mark, unless it's written over one.
+- A click changes no mark but its own, except to put a turbine under a new perch, or to lift a perch
+  that's on the same day or on the turbine that was clicked.
 - Filling a cable with notes or empty hexes changes only its blanks.
 
 **Hints**
@@ -79,6 +102,8 @@ definition is tested by examples.
   the player made, and is wrong.
 - Any other hint concludes at least one thing. All that it concludes is true of the answer, and is
   about spots that have no firm mark yet.
+- Its conclusions follow from the player's firm marks and what it cites, with no peeking. It cites
+  at most the number of turbines, or else two readings of one cable.
 - "Rub it out" clears the mark that was blamed, and "Mark it for me" makes every mark that the hint
   concluded, with a turbine under any perch. Neither adds a wrong mark, and no other mark changes
   unless it was wrong. That's for the marks that the hint was found for. Dropping a hint when the
@@ -98,8 +123,10 @@ definition is tested by examples.
   turbines, empty hexes and possible perches as "Mark it for me". Each kind of correction has an
   example. That a nudge is enough for a person to find the step isn't checked.
 - All that the page does: the readings, outputs and totals on each of four days, showing that a moor
-  is solved, saving, two tabs at once, links, the keyboard before and after a dialog, and fitting a
-  phone. The tools, Undo and Redo are also played at random against a plain model.
+  is solved, saving, two tabs at once, links, the keyboard before and after a dialog, held keys,
+  looking at readings while a hint is open, and fitting a phone with the hint in view. The tools,
+  Undo and Redo are also played at random against a plain model.
+- That the marks are saved where a crash can't take them. Killing the browser was only tried by hand.
 
 ## The code
 
