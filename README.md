@@ -16,16 +16,6 @@ with its own address, and your marks are saved in the browser.
 
 It's written in Stet, whose pages are experimental. It has only been tried in Chromium.
 
-## Questions for the owner
-
-- **Should the later winds be chosen with more care?** Rivals are near misses, and two days always
-  rule them all out. So every Wednesday's and Thursday's wind is drawn at random, and on 83 of the 96
-  Tuesdays all the winds tie. Each moor still has one answer and needs its last day. The setter could
-  instead look for rivals among the layouts that deduction has left open, but that would change the
-  moors under people's links and saved marks.
-- **Should "Start over" ask first?** It takes one click, and Undo brings the marks back only until
-  the player reloads or opens another moor.
-
 ## The rules
 
 - A turbine makes 4 units, less 1 for each turning turbine close upwind, and never less than 0.
@@ -40,6 +30,8 @@ The brief left these open, so they're decided here.
 - The player is told how many turbines there are.
 - A *rival* is the real layout with one turbine slid along a cable, or with two that have traded
   cables. Each day gets the unused wind that leaves the fewest rivals standing.
+- Winds that tie are drawn at random. On these 96 moors they always tie after Tuesday, since no
+  rival is left by then.
 - *Deduction* counts turbines, takes a day's last possible perch, or works through one or two
   readings of a single cable. Each level has a set number of days, and the setter throws away a
   layout that needs more or fewer.
@@ -53,6 +45,9 @@ And these are how the page behaves.
   is opened. If nothing can be saved, the page says so, and the marks last until the moor is left.
 - Tabs share their marks. If another tab has saved some that aren't shown yet, a move is dropped and
   those are shown instead. Another tab's change also clears Undo.
+- "Start over" asks first, and names the moor. Escape keeps the marks, and the shortcuts are off
+  while it asks. If another tab changes the marks, or the player leaves the moor, the question closes
+  and nothing is rubbed out. "Play it again" doesn't ask. Undo brings the marks back after either.
 - A key that's held down acts once, except for the arrows, Undo and Redo.
 
 ## What's proved

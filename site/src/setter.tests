@@ -36,6 +36,13 @@ fn expect_the_most_telling_winds(farm: Farm) {
   }
 }
 
+// With no rival left to tell apart, every later wind ties.
+fn expect_no_rival_after_tuesday(farm: Farm) {
+  var standing = rivals.rivals_of(farm.given.land, farm.answer.turbines)
+  for day in farm.given.days[..2] { standing = rivals.survivors(standing, farm.given.land, day) }
+  expect standing.is_empty()
+}
+
 fn expect_true_readings(farm: Farm) {
   built = farm.given.land.hexes.filter(hex => farm.answer.turbines[hex])
   for at, day in farm.given.days {
@@ -52,6 +59,7 @@ test "every published moor has true readings, telling winds and no day to spare"
     farm = id.farm()
     expect_true_readings(farm)
     expect_the_most_telling_winds(farm)
+    expect_no_rival_after_tuesday(farm)
     expect_no_day_to_spare(farm)
     expect Set.of(farm.answer.perches).size == id.level.day_count
   }
