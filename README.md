@@ -11,6 +11,7 @@ with its own address, and your marks are saved in the browser.
 
     stet run --watch    # serves it at http://127.0.0.1:8080
     stet test           # needs Node 22.15 or later, and Chromium
+    stet test --scripts # also drives the built site, in real time
     stet prove
     stet release        # writes the site to site/dist
 
@@ -39,6 +40,8 @@ The brief left these open, so they're decided here.
 
 And these are how the page behaves.
 
+- A moor is ready within a second. The book knows how many layouts the setter throws away for each,
+  so the page skips those, and sets only the one that's kept.
 - Placing the wyvern marks a turbine under it, which stays when the wyvern goes. Taking a turbine
   away takes its perches too, on every day. Notes about the wyvern are hidden on an empty hex.
 - Marks outlast a crash of the browser. A solved moor's tick may not, but comes back when that moor
@@ -107,9 +110,12 @@ definition is tested by examples.
 ## What's only tested
 
 - The setter finishes for all 96 moors. They all differ, and a fingerprint stops them from changing
-  under people's saved marks.
+  under people's saved marks. The layouts that the page skips are just those that would be thrown
+  away.
+- How soon a moor is ready. test/opening.mjs times Summit 14, and slow/every_moor.mjs, which has to be
+  run by hand, times all 96.
 - On all 96, the readings match a plain model of the rules, no unused wind would have told more
-  rivals apart, and the wyvern has a new perch each day.
+  rivals apart, no rival is left after Tuesday, and the wyvern has a new perch each day.
 - The hexes that shelter one are those that are drawn upwind of it.
 - On small moors, a search of every layout finds the same single answer as deduction.
 - Following the hints leads to the solution, even from a muddle of wrong marks.

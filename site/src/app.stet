@@ -59,7 +59,7 @@ view Masthead(id: PuzzleId, on.choose, on.help) {
   </header>
 }
 
-// The hardest puzzles take a few seconds to set, so that's done off the page's thread.
+// Setting a puzzle would hold up a slow phone, so that's done off the page's thread.
 view Survey(id: PuzzleId) {
   var farm: Farm? = none
 

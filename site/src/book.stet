@@ -39,7 +39,24 @@ pub fn PuzzleId.next(self) -> PuzzleId? {
   ids.get((try ids.find(self)) + 1)
 }
 
+pub fn PuzzleId.seed(self) -> Int { Int(@level) * 1000 + @number }
+
+// How many layouts the setter throws away before each puzzle's own. Trying them all again would
+// take seconds. The one that follows is still set in full, so no proof depends on these numbers.
+table rejects(level: Level) -> [Size; puzzles_per_level] {
+  :croft  => [0, 0, 1, 1, 0, 0, 0, 0, 0, 0, 0, 1, 0, 0, 0, 0, 0, 0, 0, 1, 0, 0, 1, 0]
+  :glen   => [33, 14, 14, 14, 0, 10, 5, 5, 7, 23, 24, 14, 1, 15, 0, 0, 15, 24, 4, 0, 3, 14, 26, 5]
+  :fell   => [0, 1, 6, 3, 1, 1, 2, 3, 1, 4, 6, 0, 12, 0, 1, 1, 3, 1, 2, 6, 0, 3, 2, 3]
+  :summit => [5, 53, 9, 4, 11, 35, 38, 14, 29, 40, 18, 31, 18, 222, 12, 11, 50, 71, 26, 0, 61, 29, 10, 21]
+}
+
+pub fn PuzzleId.reject_count(self) -> Size { rejects(@level)[@number - 1] }
+
 pub fn PuzzleId.farm(self) -> Farm {
-  seed = Int(@level) * 1000 + @number
-  setter.set_farm(Moor(@level.radius), @level.turbine_count, @level.day_count, seed)
+  claim result.given.turbine_count == @level.turbine_count
+  claim result.given.days.size == @level.day_count
+  claim setter.needs_every_day(result.given) and setter.has_a_new_wind_each_day(result.given)
+
+  land = Moor(@level.radius)
+  setter.set_farm(land, @level.turbine_count, @level.day_count, @seed(), skipping: @reject_count())
 }

@@ -1,7 +1,7 @@
 // Makes puzzles. The same seed always gives the same one.
 import random { Rng }
 import ./deduction
-import ./moor { Moor, Wind }
+import ./moor { Hex, Moor, Wind }
 import ./power
 import ./puzzle { Answer, Puzzle }
 import ./rivals
@@ -23,21 +23,40 @@ pub spec fn has_a_new_wind_each_day(given: Puzzle) -> Bool {
   }
 }
 
-// Tries one layout after another, until it finds one that takes just this many days to deduce.
-pub fn set_farm(land: Moor, turbine_count: Size, day_count: Size, seed: Int) -> Farm {
+// All that's left to chance in one try. The winds are in the order that breaks their ties.
+data Draft { hexes: List<Hex>, winds: List<Wind>, perches: List<Hex> }
+
+// Tries one layout after another, until it finds one that takes just this many days to deduce. It
+// passes over the first `skipping` of them untried.
+pub fn set_farm(
+  land: Moor,
+  turbine_count: Size,
+  day_count: Size,
+  seed: Int,
+  skipping: Size = 0,
+) -> Farm {
   claim result.given.land == land and result.given.turbine_count == turbine_count
   claim result.given.days.size == day_count
   claim needs_every_day(result.given) and has_a_new_wind_each_day(result.given)
 
   var rng = random.new(seed)
+  for _ in 0..skipping { _ = draw(land, turbine_count, day_count, edit rng) }
   loop {
-    farm = survey(land, turbine_count, day_count, edit rng) else continue
+    draft = draw(land, turbine_count, day_count, edit rng)
+    farm = survey(land, turbine_count, draft) else continue
     if farm.given.days.size == day_count { return farm }
   }
 }
 
-// Scatters the turbines, and then adds days until deduction can finish. Each has a new wind.
-fn survey(land: Moor, turbine_count: Size, most_days: Size, edit rng: Rng) -> Farm? {
+fn draw(land: Moor, turbine_count: Size, day_count: Size, edit rng: Rng) -> Draft {
+  hexes = rng.sample(land.hexes, turbine_count)
+  winds = rng.sample(Wind.all, Wind.all.size)
+  perches = rng.sample(hexes, day_count)
+  Draft { hexes, winds, perches }
+}
+
+// Adds days until deduction can finish, or the draft has no perch left. Each has a new wind.
+fn survey(land: Moor, turbine_count: Size, draft: Draft) -> Farm? {
   claim if result is some(farm) {
     farm.given.land == land and farm.given.turbine_count == turbine_count
   }
@@ -46,12 +65,11 @@ fn survey(land: Moor, turbine_count: Size, most_days: Size, edit rng: Rng) -> Fa
     needs_every_day(farm.given) and has_a_new_wind_each_day(farm.given)
   }
 
-  hexes = rng.sample(land.hexes, turbine_count)
-  turbines = power.layout_of(hexes)
+  turbines = power.layout_of(draft.hexes)
   var given = Puzzle { land, turbine_count }
   var standing = rivals.rivals_of(land, turbines)
-  var winds = rng.sample(Wind.all, Wind.all.size)
-  for perch in rng.sample(hexes, most_days) {
+  var winds = copy draft.winds
+  for perch in draft.perches {
     day = try rivals.most_telling_day(standing, land, turbines, perch, winds)
     standing = rivals.survivors(standing, land, day)
     winds.retain(wind => wind != day.wind)

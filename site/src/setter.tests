@@ -64,3 +64,24 @@ test "every published moor has true readings, telling winds and no day to spare"
     expect Set.of(farm.answer.perches).size == id.level.day_count
   }
 }
+
+// This is what keeps a moor quick to open. If the setter changes, it gives the book's new numbers.
+test "the book skips just the layouts that the setter would throw away" {
+  set_time_limit(5m)
+  level = Level.all[each(0..Level.all.size)]
+  land = Moor(level.radius)
+  for id in level.puzzles() {
+    var rng = random.new(id.seed()), rejected = 0
+    loop {
+      draft = draw(land, level.turbine_count, level.day_count, edit rng)
+      if survey(land, level.turbine_count, draft) is some(farm)
+          and farm.given.days.size == level.day_count {
+        expect id.reject_count() == rejected
+        expect id.farm() == farm
+        break
+      }
+
+      rejected += 1
+    }
+  }
+}
