@@ -1,0 +1,27 @@
+#!/usr/bin/env node
+// Solved moors keep their ticks when the browser is killed, without being opened again.
+import assert from "node:assert/strict";
+import { launch, sleep } from "./chromium.mjs";
+
+async function solve(tab, moor) {
+  await tab.open(moor);
+  while ((await tab.texts(".finish")).length == 0) await tab.press("h");
+}
+
+async function ticks(tab) {
+  await tab.read(`document.querySelector(".chooser").click()`);
+  return tab.read(`[...document.querySelectorAll("a.solved")].map((it) => it.ariaLabel)`);
+}
+
+let tab = await launch();
+await solve(tab, "croft-1");
+await solve(tab, "croft-2");
+await sleep(2000);
+await tab.kill();
+
+// What a crash took is put back a moment after the page opens.
+tab = await launch();
+await tab.open("croft-3");
+await sleep(2000);
+assert.deepEqual(await ticks(tab), ["Croft 1, solved", "Croft 2, solved"]);
+await tab.kill();
