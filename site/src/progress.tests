@@ -1,0 +1,42 @@
+import test_tabs { BrowserTab, css, open_blank_tab, wait }
+import ./page_helpers { choose, mark, open_puzzle, solve }
+
+with test_tabs
+
+fn ticked(tab: BrowserTab) -> List<Text> {
+  tab.click(css(".chooser"))
+  slugs = book.all_puzzles().map(id => id.slug())
+  found = slugs.filter(slug => tab.count(css("a.solved[href='?moor={slug}']")) == 1)
+  tab.click("Close")
+  found
+}
+
+fn solve_by_hints(tab: BrowserTab) {
+  while tab.count(css(".finish")) == 0 { tab.press("h") }
+}
+
+// Only the area :unsent is sure to outlast a crash. test/crash.mjs kills a real browser.
+fn crash_and_open(tab: BrowserTab, address: Str) {
+  for key in tab.stored_keys(:local) { tab.store(:local, key, none, is_heard: false) }
+  tab.visit(address)
+  wait(50ms)
+}
+
+test "a crash takes none of the player's work, whichever moor is opened next" {
+  set_time_limit(120s)
+  tab = open_puzzle()
+  solve(tab)
+  is_replayed = each(false, true)
+  if is_replayed { tab.click("Play it again") }
+  choose(tab, "Croft 2")
+  solve_by_hints(tab)
+  choose(tab, "Croft 3")
+  mark(tab, "Turbine", "A1")
+
+  crash_and_open(tab, "/?moor=croft-{each(1, 2, 4)}")
+  expect ticked(tab) == ["croft-1", "croft-2"]
+  choose(tab, "Croft 3")
+  expect tab.is_visible("1 of 5 turbines marked")
+  choose(tab, "Croft 1")
+  expect tab.is_visible("The mist has lifted!") == not is_replayed
+}
