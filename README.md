@@ -44,8 +44,8 @@ And these are how the page behaves.
   so the page skips those, and sets only the one that's kept.
 - Placing the wyvern marks a turbine under it, which stays when the wyvern goes. Taking a turbine
   away takes its perches too, on every day. Notes about the wyvern are hidden on an empty hex.
-- Marks outlast a crash of the browser. A solved moor's tick may not, but comes back when that moor
-  is opened. If nothing can be saved, the page says so, and the marks last until the moor is left.
+- Marks and solved moors' ticks outlast a crash of the browser. If nothing can be saved, the page
+  says so, and the marks last until the moor is left.
 - Tabs share their marks. If another tab has saved some that aren't shown yet, a move is dropped and
   those are shown instead. Another tab's change also clears Undo.
 - "Start over" asks first, and names the moor. Escape keeps the marks, and the shortcuts are off
@@ -127,7 +127,8 @@ definition is tested by examples.
   is solved, saving, two tabs at once, links, the keyboard before and after a dialog, held keys,
   looking at readings while a hint is open, and fitting a phone with the hint in view. The tools,
   Undo and Redo are also played at random against a plain model.
-- That the marks are saved where a crash can't take them. Killing the browser was only tried by hand.
+- That marks and ticks are saved where a crash can't take them. test/crash.mjs kills a real browser,
+  and looks for the ticks.
 
 ## The code
 
