@@ -22,4 +22,18 @@ async function expectRest(scene) {
 
 await tab.open("croft-1");
 await expectRest("A blank moor");
+
+// Between them, these have every picture that moves.
+await tab.open("summit-1");
+while ((await tab.texts(".roost.perched")).length == 0) await tab.press("h");
+await tab.press("h");
+await expectRest("A moor with turbines, a perch and a hint");
+
+await tab.read(`document.querySelector("[aria-label='How to play']").click()`);
+await expectRest("The help");
+
+await tab.open("croft-1");
+while ((await tab.texts(".finish")).length == 0) await tab.press("h");
+await tab.press("d");
+await expectRest("A solved moor");
 await tab.kill();
