@@ -127,6 +127,8 @@ definition is tested by examples.
   is solved, saving, two tabs at once, links, the keyboard before and after a dialog, held keys,
   looking at readings while a hint is open, and fitting a phone with the hint in view. The tools,
   Undo and Redo are also played at random against a plain model.
+- That a page left alone gives the main thread no frames to draw (test/idle.mjs), and that the gusts
+  blow with each of the six winds (test/gusts.mjs).
 - That marks and ticks are saved where a crash can't take them. test/crash.mjs kills a real browser,
   and looks for the ticks.
 

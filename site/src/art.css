@@ -29,7 +29,8 @@ path { stroke-linecap: round; stroke-linejoin: round }
 .wing-note.ruled-out { fill: none; stroke: #8a8296; stroke-width: 1.4; scale: 0.8 }
 .strike { stroke: #5a5266; stroke-width: 2 }
 
-@keyframes turn { to { rotate: 360deg } }
+/* Inside an SVG, Chromium animates `transform` off the main thread, but not `rotate`. */
+@keyframes turn { to { transform: rotate(360deg) } }
 @keyframes stretch { to { transform: rotate(7deg) } }
 @keyframes flap { to { transform: rotate(24deg) scaleY(0.6) } }
 

@@ -11,13 +11,13 @@
   stroke: #fff8;
   stroke-width: 2;
   stroke-linecap: round;
-  stroke-dasharray: 10 200;
   animation: gust 5.4s linear infinite;
 }
 
 @keyframes gust {
-  from { stroke-dashoffset: 11 }
-  to { stroke-dashoffset: -130 }
+  from { transform: translateY(calc(-1 * var(--reach))); opacity: 0 }
+  10%, 70% { opacity: 1 }
+  80%, to { transform: translateY(var(--reach)); opacity: 0 }
 }
 
 @media (prefers-reduced-motion: reduce) {

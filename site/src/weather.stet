@@ -26,8 +26,8 @@ pub view Gusts(wind: Wind, reach: F64) {
       x = F64(lane) * reach / 4.8
       half = (reach * reach - x * x).sqrt()
       <path
-        d="M{x} {-half} q14 {half / 2.0} 0 {half} t0 {half}"
-        pathLength="100"
+        d="M{x} -22 q4 11 0 22 t0 22"
+        style.--reach="{half - 22.0}px"
         style.animation-delay="{(lane + 4) * 4 % 9 * -600}ms"
       />
     }
