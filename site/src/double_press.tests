@@ -1,5 +1,5 @@
 import test_tabs { BrowserTab, css, open_blank_tab, wait }
-import ./page_helpers { hex, mark, open_puzzle }
+import ./page_helpers { hex, mark, open_puzzle, show_day }
 
 with test_tabs
 
@@ -8,8 +8,8 @@ type Pointer = mouse | finger
 // A place on the screen, whatever the page may come to have there.
 data Place { x: F64, y: F64 }
 
-fn open_sized(width: Int, height: Int) -> BrowserTab {
-  tab = open_blank_tab()
+fn open_sized(width: Int, height: Int, browser: Str = "tab") -> BrowserTab {
+  tab = open_blank_tab(browser: browser)
   tab.resize(width, height)
   tab.visit("/")
   wait(50ms)
@@ -71,4 +71,33 @@ test "a double tap on Hint only nudges, though the page scrolls between the taps
   wait(200ms)
   press_at(tab, :finger, place)
   expect_only_the_nudge(tab)
+}
+
+// Takes Croft 1 through every stage of a correction, a step, and the step that solves it.
+test "a double press on any of a hint's buttons does just what one press of h does" {
+  set_time_limit(5m)
+  (width, height) = each((375, 630), (740, 340), (1280, 800))
+  (pointer, gap, drift) =
+    each((Pointer.mouse, 0ms, 0.0), (Pointer.mouse, 450ms, 3.0), (Pointer.finger, 200ms, 15.0))
+  uses_the_panel = each(false, true)
+  (tab, keyed) = (open_sized(width, height), open_sized(width, height, browser: "keyed"))
+  for either in [tab, keyed] {
+    mark(either, "Turbine", "A1 C3 C4 C5 D3")
+    mark(either, "Wyvern", "D4")
+    show_day(either, "Tuesday")
+    mark(either, "No wyvern", "C3 C4 C5 D4")
+  }
+
+  for stage in 0..9 {
+    wait(1s)
+    place =
+      place_of(tab, if uses_the_panel and stage % 3 > 0 { css(".hint .primary") } else { "Hint" })
+    press_at(tab, pointer, place)
+    wait(gap)
+    press_at(tab, pointer, Place { x: place.x - drift, y: place.y - drift })
+    keyed.press("h")
+    expect tab.screen() == keyed.screen()
+  }
+
+  expect tab.is_visible("The mist has lifted!")
 }
