@@ -51,6 +51,10 @@ And these are how the page behaves.
 - "Start over" asks first, and names the moor. Escape keeps the marks, and the shortcuts are off
   while it asks. If another tab changes the marks, or the player leaves the moor, the question closes
   and nothing is rubbed out. "Play it again" doesn't ask. Undo brings the marks back after either.
+- A double click or tap on Hint, or on the hint's own button, moves the hint on by one stage. Its
+  second half does nothing, whatever has come under it. That's a press within 0.6 seconds and 48
+  pixels of the first, or one within 0.9 seconds that the browser counts as a double click. Each
+  press of a key counts, however quick.
 - A key that's held down acts once, except for the arrows, Undo and Redo.
 
 ## What's proved
@@ -125,8 +129,8 @@ definition is tested by examples.
   example. That a nudge is enough for a person to find the step isn't checked.
 - All that the page does: the readings, outputs and totals on each of four days, showing that a moor
   is solved, saving, two tabs at once, links, the keyboard before and after a dialog, held keys,
-  looking at readings while a hint is open, and fitting a phone with the hint in view. The tools,
-  Undo and Redo are also played at random against a plain model.
+  double clicks and taps, looking at readings while a hint is open, and fitting a phone with the hint
+  in view. The tools, Undo and Redo are also played at random against a plain model.
 - That a page left alone gives the main thread no frames to draw (test/idle.mjs), and that the gusts
   blow with each of the six winds (test/gusts.mjs).
 - That marks and ticks are saved where a crash can't take them. test/crash.mjs kills a real browser,
@@ -142,7 +146,7 @@ It's all in site/src.
 | Solving and setting | knowledge, deduction, rivals, setter, book |
 | Lemmas about solving | knowledge_lemmas, knowledge_order, deduction_order |
 | Marks and hints | sheet, tools, hints, explain, wording, sums |
-| State | game, progress, commands |
+| State | game, progress, commands, double_press |
 | The drawing | board, geometry, meters, pieces, weather, art |
 | The rest of the page | app, days, toolbox, logbook, hint_panel, finish, shelf, help |
 

@@ -4,6 +4,7 @@ import site
 import worker
 import widgets/tooltips
 import ./commands
+import ./double_press
 import ./progress
 import ./shelf { Shelf }
 import ./board { Board }
@@ -38,7 +39,7 @@ view Page() {
 
   id = @linked else progress.latest
 
-  <div on.keydown={commands.hear(event)}>
+  <div on.keydown={commands.hear(event)} on.mousedown={double_press.hear(event)}>
     <Masthead id={id} on.choose={@is_choosing = true} on.help={@is_reading_help = true}/>
     <Survey key={id.slug()} id={id}/>
   </div>

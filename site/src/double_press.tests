@@ -1,5 +1,8 @@
+import json
 import test_tabs { BrowserTab, css, open_blank_tab, wait }
-import ./page_helpers { hex, mark, open_puzzle, show_day }
+import ./helpers { hexes_at }
+import ./page_helpers { click_slowly, hex, open_puzzle }
+import ./sheet { Sheet }
 
 with test_tabs
 
@@ -8,11 +11,12 @@ type Pointer = mouse | finger
 // A place on the screen, whatever the page may come to have there.
 data Place { x: F64, y: F64 }
 
-fn open_sized(width: Int, height: Int, browser: Str = "tab") -> BrowserTab {
+fn open_sized(width: Int, height: Int, marks: Sheet, browser: Str = "tab") -> BrowserTab {
   tab = open_blank_tab(browser: browser)
   tab.resize(width, height)
   tab.visit("/")
   wait(50ms)
+  tab.store(:unsent, "sheet-croft-1", json.encode(marks))
   tab
 }
 
@@ -65,12 +69,21 @@ test "three double clicks nudge, tell and mark" {
 
 test "a double tap on Hint only nudges, though the page scrolls between the taps" {
   set_time_limit(120s)
-  tab = open_sized(375, 630)
+  tab = open_sized(375, 630, Sheet())
   place = place_of(tab, "Hint")
   press_at(tab, :finger, place)
   wait(200ms)
   press_at(tab, :finger, place)
   expect_only_the_nudge(tab)
+}
+
+// A1 is wrong, and all that's missing is Tuesday's perch.
+fn nearly_solved() -> Sheet {
+  var marks = Sheet()
+  marks.fill_blanks(:turbine, hexes_at("A1 C3 C4 C5 D3 D4"), :here)
+  marks.fill_blanks(:wyvern(0), hexes_at("D4"), :here)
+  marks.fill_blanks(:wyvern(1), hexes_at("C3 C4 C5 D4"), :not_here)
+  marks
 }
 
 // Takes Croft 1 through every stage of a correction, a step, and the step that solves it.
@@ -80,14 +93,9 @@ test "a double press on any of a hint's buttons does just what one press of h do
   (pointer, gap, drift) =
     each((Pointer.mouse, 0ms, 0.0), (Pointer.mouse, 450ms, 3.0), (Pointer.finger, 200ms, 15.0))
   uses_the_panel = each(false, true)
-  (tab, keyed) = (open_sized(width, height), open_sized(width, height, browser: "keyed"))
-  for either in [tab, keyed] {
-    mark(either, "Turbine", "A1 C3 C4 C5 D3")
-    mark(either, "Wyvern", "D4")
-    show_day(either, "Tuesday")
-    mark(either, "No wyvern", "C3 C4 C5 D4")
-  }
-
+  marks = nearly_solved()
+  (tab, keyed) =
+    (open_sized(width, height, marks), open_sized(width, height, marks, browser: "keyed"))
   for stage in 0..9 {
     wait(1s)
     place =
@@ -100,4 +108,50 @@ test "a double press on any of a hint's buttons does just what one press of h do
   }
 
   expect tab.is_visible("The mist has lifted!")
+}
+
+test "clicks a second apart count separately" {
+  tab = open_puzzle()
+  for target in ["Hint", each("Hint", "Tell me more"), each("Hint", "Mark it for me")] {
+    click_slowly(tab, target)
+  }
+
+  expect tab.name_of(hex("C3")).starts_with("C3, turbine")
+}
+
+test "each press of a key counts, however quick, and even just after a click" {
+  tab = open_puzzle()
+  key = each("h", "enter", "space")
+  if each(false, true) { tab.click("Hint") } else { tab.press_in("Hint", key) }
+  for _ in 0..2 { tab.press(key) }
+  expect tab.name_of(hex("C3")).starts_with("C3, turbine")
+}
+
+test "quick clicks elsewhere still count after a hint, even two on one hex" {
+  tab = open_puzzle()
+  tab.click("Hint")
+  tab.double_click(hex("A1"))
+  expect tab.name_of(hex("A1")) == "A1"
+  tab.click("Undo")
+  expect tab.name_of(hex("A1")).starts_with("A1, turbine")
+}
+
+fn follows_a_click(after_ms: F64, away: F64, click_count: Int) -> Bool {
+  first = PointerEvent { time_stamp: 5000.0, client_x: 100.0, client_y: 300.0, click_count: 1 }
+  is_second_half(first, PointerEvent {
+    ..first,
+    time_stamp: 5000.0 + after_ms,
+    client_y: 300.0 - away,
+    click_count,
+  })
+}
+
+test follows_a_click {
+  0.0, 0.0, 1     => true
+  500.0, 40.0, 1  => true
+  200.0, 60.0, 1  => false
+  800.0, 0.0, 1   => false
+  800.0, 0.0, 2   => true
+  200.0, 150.0, 2 => true
+  1000.0, 0.0, 2  => false
 }

@@ -1,5 +1,5 @@
 import test_tabs { BrowserTab, TabStorageArea, css, wait }
-import ./page_helpers { hex, mark, open_puzzle }
+import ./page_helpers { click_slowly, hex, mark, open_puzzle }
 
 with test_tabs
 
@@ -146,8 +146,8 @@ test "no control changes marks that the player has yet to see" {
   )
   tab.click("Monday, cable C: 0 of 12")
   if control == "Mark it for me" {
-    tab.click("Hint")
-    tab.click("Tell me more")
+    click_slowly(tab, "Hint")
+    click_slowly(tab, "Tell me more")
   }
 
   save_behind_its_back(tab)

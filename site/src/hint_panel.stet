@@ -1,7 +1,14 @@
 // A hint comes in two stages, so that a nudge needn't give the step away.
+import ./double_press
 import ./explain { explain }
 import ./game { game }
 import ./hints { Hint }
+
+// For each button that moves a hint on, so that a double click or tap only moves it by one stage.
+pub fn ask_for_more(play: game, click: PointerEvent) {
+  double_press.drop_second_half(click)
+  play.advance_hint()
+}
 
 pub view HintPanel(play: game, hint: Hint) {
   live words = explain(play.given, play.sheet, hint)
@@ -19,7 +26,7 @@ pub view HintPanel(play: game, hint: Hint) {
       if play.is_hint_revealed { " " <b>{@words.conclusion}</b> }
     </p>
     <div class="row">
-      <button class="primary small" on.click={play.advance_hint()}>
+      <button class="primary small" on.click={ask_for_more(play, event)}>
         if not play.is_hint_revealed {
           "Tell me more"
         } else if hint is :mistake(_) {

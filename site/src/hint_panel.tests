@@ -1,16 +1,16 @@
 import test_tabs { BrowserTab, css }
-import ./page_helpers { hex, mark, open_puzzle }
+import ./page_helpers { click_slowly, hex, mark, open_puzzle }
 
 with test_tabs
 
 test "a hint nudges, then tells, and then marks" {
   tab = open_puzzle()
-  tab.click("Hint")
+  click_slowly(tab, "Hint")
   expect tab.has_text(css(".hint"), "On Tuesday cable C read 9")
   expect tab.texts(css(".meter.chosen .reading")) == ["9"]
   expect tab.count(css(".hint b")) == 0 and tab.count(css(".hinted")) == 0
 
-  tab.click("Tell me more")
+  click_slowly(tab, "Tell me more")
   expect tab.has_text(css(".hint b"), "there's a turbine on C3")
   expect tab.texts(css(".hinted")) == ["C3"]
 
@@ -24,9 +24,9 @@ test "a hint finds a wrong mark on another day, and leaves pencil notes alone" {
   mark(tab, "Maybe turbine", "A1")
   mark(tab, "Wyvern", "C3")
   page_helpers.show_day(tab, "Tuesday")
-  tab.click("Hint")
+  click_slowly(tab, "Hint")
   expect tab.is_visible("One of your marks is wrong.") and tab.is_visible("north-east wind")
-  tab.click("Tell me more")
+  click_slowly(tab, "Tell me more")
   expect tab.is_visible("The wyvern wasn't on C3 on Monday.") and tab.is_visible("north wind")
   tab.click("Rub it out")
   expect tab.name_of(hex("C3")) == "C3, turbine, makes 4"
@@ -34,16 +34,16 @@ test "a hint finds a wrong mark on another day, and leaves pencil notes alone" {
 
 test "a hint goes away when the marks that it was for change" {
   tab = open_puzzle()
-  tab.click("Hint")
+  click_slowly(tab, "Hint")
   mark(tab, "Turbine", "A1")
   expect tab.count(css(".hint")) == 0
 }
 
 test "a hint's conclusion is shown on its own cable, after the player has looked at another" {
   tab = open_puzzle()
-  tab.click("Hint")
+  click_slowly(tab, "Hint")
   tab.click("Monday, cable 3: 0 of 8")
-  tab.click("Tell me more")
+  click_slowly(tab, "Tell me more")
   expect tab.has_text(css(".hint"), "On Tuesday cable C read 9")
   expect tab.texts(css(".meter.chosen .tag")) == ["C"]
 }
@@ -51,7 +51,7 @@ test "a hint's conclusion is shown on its own cable, after the player has looked
 test "the player can look into a reading while they hunt for a wrong mark" {
   tab = open_puzzle()
   mark(tab, "Turbine", "A1")
-  tab.click("Hint")
+  click_slowly(tab, "Hint")
   tab.click("Monday, cable A: 4 of 0")
   expect tab.texts(css(".close-look"))
     == ["On Monday cable A read 0, so nothing on it was turning. Your turbines make 4."]
@@ -71,12 +71,12 @@ test "with any hint open, any reading can be looked into, and the conclusion ret
   if is_about_a_mistake { mark(tab, "No turbine", "C3 C4 D2 D3 D4 D5") }
   for day in ["Monday", "Tuesday"] {
     for cable in "A B C D E 1 2 3 4 5".words() {
-      tab.click("Hint")
+      click_slowly(tab, "Hint")
       reading = css("[aria-label^='{day}, cable {cable}:']")
       if tab.attribute(reading, "aria-pressed") != "true" { tab.click(reading) }
       expect times_spelled_out(tab, ".hint, .close-look") == 1
 
-      tab.click("Tell me more")
+      click_slowly(tab, "Tell me more")
       if not is_about_a_mistake { expect times_spelled_out(tab, ".hint") == 1 }
       tab.click("I'll take it from here")
     }

@@ -17,6 +17,12 @@ pub fn choose(tab: BrowserTab, title: Str) {
   wait(50ms)
 }
 
+// Clicks one of a hint's buttons, and pauses so that the next click isn't half of a double one.
+pub fn click_slowly(tab: BrowserTab, target: Str) {
+  tab.click(target)
+  wait(1s)
+}
+
 pub fn show_day(tab: BrowserTab, name: Str) { tab.click(css("[role=tab] b", text: name)) }
 
 pub fn hex(name: Str) -> Text { css("#hex-{hex_at(name)}") }

@@ -2,6 +2,7 @@
 import icons { Icon }
 import ./art
 import ./game { game }
+import ./hint_panel
 import ./tools { Tool }
 
 pub view Toolbox(play: game) {
@@ -38,7 +39,7 @@ pub view Toolbox(play: game) {
       >
         <Icon name={icons.trash_2}/>
       </button>
-      <button on.click={play.advance_hint()}><Icon name={icons.lightbulb}/>"Hint"</button>
+      <button on.click={hint_panel.ask_for_more(play, event)}><Icon name={icons.lightbulb}/>"Hint"</button>
     </div>
   </section>
 }
