@@ -59,10 +59,10 @@ And these are how the page behaves.
 
 ## What's proved
 
-These hold for every call that returns. No proof says that a call ends or can't panic, and none
-covers the page's state or what it draws. A *solution* is whatever `Puzzle.is_solved_by` accepts:
-the right number of turbines, a perch on one of them each day, and every reading met. That
-definition is tested by examples.
+These hold for every call that returns. No proof says that a call ends or can't panic, none covers
+what the page draws, and only the one about "Start over" covers its state. A *solution* is whatever
+`Puzzle.is_solved_by` accepts: the right number of turbines, a perch on one of them each day, and
+every reading met. That definition is tested by examples.
 
 **Power**
 
@@ -79,7 +79,7 @@ definition is tested by examples.
 
 - No step of deduction rules out a solution, so a puzzle from the setter has no answer but its own.
   That its own answer fits the readings is checked on every call.
-- A puzzle has the number of turbines and days that was asked for, and a new wind each day.
+- The moor that's played has its level's number of turbines and days, and a new wind each day.
   Deduction finishes on all of its days, and gets stuck on any shorter run of them from Monday.
 - Of the winds and rivals that it's given, the choice of wind leaves the fewest rivals standing.
   That says nothing once no rivals are left. Listing the rivals, judging which still stand, and
@@ -96,6 +96,9 @@ definition is tested by examples.
 - A click changes no mark but its own, except to put a turbine under a new perch, or to lift a perch
   that's on the same day or on the turbine that was clicked.
 - Filling a cable with notes or empty hexes changes only its blanks.
+- The function by which "Start over" wipes a moor is never called until the player has said yes to a
+  question. That it's the right question, and that the marks are still those that it was about, are
+  only tested.
 
 **Hints**
 
@@ -129,8 +132,9 @@ definition is tested by examples.
   example. That a nudge is enough for a person to find the step isn't checked.
 - All that the page does: the readings, outputs and totals on each of four days, showing that a moor
   is solved, saving, two tabs at once, links, the keyboard before and after a dialog, held keys,
-  double clicks and taps, looking at readings while a hint is open, and fitting a phone with the hint
-  in view. The tools, Undo and Redo are also played at random against a plain model.
+  double clicks and taps, asking before starting over, looking at readings while a hint is open, and
+  fitting a phone with the hint in view. The tools, Undo and Redo are also played at random against
+  a plain model.
 - That a page left alone gives the main thread no frames to draw (test/idle.mjs), and that the gusts
   blow with each of the six winds (test/gusts.mjs).
 - That marks and ticks are saved where a crash can't take them. test/crash.mjs kills a real browser,

@@ -2,6 +2,7 @@ import icons { Icon }
 import router
 import site
 import worker
+import widgets/dialog
 import widgets/tooltips
 import ./commands
 import ./double_press
@@ -19,6 +20,9 @@ import ./setter { Farm }
 import ./toolbox { Toolbox }
 
 const config = site.Config { base: "./" }
+
+// "Start over" rubs out nothing unless the player agrees.
+claim before game.game.rub_out_all() { dialog.confirm returned true }
 
 live linked = book.find(router.query("moor") else "")
 
@@ -45,6 +49,7 @@ view Page() {
   </div>
   if @is_reading_help { <Help on.close={@is_reading_help = false}/> }
   if @is_choosing { <Shelf current={id} on.close={@is_choosing = false}/> }
+  <dialog.ConfirmDialog/>
   <tooltips.Tooltips/>
 }
 

@@ -20,7 +20,7 @@ pub view Finish(play: game, children: view()) {
     </div>
     <div class="row">
       children()
-      <button class="ghost" on.click={play.start_over()}>"Play it again"</button>
+      <button class="ghost" on.click={play.play_again()}>"Play it again"</button>
     </div>
   </section>
 }

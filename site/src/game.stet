@@ -1,6 +1,7 @@
 // The state of the puzzle that's being played.
 import storage
 import extra/undo
+import widgets/dialog
 import ./book { PuzzleId }
 import ./hints { Hint }
 import ./knowledge { Piece, Spot }
@@ -118,7 +119,38 @@ pub helper game(id: PuzzleId, farm: Farm) {
     }
   }
 
-  pub fn start_over() { change(it => it = Sheet()) }
+  pub action start_over() {
+    skip if running
+
+    asked_about = copy @sheet
+    is_agreed = await dialog.confirm(
+      "Start {id.title()} over?",
+      detail: "This rubs out all of your marks on this moor, on every day.",
+      accept: "Rub them all out",
+      decline: "Keep my marks",
+      is_destructive: true,
+    )
+    if is_agreed and @sheet == asked_about { rub_out_all() }
+  }
+
+  // A claim in app.stet keeps this behind the question.
+  pub fn rub_out_all() { change(it => it = Sheet()) }
+
+  // The question is about one set of marks on one moor, so it goes when they do.
+  task withdraw_question {
+    restart on @sheet
+
+    on_exit(() => start_over.stop())
+    loop {
+      // Back can restore a page just as it was left.
+      await Window.wait_for(["pagehide"])
+      start_over.stop()
+    }
+  }
+
+  pub fn play_again() {
+    if @is_solved { change(it => it = Sheet()) }
+  }
 
   pub fn step_back() {
     var changed = copy @sheet

@@ -18,6 +18,7 @@ test "starting over can be undone" {
   tab = open_puzzle()
   mark(tab, "Turbine", "A1 A2")
   tab.click("Start over")
+  tab.click("Rub them all out")
   expect tab.is_visible("0 of 5 turbines marked")
   tab.click("Undo")
   expect tab.is_visible("2 of 5 turbines marked")
@@ -100,6 +101,7 @@ test "marks from an earlier visit can be added to, and stay gone after starting 
   expect tab.is_visible("2 of 5 turbines marked")
 
   tab.click("Start over")
+  tab.click("Rub them all out")
   tab.reload()
   wait(50ms)
   expect tab.is_visible("0 of 5 turbines marked")
@@ -153,6 +155,7 @@ test "no control changes marks that the player has yet to see" {
   save_behind_its_back(tab)
   theirs = tab.stored(:unsent, "sheet-croft-1")
   tab.click(control)
+  if control == "Start over" { tab.click("Rub them all out") }
   expect tab.stored(:unsent, "sheet-croft-1") == theirs
 
   // The page catches up, and forgets all that was about the marks that it had.

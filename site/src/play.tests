@@ -126,7 +126,11 @@ test "the page agrees with a plain model of the marks" with test_tabs {
         model.redo()
       }
       38 => {
-        if tab.is_enabled("Start over") { tab.click("Start over") }
+        if tab.is_enabled("Start over") {
+          tab.click("Start over")
+          tab.click("Rub them all out")
+        }
+
         model.change_to(Model {}.squares)
       }
       else => {

@@ -39,7 +39,9 @@ pub view Toolbox(play: game) {
       >
         <Icon name={icons.trash_2}/>
       </button>
-      <button on.click={hint_panel.ask_for_more(play, event)}><Icon name={icons.lightbulb}/>"Hint"</button>
+      <button on.click={hint_panel.ask_for_more(play, event)}>
+        <Icon name={icons.lightbulb}/>"Hint"
+      </button>
     </div>
   </section>
 }
