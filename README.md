@@ -142,7 +142,7 @@ every reading met. That definition is tested by examples.
 
 ## The code
 
-It's all in site/src.
+It's all in site/src. The scripts in test/ and slow/ drive the built site through test/chromium.mjs.
 
 | Part | Files |
 |-|-|

@@ -81,6 +81,7 @@ export async function launch(profile = "profile") {
 
     async press(key) {
       for (const type of ["keyDown", "keyUp"]) await tab.send("Input.dispatchKeyEvent", { type, key });
+      await tab.read("new Promise(requestAnimationFrame)");
     },
 
     // Ends it as a crash would, with no time to write anything.

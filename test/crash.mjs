@@ -8,11 +8,6 @@ async function solve(tab, moor) {
   while ((await tab.texts(".finish")).length == 0) await tab.press("h");
 }
 
-async function ticks(tab) {
-  await tab.read(`document.querySelector(".chooser").click()`);
-  return tab.read(`[...document.querySelectorAll("a.solved")].map((it) => it.ariaLabel)`);
-}
-
 let tab = await launch();
 await solve(tab, "croft-1");
 await solve(tab, "croft-2");
@@ -22,6 +17,8 @@ await tab.kill();
 // What a crash took is put back a moment after the page opens.
 tab = await launch();
 await tab.open("croft-3");
-await sleep(2000);
-assert.deepEqual(await ticks(tab), ["Croft 1, solved", "Croft 2, solved"]);
+await tab.read(`document.querySelector(".chooser").click()`);
+const ticks = () => tab.read(`[...document.querySelectorAll("a.solved")].map((it) => it.ariaLabel)`);
+for (let tries = 0; tries < 100 && (await ticks()).length < 2; tries++) await sleep(100);
+assert.deepEqual(await ticks(), ["Croft 1, solved", "Croft 2, solved"]);
 await tab.kill();
