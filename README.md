@@ -38,6 +38,16 @@ The brief left these open, so they're decided here.
   layout that needs more or fewer.
 - The setter's wyvern picks a new turbine each day, but no puzzle needs that to be known.
 
+A *way* is a set of a cable's hexes that could be all of its turbines, counting one under the wyvern.
+
+- It fits a day if the rest of the moor and that day's perch can be filled in, agreeing with your
+  firm marks, to give that cable's reading.
+- Other readings, the number of turbines and pencil notes play no part. So a way can fit and still
+  be ruled out by something else.
+- It fits two days if it fits each by itself, even if they ask opposite things of a hex upwind. What
+  it forces is worked out for each day by itself too.
+- A reading's sums are those that some way makes on that day, whichever day it's compared with.
+
 And these are how the page behaves.
 
 - A moor is ready within a second. The book knows how many layouts the setter throws away for each,
@@ -55,6 +65,14 @@ And these are how the page behaves.
   second half does nothing, whatever has come under it. That's a press within 0.6 seconds and 48
   pixels of the first, or one within 0.9 seconds that the browser counts as a double click. Each
   press of a key counts, however quick.
+- A reading's ways show only when they're asked for, and close when you turn to another cable or
+  day. The fewest turbines come first, and ties go by hex names. Eight show until "Show all". The
+  list follows your marks, and says that one must be wrong if no way fits.
+- Choosing a way sketches it on the moor, with the turbines that it forces and their wakes. A sketch
+  isn't saved, counts toward nothing and adds no step to Undo. There's one at a time, and it goes when
+  that way is chosen again, any mark changes, or its list closes or is compared with another day.
+- A hint about a cable shows its ways at "Tell me more", and says in their terms why its conclusion
+  follows. The hexes that are outlined are those that the conclusion names, for the day that's shown.
 - A key that's held down acts once, except for the arrows, Undo and Redo.
 
 ## What's proved
