@@ -223,7 +223,7 @@ pub fn by_readings(given: Puzzle, known: Knowledge, cable: Int, days: [Int]) -> 
   Step { reason: :readings(cable, days), facts }
 }
 
-fn clues_for(given: Puzzle, cable: Int, days: [Int]) -> List<Clue> {
+pub fn clues_for(given: Puzzle, cable: Int, days: [Int]) -> List<Clue> {
   claim every answer: Answer {
     if Reason.readings(cable, days).is_met_by(given, answer) { all_true(result, answer) }
   }

@@ -1,6 +1,5 @@
-import random
 import ./book { Level }
-import ./helpers { hex_at, hexes_at }
+import ./helpers { hex_at, hexes_at, partly_marked }
 import ./hint_reader { beliefs, follow_words }
 import ./knowledge { Spot }
 import ./setter { Farm }
@@ -42,22 +41,6 @@ fn take_hint(farm: Farm, edit marked: Sheet) {
   told = follow_words(farm, beliefs(farm, marked), explain(farm.given, marked, hint))
   hint.apply(edit marked)
   expect beliefs(farm, marked) == told
-}
-
-// A player who goes their own way, and has this share of the right marks.
-fn partly_marked(farm: Farm, share: F64, seed: Int) -> Sheet {
-  var rng = random.new(seed), marked = Sheet()
-  for piece in [Piece.turbine] + List.filled_by(farm.given.days.size, day => Piece.wyvern(day)) {
-    for hex in farm.given.land.hexes {
-      spot = Spot { piece, hex }
-      is_there = Fact { spot, is_there: true }.is_true_of(farm.answer)
-      if rng.chance(share) {
-        marked.write(spot, if is_there { :here } else { :not_here })
-      }
-    }
-  }
-
-  marked
 }
 
 test "on every moor, each hint's words are true and say what it marks" {

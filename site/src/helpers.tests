@@ -1,6 +1,11 @@
+import random
+import ./book
+import ./knowledge { Fact, Piece, Spot }
 import ./moor { Hex, Moor, Wind }
 import ./power
 import ./puzzle { Answer, Day, Puzzle }
+import ./setter { Farm }
+import ./sheet { Sheet }
 
 // The hex that has a name such as "C3".
 pub fn hex_at(name: Str) -> Hex {
@@ -14,6 +19,24 @@ pub fn names_of(hexes: [Hex]) -> Text { hexes.map(hex => moor.hex_name(hex)).joi
 pub fn answer_at(turbines: Str, perches: Str) -> Answer {
   Answer { turbines: power.layout_of(hexes_at(turbines)), perches: hexes_at(perches) }
 }
+
+// A player who goes their own way, and has this share of the right marks.
+pub fn partly_marked(farm: Farm, share: F64, seed: Int) -> Sheet {
+  var rng = random.new(seed), marked = Sheet()
+  for piece in [Piece.turbine] + List.filled_by(farm.given.days.size, day => Piece.wyvern(day)) {
+    for hex in farm.given.land.hexes {
+      spot = Spot { piece, hex }
+      is_there = Fact { spot, is_there: true }.is_true_of(farm.answer)
+      if rng.chance(share) {
+        marked.write(spot, if is_there { :here } else { :not_here })
+      }
+    }
+  }
+
+  marked
+}
+
+pub fn farm_at(slug: Str) -> Farm { book.find(slug)?.farm() else panic("it's in the book") }
 
 // These readings were worked out by hand, for turbines at B2, C3, C4 and E3. On Monday the wyvern
 // is on E3, and B2 shelters C3. On Tuesday it's on B2, and C4 shelters C3.

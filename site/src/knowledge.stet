@@ -44,6 +44,9 @@ pub fn Clue.is_true_of(self, answer: Answer) -> Bool {
     and @reading == power.total(answer.turbines, answer.perches[@day], @wind, @hexes)
 }
 
+// The hexes whose turbines bear on the reading. Some may be off the moor.
+pub fn Clue.nearby(self) -> List<Hex> { @hexes + @hexes.flat_map(hex => upwind(hex, @wind)) }
+
 pub spec fn all_true(clues: [Clue], answer: Answer) -> Bool {
   every clue in clues { clue.is_true_of(answer) }
 }
@@ -261,6 +264,16 @@ pub fn Knowledge.can_meet(self, clues: [Clue]) -> Bool {
   }
 
   true
+}
+
+// Whether the rest of the moor and the day's perch can be filled in to give just this reading.
+// `can_meet` only says that it's in range, so this goes on to decide the hexes that bear on it.
+pub fn Knowledge.can_give(self, clue: Clue) -> Bool {
+  if not @can_meet([clue]) { return false }
+  hex = @undecided(clue.nearby()).first() else return true
+  spot = Spot { piece: :turbine, hex }
+  @supposing(Fact { spot, is_there: false }).can_give(clue)
+    or @supposing(Fact { spot, is_there: true }).can_give(clue)
 }
 
 // Each way to decide all of these hexes that could still meet the clues.
