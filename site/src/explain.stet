@@ -18,7 +18,7 @@ pub fn explain(given: Puzzle, marked: Sheet, hint: Hint) -> Explanation {
       conclusion: correction(fact),
     }
     :step(step) => Explanation {
-      nudge: nudge(given, known, step.reason),
+      nudge: nudge(given, marked, known, step.reason),
       conclusion: conclusion(given, known, step),
     }
   }
@@ -34,19 +34,20 @@ fn correction(wrong: Fact) -> Text {
   }
 }
 
-fn nudge(given: Puzzle, known: Knowledge, reason: Reason) -> Text {
+fn nudge(given: Puzzle, marked: Sheet, known: Knowledge, reason: Reason) -> Text {
   match reason {
     :only_perch(day) => "Your marks leave the wyvern just one place on {day_name(day)}."
     :all_turbines_found => "You've found all {given.turbine_count} turbines."
     :no_hexes_to_spare =>
       "There are only just enough hexes left for {given.turbine_count} turbines."
-    :readings(cable, days) => days.map(day => about_clue(given, known, cable, day)).join(" ")
+    :readings(cable, days) =>
+      days.map(day => about_clue(given, marked, known, cable, day)).join(" ")
   }
 }
 
-fn about_clue(given: Puzzle, known: Knowledge, cable: Int, day: Int) -> Text {
+fn about_clue(given: Puzzle, marked: Sheet, known: Knowledge, cable: Int, day: Int) -> Text {
   (hexes, wind) = (given.land.cables[cable].hexes, given.days[day].wind)
-  var text = wording.about_reading(given, cable, day)
+  var text = wording.about_reading(given, marked, cable, day)
   is_wind_along = moor.upwind(hexes[1], wind).any(hex => hexes.has(hex))
   if is_wind_along and given.days[day].readings[cable] > 0 { text.add(" The wind blew along it.") }
   if is_elsewhere(known, day, hexes) { text.add(" The wyvern was elsewhere.") }

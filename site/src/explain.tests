@@ -22,7 +22,7 @@ test "the hints explain a dip, and then what follows from it" {
   said = walkthrough("croft-2")
   expect said[0]
     == "On Monday cable D read 0, so nothing on it was turning. "
-      + "On Tuesday cable D read 4, which is a single turbine or 2+2. The wind blew along it. "
+      + "On Tuesday cable D read 4, which is a single turbine. The wind blew along it. "
       + "Shelter alone can't explain the dip. So on Monday the wyvern was somewhere on cable D, "
       + "and on Tuesday the wyvern wasn't on D2, D3, D4 or D5."
   expect said[1]

@@ -82,7 +82,7 @@ view Reading(play: game, cable: Int, day: Int) {
 
 view CloseLook(play: game, cable: Int) {
   <p class="close-look">
-    "{wording.about_reading(play.given, cable, play.day)} "
+    "{wording.about_reading(play.given, play.sheet, cable, play.day)} "
     "Your turbines make {play.totals[play.day][cable]}."
   </p>
   <div class="row">

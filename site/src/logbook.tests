@@ -20,12 +20,26 @@ test "choosing a reading shows its day, its cable and its sums" {
   tab.click("Tuesday, cable C: 7 of 9")
   expect tab.texts(css(".vane text")) == ["north-east wind"]
   expect tab.texts(css(".meter.chosen .tag")) == ["C"]
-  expect tab.is_visible(
-    "On Tuesday cable C read 9, which is 4+3+2, 3+3+3 or 3+2+2+2. Your turbines make 7."
-  )
+  expect tab.is_visible("On Tuesday cable C read 9, which is 4+3+2. Your turbines make 7.")
 
   tab.click(css(".meter.chosen"))
   expect tab.count(css(".close-look")) == 0
+}
+
+test "a reading's sums are those that the wind and the marks allow" {
+  tab = open_puzzle()
+  tab.click("Monday, cable C: 0 of 12")
+  expect tab.has_text(css(".close-look"), "which is 4+4+4, 4+4+2+2, 4+3+3+2 or 3+3+3+3.")
+
+  // Nothing is upwind of C1, so it makes 4 unless it's stopped.
+  mark(tab, "Turbine", "C1")
+  expect tab.has_text(css(".close-look"), "which is 4+4+4, 4+4+2+2, 4+3+3+2 or 3+3+3+3.")
+  mark(tab, "No wyvern", "C1")
+  expect tab.has_text(css(".close-look"), "which is 4+4+4, 4+4+2+2 or 4+3+3+2.")
+  mark(tab, "No turbine", "C2 C3")
+  expect tab.has_text(css(".close-look"), "which is 4+4+4.")
+  mark(tab, "No turbine", "C4")
+  expect tab.has_text(css(".close-look"), "read 12, but no sum fits your marks.")
 }
 
 test "a cable's buttons fill only its blank hexes" {

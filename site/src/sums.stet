@@ -44,8 +44,21 @@ pub fn sums_to(reading: Int, most_terms: Size, largest: Int = full_power) -> Lis
   sums
 }
 
+// Whether the terms can be dealt out so that each range gets one that lies in it. They can, unless
+// more ranges are squeezed between two bounds than there are terms between them (Hall's theorem).
+pub fn can_make(ranges: [(Int, Int)], sum: [Int]) -> Bool {
+  ranges.size == sum.size and every low in least_power..=full_power {
+    every high in low..=full_power {
+      ranges.count(((least, most)) => low <= least and most <= high)
+        <= sum.count(term => low <= term <= high)
+    }
+  }
+}
+
 pub fn spell(sum: [Int]) -> Text { sum.map(term => "{term}").join("+") }
 
 expect sums_to(8, 7).map(sum => spell(sum)) == ["4+4", "4+2+2", "3+3+2", "2+2+2+2"]
 expect sums_to(9, 3).map(sum => spell(sum)) == ["4+3+2", "3+3+3"]
 expect sums_to(each(1, 13), 3).is_empty()
+expect can_make([(2, 4), (4, 4), (3, 4)], [4, 3, 2])
+expect not can_make([(2, 4), (3, 4), (3, 4)], each([4, 2, 2], [4, 4]))

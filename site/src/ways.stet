@@ -2,9 +2,11 @@
 import ./deduction
 import ./hints
 import ./knowledge { Clue, Fact, Knowledge, Piece, Spot }
-import ./moor { Hex }
+import ./moor { Hex, Wind }
+import ./power
 import ./puzzle { Puzzle }
 import ./sheet { Sheet }
+import ./sums
 
 // What one day's reading forces, given a way. The wyvern is on one of `perches`. The hexes in
 // `built` and `empty` are off the cable, and have no firm mark.
@@ -45,4 +47,27 @@ fn fit_to(given: Puzzle, clue: Clue, known: Knowledge) -> Fit {
 
 fn leaves_room(known: Knowledge, clue: Clue, piece: Piece, hex: Hex, is_there: Bool) -> Bool {
   known.supposing(Fact { spot: Spot { piece, hex }, is_there }).can_meet([clue])
+}
+
+// The sums that some way makes of one reading.
+pub fn sums_made(given: Puzzle, marked: Sheet, cable: Int, day: Int) -> List<List<Int>> {
+  (found, today) = (find(given, marked, cable, [day]), given.days[day])
+  sums.sums_to(today.readings[cable], given.land.cables[cable].hexes.size).filter(sum => {
+    found.any(way => way.fits[0].perches.any(perch => {
+      sums.can_make(way.output_ranges(perch, today.wind), sum)
+    }))
+  })
+}
+
+// The least and the most that each turning turbine could make. No hex off the cable shelters two of
+// them, so each can make anything in its range, whatever the others do.
+fn Way.output_ranges(self, perch: Hex, wind: Wind) -> List<(Int, Int)> {
+  @hexes
+    .filter(hex => hex != perch)
+    .map(
+      hex => (
+        power.output(@known.possible, perch, wind, hex),
+        power.output(@known.sure, perch, wind, hex),
+      )
+    )
 }

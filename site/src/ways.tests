@@ -53,6 +53,11 @@ fn expect_as_the_model(given: Puzzle, marked: Sheet, cable: Int, days: [Int]) {
   (found, model) = (find(given, marked, cable, days), plain_ways(given, marked, cable, days))
   expect found.map(way => way.hexes) == model.map(way => way.hexes)
 
+  if days is [day] {
+    made = Set.of(model.flat_map(way => way.fillings[0].map(it => it.sum)))
+    expect sums_made(given, marked, cable, day) == made.keys().sorted().reversed()
+  }
+
   open = given.land.hexes.filter(hex => {
     marked.mark(:turbine, hex) is none | some(:maybe)
       and not given.land.cables[cable].hexes.has(hex)
@@ -69,7 +74,7 @@ fn expect_as_the_model(given: Puzzle, marked: Sheet, cable: Int, days: [Int]) {
   }
 }
 
-test "the ways, and all that they force, match a plain model, whether marks are right or wrong" {
+test "the ways, their sums and all that they force match a plain model, with right or wrong marks" {
   set_time_limit(5m)
   farm = farm_at(each("croft-1", "croft-6", "glen-5", "glen-15", "fell-1", "summit-7"))
   given = farm.given

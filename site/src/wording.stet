@@ -1,6 +1,8 @@
 // Pieces of the sentences that the page says about a puzzle.
 import ./puzzle { Puzzle, day_name }
+import ./sheet { Sheet }
 import ./sums
+import ./ways
 
 // Joins words as in "A1, A2 or A3".
 pub fn series(words: [Text], conjunction: Str) -> Text {
@@ -11,13 +13,14 @@ pub fn series(words: [Text], conjunction: Str) -> Text {
 expect series(["A1"], "or") == "A1"
 expect series(["A1", "A2", "A3"], "or") == "A1, A2 or A3"
 
-// What one reading says by itself.
-pub fn about_reading(given: Puzzle, cable: Int, day: Int) -> Text {
+// What one reading says, given the wind and the marks.
+pub fn about_reading(given: Puzzle, marked: Sheet, cable: Int, day: Int) -> Text {
   reading = given.days[day].readings[cable]
   opening = "On {day_name(day)} cable {given.land.cables[cable].name} read {reading}"
   if reading == 0 { return "{opening}, so nothing on it was turning." }
 
-  found = sums.sums_to(reading, given.land.cables[cable].hexes.size)
+  found = ways.sums_made(given, marked, cable, day)
+  if found.is_empty() { return "{opening}, but no sum fits your marks." }
   "{opening}, which is {series(found.map(sum => about_sum(sum)), "or")}."
 }
 
