@@ -5,7 +5,7 @@ import ./knowledge { Fact, Knowledge, Piece }
 import ./moor { Hex, hex_name }
 import ./puzzle { Puzzle, day_name }
 import ./sheet { Sheet }
-import ./wording { series }
+import ./wording { names }
 
 // The nudge says where to look, and the conclusion gives the step away.
 pub data Explanation { nudge: Text, conclusion: Text }
@@ -121,8 +121,4 @@ fn about_wyvern(given: Puzzle, after: Knowledge, step: Step, day: Int) -> Text? 
 fn hexes_in(step: Step, piece: Piece, is_there: Bool) -> List<Hex> {
   matching = step.facts.filter(fact => fact.spot.piece == piece and fact.is_there == is_there)
   matching.map(fact => fact.spot.hex).sorted()
-}
-
-fn names(hexes: [Hex], conjunction: Str) -> Text {
-  series(hexes.map(hex => hex_name(hex)), conjunction)
 }

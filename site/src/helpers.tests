@@ -5,7 +5,7 @@ import ./moor { Hex, Moor, Wind }
 import ./power
 import ./puzzle { Answer, Day, Puzzle }
 import ./setter { Farm }
-import ./sheet { Sheet }
+import ./sheet { Mark, Sheet }
 
 // The hex that has a name such as "C3".
 pub fn hex_at(name: Str) -> Hex {
@@ -34,6 +34,23 @@ pub fn partly_marked(farm: Farm, share: F64, seed: Int) -> Sheet {
   }
 
   marked
+}
+
+// Adds pencil notes, and firm marks that may be wrong.
+pub fn muddled(farm: Farm, take marked: Sheet, count: Int, seed: Int) -> Sheet {
+  var rng = random.new(seed)
+  for _ in 0..count {
+    day = rng.below(farm.given.days.size)
+    piece = if rng.chance(0.6) { Piece.turbine } else { Piece.wyvern(day) }
+    hex = rng.sample(farm.given.land.hexes, 1)[0]
+    marked.write(Spot { piece, hex }, Mark.all[rng.below(3)])
+  }
+
+  marked
+}
+
+pub fn cable_called(given: Puzzle, name: Str) -> Int {
+  given.land.cables.find_where(cable => cable.name == name) else panic("there's no such cable")
 }
 
 pub fn farm_at(slug: Str) -> Farm { book.find(slug)?.farm() else panic("it's in the book") }

@@ -30,9 +30,9 @@ pub fn beliefs(farm: Farm, marked: Sheet) -> Beliefs {
   }
 }
 
-fn day_called(name: Str) -> Int { weekdays.find(name) else panic("{name} isn't a day") }
+pub fn day_called(name: Str) -> Int { weekdays.find(name) else panic("{name} isn't a day") }
 
-fn cut_at(text: Str, words: Str) -> (Text, Text) {
+pub fn cut_at(text: Str, words: Str) -> (Text, Text) {
   (before, some(after)) = text.cut_text(words) else panic("“{text}” lacks “{words}”")
   (before, after)
 }
@@ -45,7 +45,7 @@ fn items(text: Str, conjunction: Str) -> List<Text> {
   found
 }
 
-fn names(text: Str, conjunction: Str) -> List<Text> {
+pub fn names(text: Str, conjunction: Str) -> List<Text> {
   found = items(text, conjunction)
   expect found.all(name => name.size == 2)
   found

@@ -12,9 +12,15 @@ import ./sums
 // `built` and `empty` are off the cable, and have no firm mark.
 pub data Fit { clue: Clue, perches: List<Hex>, built: List<Hex>, empty: List<Hex> }
 
+// Whether the wyvern has to be on the cable, and whether it has to be off it.
+pub fn Fit.is_on_cable(self) -> Bool { @perches.all(hex => @clue.hexes.has(hex)) }
+pub fn Fit.is_off_cable(self) -> Bool { not @perches.any(hex => @clue.hexes.has(hex)) }
+
 // `hexes` are all of the cable's turbines, counting one under the wyvern. `known` has the marks and
 // those turbines, and there's a fit for each day.
 pub data Way { key hexes: List<Hex>, known: Knowledge, fits: List<Fit> }
+
+pub fn Way.is_kept_empty(self, hex: Hex) -> Bool { @fits.any(fit => fit.empty.has(hex)) }
 
 // The ways that fit each of these days, with the fewest turbines first and then by their names.
 pub fn find(given: Puzzle, marked: Sheet, cable: Int, days: [Int]) -> List<Way> {

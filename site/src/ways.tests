@@ -1,12 +1,5 @@
-import random
-import ./helpers { farm_at, hexes_at, names_of, partly_marked }
+import ./helpers { cable_called, farm_at, hexes_at, muddled, names_of, partly_marked }
 import ./plain_ways { plain_ways }
-import ./setter { Farm }
-import ./sheet { Mark }
-
-fn cable_called(given: Puzzle, name: Str) -> Int {
-  given.land.cables.find_where(cable => cable.name == name) else panic("there's no such cable")
-}
 
 fn ways_on(slug: Str, cable: Str, days: [Int], marked: Sheet = Sheet()) -> List<Way> {
   given = farm_at(slug).given
@@ -34,19 +27,6 @@ test "a day that the marks leave no perch on has no ways, and the other days kee
   marked.fill_blanks(:wyvern(0), farm_at("croft-1").given.land.hexes, :not_here)
   expect ways_on("croft-1", "C", [0], marked: marked).is_empty()
   expect ways_on("croft-1", "C", [1], marked: marked).size == 7
-}
-
-// Adds pencil notes, and firm marks that may be wrong.
-fn muddled(farm: Farm, take marked: Sheet, count: Int, seed: Int) -> Sheet {
-  var rng = random.new(seed)
-  for _ in 0..count {
-    day = rng.below(farm.given.days.size)
-    piece = if rng.chance(0.6) { Piece.turbine } else { Piece.wyvern(day) }
-    hex = rng.sample(farm.given.land.hexes, 1)[0]
-    marked.write(Spot { piece, hex }, Mark.all[rng.below(3)])
-  }
-
-  marked
 }
 
 fn expect_as_the_model(given: Puzzle, marked: Sheet, cable: Int, days: [Int]) {

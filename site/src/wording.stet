@@ -1,4 +1,5 @@
 // Pieces of the sentences that the page says about a puzzle.
+import ./moor { Hex, hex_name }
 import ./puzzle { Puzzle, day_name }
 import ./sheet { Sheet }
 import ./sums
@@ -12,6 +13,10 @@ pub fn series(words: [Text], conjunction: Str) -> Text {
 
 expect series(["A1"], "or") == "A1"
 expect series(["A1", "A2", "A3"], "or") == "A1, A2 or A3"
+
+pub fn names(hexes: [Hex], conjunction: Str) -> Text {
+  series(hexes.map(hex => hex_name(hex)), conjunction)
+}
 
 // What one reading says, given the wind and the marks.
 pub fn about_reading(given: Puzzle, marked: Sheet, cable: Int, day: Int) -> Text {
