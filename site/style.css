@@ -13,6 +13,7 @@
   --lettered: #a5501c;
   --numbered: #27618f;
   --wyvern: #b8302f;
+  --blueprint: #1f5fd0;
   --power: #ffd45c;
   --met: #d8efbd;
   --over: #ffd3c4;

@@ -9,6 +9,11 @@ h1 i { font-weight: 400; color: var(--primary-text) }
 main { display: grid; grid-template-columns: minmax(0, 1fr) 26rem; gap: 0.5rem 1.5rem; align-items: start }
 aside { display: grid; grid-template-columns: minmax(0, 1fr); gap: 0.7rem }
 
+/* A long list of ways scrolls past the moor, if the window has room for all of it. */
+@media (width > 56rem) and (height >= 34rem) {
+  .moor { position: sticky; top: 0.5rem }
+}
+
 @media (max-width: 56rem) {
   main { grid-template-columns: minmax(0, 1fr) }
 }

@@ -7,6 +7,7 @@ path { stroke-linecap: round; stroke-linejoin: round }
 .stopped .rotor { animation-name: none }
 
 .pencil { fill: none; stroke: #474256; stroke-width: 2.2; stroke-dasharray: 4 4 }
+.sketched-turbine { fill: none; stroke: white; stroke-width: 5 }
 
 .grass { fill: none; stroke: #55702f; stroke-width: 2 }
 .heather { stroke: #96529c; stroke-width: 5; stroke-dasharray: 0 4.2 }

@@ -23,6 +23,14 @@ pub view PencilTurbine() {
   <path class="pencil" d="M-7 22 H7 M0 22 V-9 L5 -30 M0 -9 L17 5 M0 -9 L-21 -3"/>
 }
 
+// A turbine as it is on a blueprint, which it needs behind it.
+pub view SketchedTurbine() {
+  <g class="sketched-turbine">
+    <path d="M-8 25 H8 M0 25 V-7 M0 -7 L-15 -22 M0 -7 L21 -13 M0 -7 L-12 11"/>
+    <circle cy="-7" r="2.5"/>
+  </g>
+}
+
 // A hex that has no turbine is left to the grass, the heather or a sheep.
 pub view Pasture(variety: Int) {
   <g class="pasture">

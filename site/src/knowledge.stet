@@ -259,17 +259,21 @@ pub fn Knowledge.can_meet(self, clues: [Clue]) -> Bool {
       a_true_reading_is_in_range(self, clue, answer)
     }
 
-    perches = @perches[clue.day].hexes
-    if not perches.any(perch => @possible[perch] and @can_meet_from(clue, perch)) { return false }
+    if not @can_reach(clue) { return false }
   }
 
   true
 }
 
+// Whether one reading is in range, with the wyvern on some perch that's left.
+pub fn Knowledge.can_reach(self, clue: Clue) -> Bool {
+  @perches[clue.day].hexes.any(perch => @possible[perch] and @can_meet_from(clue, perch))
+}
+
 // Whether the rest of the moor and the day's perch can be filled in to give just this reading.
-// `can_meet` only says that it's in range, so this goes on to decide the hexes that bear on it.
+// `can_reach` only says that it's in range, so this goes on to decide the hexes that bear on it.
 pub fn Knowledge.can_give(self, clue: Clue) -> Bool {
-  if not @can_meet([clue]) { return false }
+  if not @can_reach(clue) { return false }
   hex = @undecided(clue.nearby()).first() else return true
   spot = Spot { piece: :turbine, hex }
   @supposing(Fact { spot, is_there: false }).can_give(clue)

@@ -33,3 +33,8 @@ th:first-child { width: 1.8rem }
 .reading.met { background: var(--met); color: var(--peat) }
 .reading.over { background: var(--over); color: var(--peat); text-decoration: underline }
 .reading[aria-pressed=true] { box-shadow: 0 0 0 2px var(--primary-text) }
+
+.asked-ways { display: grid; gap: 0.6rem; scroll-margin: 0.8rem }
+.compare { display: flex; align-items: center; gap: 0.3rem; font-size: 0.85rem }
+.compare button { padding-inline: 0.5rem }
+.compare button[aria-pressed=true] { border-color: var(--primary-text); background: var(--selected); font-weight: 700 }

@@ -1,8 +1,10 @@
 // Every day's readings side by side, and a closer look at the chosen cable.
 import fields
 import extra/data_table
+import ./double_press
 import ./game { game }
 import ./puzzle { day_name }
+import ./way_list { WayList }
 import ./weather
 import ./wording
 
@@ -92,5 +94,58 @@ view CloseLook(play: game, cable: Int) {
     <button class="small" disabled={play.is_solved} on.click={play.pencil_wyvern_along(cable)}>
       "Pencil the wyvern along it"
     </button>
+  </div>
+  <Ways key={cable} play={play} cable={cable}/>
+}
+
+view Ways(play: game, cable: Int) {
+  // The days that the ways have to fit, in order. There are none until the player asks.
+  var days: List<Int> = []
+
+  live is_open = @days.has(play.day)
+  live other_days = List.filled_by(play.given.days.size, day => day).filter(day => day != play.day)
+
+  // A comparison lasts while the player turns between its two days.
+  task close_on_another_day {
+    run while not @is_open
+
+    @days = []
+  }
+
+  // The page scrolls as the list opens or closes, which could bring a hex under a second click.
+  fn toggle(click: PointerEvent) {
+    double_press.drop_second_half(click)
+    @days = if @is_open { [] } else { [play.day] }
+    Window.scroll_into_view("asked-ways")
+  }
+
+  fn compare_with(other: Int) {
+    @days = if @days.has(other) { [play.day] } else { [min(play.day, other), max(play.day, other)] }
+  }
+
+  <div id="asked-ways" class="asked-ways">
+    <div class="row">
+      <button class="small" aria-expanded={@is_open} on.click={toggle(event)}>
+        if @is_open { "Hide the ways" } else { "Show the ways" }
+      </button>
+      if @is_open {
+        <span class="compare">
+          <span aria-hidden="true">"Compare with"</span>
+          for other in @other_days {
+            <button
+              class="small"
+              aria-label="Compare with {day_name(other)}"
+              aria-pressed={@days.has(other)}
+              on.click={compare_with(other)}
+            >
+              {day_name(other).first_bytes(3)}
+            </button>
+          }
+        </span>
+      }
+    </div>
+    if @is_open {
+      <WayList key={@days} play={play} id="logbook-ways" cable={cable} days={@days}/>
+    }
   </div>
 }

@@ -17,7 +17,7 @@ pub fn choose(tab: BrowserTab, title: Str) {
   wait(50ms)
 }
 
-// Clicks one of a hint's buttons, and pauses so that the next click isn't half of a double one.
+// Clicks a button that minds double clicks, and pauses so that the next click isn't half of one.
 pub fn click_slowly(tab: BrowserTab, target: Str) {
   tab.click(target)
   wait(1s)
@@ -39,3 +39,30 @@ pub fn solve(tab: BrowserTab) {
   show_day(tab, "Tuesday")
   mark(tab, "Wyvern", "D3")
 }
+
+// Takes a closer look at a reading, such as "Monday, cable C", and asks for its ways.
+pub fn show_ways(tab: BrowserTab, reading: Str) {
+  tab.click(css("[aria-label^='{reading}:']"))
+  click_slowly(tab, "Show the ways")
+}
+
+// All that's written on each way that shows.
+pub fn way_texts(tab: BrowserTab) -> List<Text> {
+  List.filled_by(tab.count(css(".way")), at => {
+    row = ".ways li:nth-child({at + 1})"
+    "{tab.texts(css("{row} strong"))[0]}. {tab.texts(css("{row} small")).join(" ")}"
+  })
+}
+
+pub fn way_titles(tab: BrowserTab) -> Text { tab.texts(css(".way strong")).join(", ") }
+
+// Croft 1's cable C, on Tuesday.
+pub const seven_ways: List<Text> = [
+  "C1 C2 C3. Tuesday: wyvern off the cable.",
+  "C2 C3 C4. Tuesday: wyvern off the cable.",
+  "C3 C4 C5. Tuesday: wyvern off the cable.",
+  "C1 C2 C3 C4. Tuesday: wyvern on C1 or C4.",
+  "C1 C2 C3 C5. Tuesday: wyvern on C5.",
+  "C1 C3 C4 C5. Tuesday: wyvern on C1.",
+  "C2 C3 C4 C5. Tuesday: wyvern on C2 or C5.",
+]

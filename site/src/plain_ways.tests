@@ -17,9 +17,8 @@ pub fn plain_ways(given: Puzzle, marked: Sheet, cable: Int, days: [Int]) -> List
   shelters = days.map(day => Map.of(line, hex => (hex, shelters_of(given, day, hex))))
   var found = List<PlainWay>()
   for hexes in choices(marked, line) {
-    fillings = List.filled_by(days.size, at => {
-      fill(given, marked, cable, days[at], hexes, shelters[at])
-    })
+    fillings =
+      List.filled_by(days.size, at => { fill(given, marked, cable, days[at], hexes, shelters[at]) })
 
     if fillings.all(list => not list.is_empty()) { found.push(PlainWay { hexes, fillings }) }
   }

@@ -83,7 +83,8 @@ pub fn check_lines(
   disputed = built.filter(hex => empty.has(hex))
   expect lines.size == days.size + min(1, disputed.size)
   if lines.get(days.size) is some(remark) {
-    list = cut_at(cut_at(remark, "The days disagree about ").1, ", so this can't be the real way.").0
+    list =
+      cut_at(cut_at(remark, "The days disagree about ").1, ", so this can't be the real way.").0
     expect hexes_in(list, "and") == disputed
   }
 }

@@ -52,7 +52,7 @@ fn fit_to(given: Puzzle, clue: Clue, known: Knowledge) -> Fit {
 }
 
 fn leaves_room(known: Knowledge, clue: Clue, piece: Piece, hex: Hex, is_there: Bool) -> Bool {
-  known.supposing(Fact { spot: Spot { piece, hex }, is_there }).can_meet([clue])
+  known.supposing(Fact { spot: Spot { piece, hex }, is_there }).can_reach(clue)
 }
 
 // The sums that some way makes of one reading.

@@ -1,0 +1,31 @@
+.ways { display: grid; gap: 0.4rem; outline: none }
+.ways > button { justify-self: start }
+
+ul { display: grid; gap: 0.2rem; margin: 0; padding: 0; list-style: none }
+ul:empty { display: none }
+li { margin: 0 }
+
+.way {
+  display: flex;
+  flex-wrap: wrap;
+  align-items: center;
+  gap: 0.1rem 0.6rem;
+  width: 100%;
+  padding: 0.25rem 0.4rem;
+  border: 2px solid transparent;
+  border-radius: 10px;
+  background: var(--secondary);
+  line-height: 1.2;
+  text-align: start;
+  white-space: normal;
+}
+
+.words { display: grid; flex: 1 1 10.5rem; min-width: 0 }
+.words strong { font-size: 0.85rem }
+.words small { color: inherit; font-size: 0.78rem }
+
+svg { flex: none; max-width: 100%; height: auto }
+polygon { fill: light-dark(#d9cfe3, #57506a); stroke: #4a405a55; stroke-width: 3 }
+text { font-size: 36px; fill: var(--muted-foreground); text-anchor: middle }
+.built polygon { fill: var(--blueprint) }
+.built text { font-weight: 700; fill: var(--foreground) }

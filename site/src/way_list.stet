@@ -1,0 +1,62 @@
+// The ways that fit a cable's readings, as the logbook and the hints both show them.
+import ./art
+import ./game { game }
+import ./geometry { hex_spacing }
+import ./hints
+import ./moor { Hex }
+import ./way_words
+import ./ways { Way }
+
+const shown_at_first = 8
+
+// `id` tells the logbook's list from the hint's.
+pub view WayList(play: game, id: Literal, cable: Int, days: List<Int>) {
+  var is_showing_all = false
+
+  live found = ways.find(play.given, play.sheet, cable, days)
+  live marks = hints.knowing(play.given, play.sheet.facts(play.given))
+  live shown = if @is_showing_all { @found[..] } else { @found.first_items(shown_at_first) }
+
+  fn show_all() {
+    @is_showing_all = true
+    Window.focus("{id}-{shown_at_first}")
+  }
+
+  // The list takes the focus if the marks take away the way that had it.
+  <div id={id} class="ways" role="group" aria-label="Ways" tabindex="-1">
+    <p class="tally" role="status">{way_words.tally(@found.size, days)}</p>
+    <ul>
+      for at, way in @shown {
+        (title, lines) = (way_words.title(way), way_words.lines(@marks, way))
+        <li>
+          <button id="{id}-{at}" class="plain way" aria-label="{title}. {lines.join(" ")}">
+            <Picture cable={play.given.land.cables[cable].hexes} way={way}/>
+            <span class="words">
+              <strong>{title}</strong>
+              for line in lines { <small>{line}</small> }
+            </span>
+          </button>
+        </li>
+      }
+    </ul>
+    if @shown.size < @found.size {
+      <button class="small" on.click={show_all()}>"Show all"</button>
+    }
+  </div>
+}
+
+view Picture(cable: List<Hex>, way: Way) {
+  <svg
+    viewBox="{-hex_spacing / 2.0} -50 {F64(cable.size) * hex_spacing} 138"
+    style.width="{F64(cable.size) * 1.6}rem"
+    aria-hidden="true"
+  >
+    for at, hex in cable key at {
+      <g class.built={way.hexes.has(hex)} transform="translate({F64(at) * hex_spacing} 0)">
+        <polygon points={geometry.hex_outline} transform="rotate(90)"/>
+        if way.hexes.has(hex) { <art.SketchedTurbine/> }
+        <text y="82">{moor.hex_name(hex)}</text>
+      </g>
+    }
+  </svg>
+}
