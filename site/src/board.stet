@@ -6,6 +6,7 @@ import ./moor { Hex }
 import ./pieces { Pieces }
 import ./power
 import ./puzzle { day_name }
+import ./sketch { Blueprint }
 import ./tools { Tool }
 import ./weather
 
@@ -37,6 +38,7 @@ pub view Board(play: game) {
       for at, cable in land.cables {
         <CableLine land={land} cable={cable} is_chosen={play.cable == at}/>
       }
+      <Blueprint play={play}/>
       <Pieces play={play}/>
       <weather.Gusts wind={play.today.wind} reach={extent.y - 60.0}/>
       <g transform="translate({58.0 - extent.x} {46.0 - extent.y})">
@@ -60,6 +62,7 @@ view Ground(play: game, hex: Hex, has_cursor: Bool, on.focus) {
       words.push("makes {power.output(play.turbines, play.perch, play.today.wind, hex)}")
     }
 
+    if play.sketch.words_for(hex) is some(sketched) { words.push(sketched) }
     words.join(", ")
   }
 

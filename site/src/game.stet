@@ -8,7 +8,12 @@ import ./knowledge { Piece, Spot }
 import ./moor { Hex }
 import ./setter { Farm }
 import ./sheet { Mark, Sheet }
+import ./sketch { Sketch }
 import ./tools { Tool }
+import ./ways { Way }
+
+// A way that's been chosen, and the list that it's in.
+data Choice { list: Text, way: Way }
 
 pub helper game(id: PuzzleId, farm: Farm) {
   // The area :unsent outlasts a crash of the browser. Marks that an earlier version of the page
@@ -36,6 +41,9 @@ pub helper game(id: PuzzleId, farm: Farm) {
 
   pub var hint: Hint? = none
   pub var is_hint_revealed = false
+
+  var choice: Choice? = none
+  pub live sketch = @choice.map(it => sketch.of(it.way, @day)) else Sketch {}
 
   pub live is_solved = @sheet.solves(@given)
   pub live turbines = @sheet.turbines(@given)
@@ -72,6 +80,24 @@ pub helper game(id: PuzzleId, farm: Farm) {
   pub fn look_at(chosen: Int, on_day: Int) {
     @cable = if @cable == chosen and @day == on_day { none } else { chosen }
     show_day(on_day)
+  }
+
+  pub fn is_sketched(list: Str, way: Way) -> Bool {
+    @choice is some(it) and it.list == list and it.way.hexes == way.hexes
+  }
+
+  pub fn toggle_sketch(list: Str, way: Way) {
+    @choice = if is_sketched(list, way) { none } else { Choice { list, way } }
+  }
+
+  pub fn drop_sketch_from(list: Str) {
+    if @choice?.list == list { @choice = none }
+  }
+
+  task drop_stale_sketch {
+    restart on @sheet
+
+    @choice = none
   }
 
   pub fn clear_rest_of(chosen: Int) {

@@ -13,6 +13,9 @@
   text-align: center;
 }
 
+/* The heads have no background, so they mustn't stay behind as the ways scroll the page. */
+.readings :global(:is(thead, th)) { position: static }
+
 th { font-size: 0.72rem; line-height: 1.2 }
 th:first-child { width: 1.8rem }
 
@@ -37,4 +40,4 @@ th:first-child { width: 1.8rem }
 .asked-ways { display: grid; gap: 0.6rem; scroll-margin: 0.8rem }
 .compare { display: flex; align-items: center; gap: 0.3rem; font-size: 0.85rem }
 .compare button { padding-inline: 0.5rem }
-.compare button[aria-pressed=true] { border-color: var(--primary-text); background: var(--selected); font-weight: 700 }
+.compare button[aria-pressed=true] { background: var(--selected); box-shadow: 0 0 0 2px var(--primary-text) }

@@ -2,6 +2,7 @@
 // the north and the wyvern is on D4. On Tuesday it is from the north-east, and the wyvern is on D3.
 import test_tabs { BrowserTab, css, open_tab, wait }
 import ./helpers { hex_at }
+import ./moor
 
 // Opens the page, and waits for its puzzle to be set.
 pub fn open_puzzle(address: Str = "/") -> BrowserTab {
@@ -55,6 +56,17 @@ pub fn way_texts(tab: BrowserTab) -> List<Text> {
 }
 
 pub fn way_titles(tab: BrowserTab) -> Text { tab.texts(css(".way strong")).join(", ") }
+
+pub fn choose_way(tab: BrowserTab, title: Str) { tab.click(css(".way[aria-label^='{title}.']")) }
+
+// The names of the hexes that have a sketched turbine.
+pub fn sketched(tab: BrowserTab) -> Text {
+  drawn = List.filled_by(moor.hex_count, at => at).filter(at => {
+    tab.count(css(".sketched[data-hex='{at}']")) > 0
+  })
+
+  drawn.map(at => moor.hex_name(at)).join(" ")
+}
 
 // Croft 1's cable C, on Tuesday.
 pub const seven_ways: List<Text> = [

@@ -20,6 +20,9 @@ li { margin: 0 }
   white-space: normal;
 }
 
+.way:hover { border-color: var(--border) }
+.way[aria-pressed=true] { border-color: var(--blueprint); background: color-mix(in srgb, var(--blueprint) 14%, var(--paper)) }
+
 .words { display: grid; flex: 1 1 10.5rem; min-width: 0 }
 .words strong { font-size: 0.85rem }
 .words small { color: inherit; font-size: 0.78rem }

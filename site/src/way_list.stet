@@ -17,6 +17,11 @@ pub view WayList(play: game, id: Literal, cable: Int, days: List<Int>) {
   live marks = hints.knowing(play.given, play.sheet.facts(play.given))
   live shown = if @is_showing_all { @found[..] } else { @found.first_items(shown_at_first) }
 
+  task drop_sketch_on_closing {
+    on_exit(() => play.drop_sketch_from(id))
+    await until false
+  }
+
   fn show_all() {
     @is_showing_all = true
     Window.focus("{id}-{shown_at_first}")
@@ -24,12 +29,23 @@ pub view WayList(play: game, id: Literal, cable: Int, days: List<Int>) {
 
   // The list takes the focus if the marks take away the way that had it.
   <div id={id} class="ways" role="group" aria-label="Ways" tabindex="-1">
-    <p class="tally" role="status">{way_words.tally(@found.size, days)}</p>
+    <p>
+      <span class="tally" role="status">{way_words.tally(@found.size, days)}</span>
+      if not @found.is_empty() {
+        <span class="muted">" Choose a way to sketch it on the moor."</span>
+      }
+    </p>
     <ul>
       for at, way in @shown {
         (title, lines) = (way_words.title(way), way_words.lines(@marks, way))
         <li>
-          <button id="{id}-{at}" class="plain way" aria-label="{title}. {lines.join(" ")}">
+          <button
+            id="{id}-{at}"
+            class="plain way"
+            aria-label="{title}. {lines.join(" ")}"
+            aria-pressed={play.is_sketched(id, way)}
+            on.click={play.toggle_sketch(id, way)}
+          >
             <Picture cable={play.given.land.cables[cable].hexes} way={way}/>
             <span class="words">
               <strong>{title}</strong>

@@ -1,0 +1,117 @@
+import test_tabs { BrowserTab, css, wait }
+import ./page_helpers {
+  choose_way, hex, mark, open_puzzle, show_day, show_ways, sketched, way_titles,
+}
+
+with test_tabs
+
+// On Tuesday cable 5 read 2, so a lone turbine on C5 needs shelter from C3 and C4.
+fn sketch_c5(tab: BrowserTab) {
+  show_ways(tab, "Tuesday, cable 5")
+  choose_way(tab, "C5")
+  expect sketched(tab) == "C3 C4 C5"
+}
+
+fn wakes(tab: BrowserTab) -> Int { tab.count(css(".blueprint .wake")) }
+
+test "a sketch has the turbines that a way forces, counts for nothing, and isn't saved" {
+  tab = open_puzzle()
+  sketch_c5(tab)
+  expect tab.texts(css(".way[aria-pressed=true] strong")) == ["C5"]
+  expect tab.name_of(hex("C3")) == "C3, sketch of a turbine" and tab.name_of(hex("C2")) == "C2"
+
+  // C5's wake would be off the moor.
+  expect wakes(tab) == 2
+  expect tab.attribute(css(".blueprint .wake:first-child"), "transform")
+    == "translate(0 0) rotate(60)"
+
+  expect tab.is_visible("0 of 5 turbines marked") and tab.is_visible("Tuesday, cable C: 0 of 9")
+  expect tab.is_disabled("Undo") and tab.is_disabled("Start over")
+  expect tab.stored_keys(:unsent).is_empty()
+
+  tab.reload()
+  wait(50ms)
+  expect sketched(tab) == "" and tab.count(css(".misty")) == 19
+}
+
+test "choosing another way replaces the sketch, and choosing it again takes it away" {
+  tab = open_puzzle()
+  sketch_c5(tab)
+  key = each("enter", "space")
+  tab.press_in(css("#logbook-ways-1"), key)
+  expect sketched(tab) == "D3 D4 D5"
+  tab.press(key)
+  expect sketched(tab) == "" and tab.count(css(".way[aria-pressed=true]")) == 0
+}
+
+test "a sketch goes when any mark changes, though its way still fits" {
+  (tab, other) = (open_puzzle(), open_puzzle())
+  mark(tab, "No turbine", "A1")
+  sketch_c5(tab)
+  match each("a note", "Undo", "another tab") {
+    "a note" => mark(tab, "Maybe turbine", "A2")
+    "Undo" => tab.click("Undo")
+    else => mark(other, "No turbine", "A2")
+  }
+
+  expect way_titles(tab).starts_with("C5, ") and sketched(tab) == ""
+}
+
+test "a sketch goes when its list closes" {
+  tab = open_puzzle()
+  sketch_c5(tab)
+  tab.click(
+    each(
+      "Hide the ways",
+      "Compare with Monday",
+      "Tuesday, cable 5: 0 of 2",
+      "Monday, cable 5: 0 of 4",
+      "Tuesday, cable C: 0 of 9",
+      "Hint",
+    )
+  )
+  expect sketched(tab) == ""
+}
+
+test "a sketched turbine has no wake if the wyvern has to be on it" {
+  tab = open_puzzle()
+  show_ways(tab, "Tuesday, cable C")
+  choose_way(tab, "C1 C3 C4 C5")
+  expect tab.name_of(hex("C1")) == "C1, sketch of a turbine with the wyvern on it"
+  expect wakes(tab) == 2 and tab.count(css(".sketched .wing-note")) == 1
+
+  choose_way(tab, "C1 C2 C3 C4")
+  expect tab.name_of(hex("C4")) == "C4, sketch of a turbine that may have the wyvern"
+  expect wakes(tab) == 4 and tab.count(css(".sketched .wing-note")) == 2
+}
+
+test "a sketch of two days has the turbines that either forces, in the wind of the day shown" {
+  tab = open_puzzle()
+  show_ways(tab, "Tuesday, cable 5")
+  tab.click("Compare with Monday")
+  choose_way(tab, "C5")
+  show_day(tab, "Monday")
+  expect sketched(tab) == "C3 C4 C5"
+  expect tab.attribute(css(".blueprint .wake:first-child"), "transform")
+    == "translate(0 0) rotate(0)"
+}
+
+test "looking at ways and sketching them leaves the marks, Undo and Redo as they were" {
+  tab = open_puzzle()
+  mark(tab, "Turbine", "C3")
+  mark(tab, "Maybe turbine", "C4 C5")
+  tab.click("Undo")
+  saved = tab.stored(:unsent, "sheet-croft-1")
+  show_ways(tab, "Monday, cable C")
+  for step in ["Show all", "Compare with Tuesday"] {
+    tab.click(step)
+    for title in tab.texts(css(".way strong")) {
+      choose_way(tab, title)
+      expect sketched(tab) == title and tab.stored(:unsent, "sheet-croft-1") == saved
+    }
+  }
+
+  expect tab.name_of(hex("C3")) == "C3, turbine, makes 4, sketch of a turbine"
+  tab.click("Redo")
+  expect tab.name_of(hex("C5")) == "C5, maybe turbine"
+}
