@@ -1,14 +1,18 @@
 // Puts a hint into words.
 import ./deduction { Reason, Step }
 import ./hints { Hint }
-import ./knowledge { Fact, Knowledge, Piece }
+import ./knowledge { Fact, Knowledge, Piece, Spot }
 import ./moor { Hex, hex_name }
 import ./puzzle { Puzzle, day_name }
 import ./sheet { Sheet }
 import ./wording { names }
 
-// The nudge says where to look, and the conclusion gives the step away.
-pub data Explanation { nudge: Text, conclusion: Text }
+// The nudge says where to look, and the conclusion gives the step away. `named` has the spots that
+// the conclusion speaks of, which are outlined on the moor.
+pub data Explanation { nudge: Text, conclusion: Text, named: List<Spot> }
+
+// One part of a conclusion, and the hexes that it speaks of.
+data Clause { text: Text, hexes: List<Hex> }
 
 pub fn explain(given: Puzzle, marked: Sheet, hint: Hint) -> Explanation {
   known = hints.knowing(given, marked.facts(given))
@@ -16,10 +20,11 @@ pub fn explain(given: Puzzle, marked: Sheet, hint: Hint) -> Explanation {
     :mistake(fact) => Explanation {
       nudge: "One of your marks is wrong.",
       conclusion: correction(fact),
+      named: [fact.spot],
     }
-    :step(step) => Explanation {
-      nudge: nudge(given, marked, known, step.reason),
-      conclusion: conclusion(given, known, step),
+    :step(step) => {
+      (said, named) = conclusion(given, known, step)
+      Explanation { nudge: nudge(given, marked, known, step.reason), conclusion: said, named }
     }
   }
 }
@@ -54,23 +59,25 @@ fn about_clue(given: Puzzle, marked: Sheet, known: Knowledge, cable: Int, day: I
   text
 }
 
-fn conclusion(given: Puzzle, known: Knowledge, step: Step) -> Text {
+fn conclusion(given: Puzzle, known: Knowledge, step: Step) -> (Text, List<Spot>) {
   (built, empty) = (hexes_in(step, :turbine, true), hexes_in(step, :turbine, false))
   var clauses = List<Text>()
   if built.size == 1 { clauses.push("there's a turbine on {names(built, "and")}") }
   if built.size > 1 { clauses.push("there are turbines on {names(built, "and")}") }
   if not empty.is_empty() { clauses.push("there's no turbine on {names(empty, "or")}") }
 
+  var named = (built + empty).map(hex => Spot { piece: :turbine, hex })
   var after = copy known
   after.learn_all(step.facts)
   for day in 0..given.days.size {
     if not step.facts.any(fact => fact.spot.piece == :wyvern(day)) { continue }
     if about_wyvern(given, after, step, day) is some(place) {
-      clauses.push("on {day_name(day)} the wyvern {place}")
+      clauses.push("on {day_name(day)} the wyvern {place.text}")
+      named.extend(place.hexes.map(hex => Spot { piece: :wyvern(day), hex }))
     }
   }
 
-  "{opening(given, known, after, step.reason)} {clauses.join(", and ")}."
+  ("{opening(given, known, after, step.reason)} {clauses.join(", and ")}.", named)
 }
 
 fn opening(given: Puzzle, known: Knowledge, after: Knowledge, reason: Reason) -> Text {
@@ -102,20 +109,24 @@ fn is_elsewhere(known: Knowledge, day: Int, hexes: [Hex]) -> Bool {
 
 // Says where the wyvern was or where it wasn't, whichever is shorter. It goes without saying that
 // it wasn't on an empty hex.
-fn about_wyvern(given: Puzzle, after: Knowledge, step: Step, day: Int) -> Text? {
+fn about_wyvern(given: Puzzle, after: Knowledge, step: Step, day: Int) -> Clause? {
   left = after.possible_perches(day)
   ruled_out = hexes_in(step, :wyvern(day), false).filter(hex => after.possible[hex])
-  if after.has_found_perch(day) { return "was on {names(left, "or")}" }
+  if after.has_found_perch(day) { return naming("was on", left) }
 
   // The step only rules out the other hexes, and leaves the wyvern to be placed.
-  if left.size == 1 { return "can only have been on {names(left, "or")}" }
+  if left.size == 1 { return naming("can only have been on", left) }
   if ruled_out.is_empty() { return none }
-  if ruled_out.size < left.size { return "wasn't on {names(ruled_out, "or")}" }
+  if ruled_out.size < left.size { return naming("wasn't on", ruled_out) }
   if given.land.cables.first_where(cable => cable.hexes == left) is some(cable) {
-    return "was somewhere on cable {cable.name}"
+    return Clause { text: "was somewhere on cable {cable.name}", hexes: left }
   }
 
-  "was on {names(left, "or")}"
+  naming("was on", left)
+}
+
+fn naming(verb: Str, hexes: [Hex]) -> Clause {
+  Clause { text: "{verb} {names(hexes, "or")}", hexes }
 }
 
 fn hexes_in(step: Step, piece: Piece, is_there: Bool) -> List<Hex> {

@@ -3,6 +3,7 @@ import storage
 import extra/undo
 import widgets/dialog
 import ./book { PuzzleId }
+import ./explain { explain }
 import ./hints { Hint }
 import ./knowledge { Piece, Spot }
 import ./moor { Hex }
@@ -41,6 +42,7 @@ pub helper game(id: PuzzleId, farm: Farm) {
 
   pub var hint: Hint? = none
   pub var is_hint_revealed = false
+  pub live advice = @hint.map(it => explain(@given, @sheet, it))
 
   var choice: Choice? = none
   pub live sketch = @choice.map(it => sketch.of(it.way, @day)) else Sketch {}
@@ -218,8 +220,8 @@ pub helper game(id: PuzzleId, farm: Farm) {
 
   // Whether a hint has said something about this hex, for the day that's shown.
   pub fn is_hinted(hex: Hex) -> Bool {
-    @is_hint_revealed and @hint is some(shown) and shown.facts().any(fact => {
-      fact.spot.hex == hex and (fact.spot.piece == :turbine or fact.spot.piece == :wyvern(@day))
+    @is_hint_revealed and @advice is some(words) and words.named.any(spot => {
+      spot.hex == hex and (spot.piece == :turbine or spot.piece == :wyvern(@day))
     })
   }
 }

@@ -1,6 +1,5 @@
 // A hint comes in two stages, so that a nudge needn't give the step away.
 import ./double_press
-import ./explain { explain }
 import ./game { game }
 import ./hints { Hint }
 
@@ -11,8 +10,6 @@ pub fn ask_for_more(play: game, click: PointerEvent) {
 }
 
 pub view HintPanel(play: game, hint: Hint) {
-  live words = explain(play.given, play.sheet, hint)
-
   // On a small screen, the panel is below the bottom of the window.
   task come_into_view {
     restart on play.is_hint_revealed
@@ -20,10 +17,12 @@ pub view HintPanel(play: game, hint: Hint) {
     Window.scroll_into_view("hint")
   }
 
+  words = play.advice else return
+
   <section id="hint" class="panel hint" aria-label="Advice">
     <p role="status">
-      {@words.nudge}
-      if play.is_hint_revealed { " " <b>{@words.conclusion}</b> }
+      {words.nudge}
+      if play.is_hint_revealed { " " <b>{words.conclusion}</b> }
     </p>
     <div class="row">
       <button class="primary small" on.click={ask_for_more(play, event)}>

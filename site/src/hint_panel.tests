@@ -19,6 +19,18 @@ test "a hint nudges, then tells, and then marks" {
   expect tab.count(css(".hint")) == 0
 }
 
+test "a wyvern that's somewhere on a cable has that cable outlined, and no other hex" {
+  tab = open_puzzle("/?moor=summit-7")
+  for _ in 0..2 { tab.press("h") }
+  expect tab.has_text(css(".hint b"), "on Wednesday the wyvern was somewhere on cable 2")
+  expect tab.name_of(css(".board")) == "The moor on Wednesday"
+  expect tab.texts(css(".hinted")) == ["A2", "B2", "C2", "D2", "E2"]
+
+  // The hint says nothing of Monday.
+  page_helpers.show_day(tab, "Monday")
+  expect tab.count(css(".hinted")) == 0
+}
+
 test "a hint finds a wrong mark on another day, and leaves pencil notes alone" {
   tab = open_puzzle()
   mark(tab, "Maybe turbine", "A1")

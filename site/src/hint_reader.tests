@@ -2,6 +2,7 @@
 // It shares no wording with the page, and a sentence that it doesn't know fails the test.
 import ./explain { Explanation }
 import ./helpers { hex_at, plain_output, plain_total }
+import ./knowledge { Piece, Spot }
 import ./moor { hex_name }
 import ./setter { Farm }
 import ./sheet { Mark, Sheet }
@@ -133,11 +134,22 @@ pub fn follow_words(farm: Farm, take marks: Beliefs, words: Explanation) -> Beli
     else panic("“{text}” has no opening")
 
   for clause in clauses.split_text(", and ") { marks.act_on(clause) }
+  expect words.named == clauses.split_text(", and ").list().flat_map(it => spots_in(farm, it))
 
   expect marks.built.all(name => farm.answer.turbines[hex_at(name)])
   expect marks.empty.all(name => not farm.answer.turbines[hex_at(name)])
   for day, left in marks.perches { expect left.has(perch_on(farm, day)) }
   Beliefs { ..marks, built: marks.built.sorted(), empty: marks.empty.sorted() }
+}
+
+// The spots that a clause names, one by one or as a cable.
+fn spots_in(farm: Farm, clause: Str) -> List<Spot> {
+  words = clause.replace(",", "").words().list().map(word => Text(word))
+  piece = if words[0] == "on" { Piece.wyvern(day_called(words[1])) } else { Piece.turbine }
+  cable = clause.cut_text("on cable ").1
+  farm.given.land.hexes
+    .filter(hex => words.has(hex_name(hex)) or (cable is some(name) and hex_name(hex).contains(name)))
+    .map(hex => Spot { piece, hex })
 }
 
 fn Beliefs.act_on(edit self, clause: Str) {
