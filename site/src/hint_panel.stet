@@ -1,7 +1,9 @@
 // A hint comes in two stages, so that a nudge needn't give the step away.
+import ./deduction { Step }
 import ./double_press
 import ./game { game }
 import ./hints { Hint }
+import ./way_list { WayList }
 
 // For each button that moves a hint on, so that a double click or tap only moves it by one stage.
 pub fn ask_for_more(play: game, click: PointerEvent) {
@@ -10,31 +12,38 @@ pub fn ask_for_more(play: game, click: PointerEvent) {
 }
 
 pub view HintPanel(play: game, hint: Hint) {
-  // On a small screen, the panel is below the bottom of the window.
+  // On a small screen, the panel is below the bottom of the window. If it can't all be shown, the
+  // words and the buttons come before the ways.
   task come_into_view {
     restart on play.is_hint_revealed
 
+    Window.scroll_into_view("advice")
     Window.scroll_into_view("hint")
   }
 
   words = play.advice else return
 
-  <section id="hint" class="panel hint" aria-label="Advice">
-    <p role="status">
-      {words.nudge}
-      if play.is_hint_revealed { " " <b>{words.conclusion}</b> }
-    </p>
-    <div class="row">
-      <button class="primary small" on.click={ask_for_more(play, event)}>
-        if not play.is_hint_revealed {
-          "Tell me more"
-        } else if hint is :mistake(_) {
-          "Rub it out"
-        } else {
-          "Mark it for me"
-        }
-      </button>
-      <button class="ghost small" on.click={play.drop_hint()}>"I'll take it from here"</button>
+  <section id="advice" class="panel" aria-label="Advice">
+    <div id="hint" class="hint">
+      <p role="status">
+        {words.nudge}
+        if play.is_hint_revealed { " " <b>{words.conclusion}</b> }
+      </p>
+      <div class="row">
+        <button class="primary small" on.click={ask_for_more(play, event)}>
+          if not play.is_hint_revealed {
+            "Tell me more"
+          } else if hint is :mistake(_) {
+            "Rub it out"
+          } else {
+            "Mark it for me"
+          }
+        </button>
+        <button class="ghost small" on.click={play.drop_hint()}>"I'll take it from here"</button>
+      </div>
     </div>
+    if play.is_hint_revealed and hint is :step(Step { reason: :readings(cable, days), .. }) {
+      <WayList play={play} id="hint-ways" cable={cable} days={days}/>
+    }
   </section>
 }

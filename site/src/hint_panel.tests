@@ -1,22 +1,75 @@
 import test_tabs { BrowserTab, css }
-import ./page_helpers { click_slowly, hex, mark, open_puzzle }
+import ./page_helpers {
+  choose_way, click_slowly, hex, mark, open_puzzle, seven_ways, show_ways, sketched, way_texts,
+}
 
 with test_tabs
 
 test "a hint nudges, then tells, and then marks" {
   tab = open_puzzle()
   click_slowly(tab, "Hint")
-  expect tab.has_text(css(".hint"), "On Tuesday cable C read 9")
+  expect tab.texts(css(".hint p"))
+    == ["On Tuesday cable C read 9, which is 4+3+2. The wind blew along it."]
   expect tab.texts(css(".meter.chosen .reading")) == ["9"]
   expect tab.count(css(".hint b")) == 0 and tab.count(css(".hinted")) == 0
+  expect tab.count(css(".way")) == 0
 
   click_slowly(tab, "Tell me more")
   expect tab.has_text(css(".hint b"), "there's a turbine on C3")
   expect tab.texts(css(".hinted")) == ["C3"]
+  expect tab.is_visible("7 ways fit.") and way_texts(tab) == seven_ways
 
   tab.click("Mark it for me")
   expect tab.name_of(hex("C3")) == "C3, turbine, no wyvern, makes 4"
   expect tab.count(css(".hint")) == 0
+}
+
+test "a hint about two days shows the ways that fit both, eight at first" {
+  tab = open_puzzle("/?moor=summit-7")
+  for _ in 0..2 { tab.press("h") }
+  expect tab.is_visible("10 ways fit both Wednesday and Thursday.") and way_texts(tab).size == 8
+  tab.click("Show all")
+  expect way_texts(tab)
+    == ["AB", "AC", "AD", "AE", "BC", "BD", "BE", "CD", "CE", "DE"].map(pair => {
+      (one, other) = ("{pair[..1]}2", "{pair[1..]}2")
+      "{one} {other}. Wednesday: wyvern on {one} or {other}. Thursday: wyvern off the cable."
+    })
+}
+
+test "a hint's way can be sketched without moving the hint on, and the sketch goes with the hint" {
+  tab = open_puzzle()
+  for _ in 0..2 { tab.press("h") }
+  choose_way(tab, "C1 C2 C3 C5")
+  expect sketched(tab) == "C1 C2 C3 C5" and tab.is_disabled("Undo")
+  tab.click(each("Mark it for me", "I'll take it from here"))
+  expect sketched(tab) == "" and tab.count(css(".way")) == 0
+}
+
+test "with the hint's list and the logbook's both open, a sketch belongs to one of them" {
+  tab = open_puzzle()
+  for _ in 0..2 { tab.press("h") }
+  show_ways(tab, "Monday, cable C")
+  tab.click(css("#logbook-ways-0"))
+  tab.click(css("#hint-ways-0"))
+  expect sketched(tab) == "C1 C2 C3" and tab.count(css(".way[aria-pressed=true]")) == 1
+  tab.click("Hide the ways")
+  expect sketched(tab) == "C1 C2 C3"
+}
+
+test "at 1280 by 800 a hint, its ways and the moor are in view together" {
+  set_time_limit(120s)
+  tab = open_puzzle()
+  tab.resize(1280, 800)
+  for _ in 0..2 { tab.press("h") }
+  expect ["#advice", ".moor"].all(part => page_helpers.is_in_view(tab, css(part), 800.0))
+}
+
+test "at 375 by 630 a hint's ways don't scroll sideways" {
+  set_time_limit(120s)
+  tab = open_puzzle("/?moor=summit-7")
+  tab.resize(375, 630)
+  for _ in 0..2 { tab.press("h") }
+  expect is_hint_in_view(tab, 630) and not tab.overflows_horizontally(css("html"))
 }
 
 test "a wyvern that's somewhere on a cable has that cable outlined, and no other hex" {
@@ -122,10 +175,7 @@ test "the hints alone solve a moor of four days, and show the reading that they 
 }
 
 fn is_hint_in_view(tab: BrowserTab, window_height: Int) -> Bool {
-  box = tab.bounding_box(css(".hint"))
-
-  // A browser scrolls by whole pixels.
-  box.y.round() >= 0.0 and (box.y + box.height).floor() <= F64(window_height)
+  page_helpers.is_in_view(tab, css(".hint"), F64(window_height))
 }
 
 test "a nudge can be seen on a phone" {

@@ -41,6 +41,13 @@ pub fn solve(tab: BrowserTab) {
   mark(tab, "Wyvern", "D3")
 }
 
+pub fn is_in_view(tab: BrowserTab, target: Str, window_height: F64) -> Bool {
+  box = tab.bounding_box(target)
+
+  // A browser scrolls by whole pixels.
+  box.y.round() >= 0.0 and (box.y + box.height).floor() <= window_height
+}
+
 // Takes a closer look at a reading, such as "Monday, cable C", and asks for its ways.
 pub fn show_ways(tab: BrowserTab, reading: Str) {
   tab.click(css("[aria-label^='{reading}:']"))

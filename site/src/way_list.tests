@@ -1,6 +1,7 @@
 import test_tabs { BrowserTab, css, wait }
 import ./page_helpers {
-  click_slowly, mark, open_puzzle, seven_ways, show_day, show_ways, way_texts, way_titles,
+  click_slowly, is_in_view, mark, open_puzzle, seven_ways, show_day, show_ways, way_texts,
+  way_titles,
 }
 
 with test_tabs
@@ -131,11 +132,6 @@ test "the list takes the focus when the marks take away the way that had it" {
   show_ways(tab, "Tuesday, cable C")
   tab.press_in(css("#logbook-ways-0"), "control+shift+z")
   expect tally(tab) == "3 ways fit." and tab.is_focused(css("#logbook-ways"))
-}
-
-fn is_in_view(tab: BrowserTab, target: Str, window_height: F64) -> Bool {
-  box = tab.bounding_box(target)
-  box.y.round() >= 0.0 and (box.y + box.height).floor() <= window_height
 }
 
 test "at 1280 by 800 the moor stays in view beside each of 64 ways" {

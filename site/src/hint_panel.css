@@ -1,0 +1,1 @@
+.hint { display: grid; gap: 0.6rem }
