@@ -15,6 +15,12 @@ pub type Reason =
 
 pub data Step { reason: Reason, facts: List<Fact> }
 
+// The hexes that the step says the piece is on, or those that it says it isn't on.
+pub fn Step.hexes(self, piece: Piece, is_there: Bool) -> List<Hex> {
+  matching = @facts.filter(fact => fact.spot.piece == piece and fact.is_there == is_there)
+  matching.map(fact => fact.spot.hex).sorted()
+}
+
 // Whether the facts are true of every solution that agrees with what's known.
 pub spec fn follow(facts: [Fact], given: Puzzle, known: Knowledge) -> Bool {
   every answer: Answer {

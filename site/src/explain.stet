@@ -1,15 +1,17 @@
 // Puts a hint into words.
 import ./deduction { Reason, Step }
 import ./hints { Hint }
-import ./knowledge { Fact, Knowledge, Piece, Spot }
+import ./knowledge { Fact, Knowledge, Spot }
 import ./moor { Hex, hex_name }
 import ./puzzle { Puzzle, day_name }
 import ./sheet { Sheet }
+import ./ways
 import ./wording { names }
+import ./working
 
-// The nudge says where to look, and the conclusion gives the step away. `named` has the spots that
-// the conclusion speaks of, which are outlined on the moor.
-pub data Explanation { nudge: Text, conclusion: Text, named: List<Spot> }
+// The nudge says where to look, and the conclusion gives the step away. A step about a cable also
+// has working, which says why. `named` has the spots that the conclusion speaks of.
+pub data Explanation { nudge: Text, working: Text = "", conclusion: Text, named: List<Spot> }
 
 // One part of a conclusion, and the hexes that it speaks of.
 data Clause { text: Text, hexes: List<Hex> }
@@ -23,8 +25,15 @@ pub fn explain(given: Puzzle, marked: Sheet, hint: Hint) -> Explanation {
       named: [fact.spot],
     }
     :step(step) => {
-      (said, named) = conclusion(given, known, step)
-      Explanation { nudge: nudge(given, marked, known, step.reason), conclusion: said, named }
+      var after = copy known
+      after.learn_all(step.facts)
+      (said, named) = conclusion(given, after, step)
+      Explanation {
+        nudge: nudge(given, marked, known, step.reason),
+        working: why(given, marked, known, after, step),
+        conclusion: said,
+        named,
+      }
     }
   }
 }
@@ -59,16 +68,14 @@ fn about_clue(given: Puzzle, marked: Sheet, known: Knowledge, cable: Int, day: I
   text
 }
 
-fn conclusion(given: Puzzle, known: Knowledge, step: Step) -> (Text, List<Spot>) {
-  (built, empty) = (hexes_in(step, :turbine, true), hexes_in(step, :turbine, false))
+fn conclusion(given: Puzzle, after: Knowledge, step: Step) -> (Text, List<Spot>) {
+  (built, empty) = (step.hexes(:turbine, true), step.hexes(:turbine, false))
   var clauses = List<Text>()
   if built.size == 1 { clauses.push("there's a turbine on {names(built, "and")}") }
   if built.size > 1 { clauses.push("there are turbines on {names(built, "and")}") }
   if not empty.is_empty() { clauses.push("there's no turbine on {names(empty, "or")}") }
 
   var named = (built + empty).map(hex => Spot { piece: :turbine, hex })
-  var after = copy known
-  after.learn_all(step.facts)
   for day in 0..given.days.size {
     if not step.facts.any(fact => fact.spot.piece == :wyvern(day)) { continue }
     if about_wyvern(given, after, step, day) is some(place) {
@@ -77,12 +84,12 @@ fn conclusion(given: Puzzle, known: Knowledge, step: Step) -> (Text, List<Spot>)
     }
   }
 
-  ("{opening(given, known, after, step.reason)} {clauses.join(", and ")}.", named)
+  ("So {clauses.join(", and ")}.", named)
 }
 
-fn opening(given: Puzzle, known: Knowledge, after: Knowledge, reason: Reason) -> Text {
-  :readings(cable, days) = reason else return "So"
-  if days.all(day => given.days[day].readings[cable] == 0) { return "So" }
+fn why(given: Puzzle, marked: Sheet, known: Knowledge, after: Knowledge, step: Step) -> Text {
+  :readings(cable, days) = step.reason else return ""
+  shown = working.show(step, known, ways.find(given, marked, cable, days))
   hexes = given.land.cables[cable].hexes
   for day in days {
     // If the wyvern was on the cable on the better day too, the dip would be shelter after all.
@@ -92,11 +99,11 @@ fn opening(given: Puzzle, known: Knowledge, after: Knowledge, reason: Reason) ->
     })
 
     if is_dip and is_confined(after, day, hexes) and not is_confined(known, day, hexes) {
-      return "Shelter alone can't explain the dip. So"
+      return "Shelter alone can't explain the dip. {shown}"
     }
   }
 
-  "For that to add up, wakes and all,"
+  shown
 }
 
 fn is_confined(known: Knowledge, day: Int, hexes: [Hex]) -> Bool {
@@ -111,7 +118,7 @@ fn is_elsewhere(known: Knowledge, day: Int, hexes: [Hex]) -> Bool {
 // it wasn't on an empty hex.
 fn about_wyvern(given: Puzzle, after: Knowledge, step: Step, day: Int) -> Clause? {
   left = after.possible_perches(day)
-  ruled_out = hexes_in(step, :wyvern(day), false).filter(hex => after.possible[hex])
+  ruled_out = step.hexes(:wyvern(day), false).filter(hex => after.possible[hex])
   if after.has_found_perch(day) { return naming("was on", left) }
 
   // The step only rules out the other hexes, and leaves the wyvern to be placed.
@@ -127,9 +134,4 @@ fn about_wyvern(given: Puzzle, after: Knowledge, step: Step, day: Int) -> Clause
 
 fn naming(verb: Str, hexes: [Hex]) -> Clause {
   Clause { text: "{verb} {names(hexes, "or")}", hexes }
-}
-
-fn hexes_in(step: Step, piece: Piece, is_there: Bool) -> List<Hex> {
-  matching = step.facts.filter(fact => fact.spot.piece == piece and fact.is_there == is_there)
-  matching.map(fact => fact.spot.hex).sorted()
 }

@@ -1,7 +1,7 @@
 import ./book { Level }
 import ./helpers { hex_at, hexes_at, partly_marked }
 import ./hint_reader { beliefs, follow_words }
-import ./knowledge { Spot }
+import ./knowledge { Piece, Spot }
 import ./setter { Farm }
 import ./sheet { Mark }
 
@@ -11,7 +11,7 @@ fn walkthrough(slug: Str) -> List<Text> {
   while not marked.solves(farm.given) {
     hint = hints.find(farm, marked) else panic("the hints ran out")
     words = explain(farm.given, marked, hint)
-    said.push("{words.nudge} {words.conclusion}")
+    said.push("{words.nudge} {words.working} {words.conclusion}")
     hint.apply(edit marked)
   }
 
@@ -23,11 +23,14 @@ test "the hints explain a dip, and then what follows from it" {
   expect said[0]
     == "On Monday cable D read 0, so nothing on it was turning. "
       + "On Tuesday cable D read 4, which is a single turbine. The wind blew along it. "
-      + "Shelter alone can't explain the dip. So on Monday the wyvern was somewhere on cable D, "
+      + "Shelter alone can't explain the dip. In all four ways, on Monday the wyvern is on the "
+      + "cable; and on Tuesday the wyvern is off the cable. "
+      + "So on Monday the wyvern was somewhere on cable D, "
       + "and on Tuesday the wyvern wasn't on D2, D3, D4 or D5."
   expect said[1]
     == "On Monday cable C read 0, so nothing on it was turning. "
-      + "The wyvern was elsewhere. So there's no turbine on C1, C2, C3, C4 or C5."
+      + "The wyvern was elsewhere. C1, C2, C3, C4 and C5 are empty in the only way. "
+      + "So there's no turbine on C1, C2, C3, C4 or C5."
 }
 
 test "a hint names the perches that are left, when those are few" {
@@ -35,10 +38,26 @@ test "a hint names the perches that are left, when those are few" {
     .any(said => said.ends_with("on Tuesday the wyvern was on A3, B3, D3 or E3."))
 }
 
+test "a conclusion about a hex upwind says which turbine needs its shelter, or can't have it" {
+  (slug, working) = each(
+    ("croft-2", "In it, D4 can't have shelter from D2 or D3. So"),
+    ("croft-2", "the wyvern is on A1, as A2 can't have its shelter. So"),
+    (
+      "croft-1",
+      "on Tuesday either the wyvern is on the cable, or C3 needs shelter from turbines on C1 and C2. So",
+    ),
+    (
+      "croft-6",
+      "either on Monday E4 can't have shelter from D3, or on Tuesday D4 can't have shelter from D3. So",
+    ),
+  )
+  expect walkthrough(slug).any(said => said.contains(working))
+}
+
 // Takes one hint. Its words have to be true, and to come to just what "Mark it for me" marks.
 fn take_hint(farm: Farm, edit marked: Sheet) {
   hint = hints.find(farm, marked) else panic("the hints ran out")
-  told = follow_words(farm, beliefs(farm, marked), explain(farm.given, marked, hint))
+  told = follow_words(farm, marked, explain(farm.given, marked, hint))
   hint.apply(edit marked)
   expect beliefs(farm, marked) == told
 }
@@ -84,8 +103,10 @@ test "a dip isn't put down to the wyvern if it was on the cable both days" {
   words = explain(farm.given, marked, hints.find(farm, marked) else panic("there's no hint"))
   expect words.nudge.contains("cable 4 read 8") and words.nudge.contains("cable 4 read 7")
   expect words.conclusion
-    == "For that to add up, wakes and all, there's a turbine on D4, and there's no turbine on D3, "
+    == "So there's a turbine on D4, and there's no turbine on D3, "
       + "and on Tuesday the wyvern was on B4."
+  expect not words.working.contains("dip")
+  take_hint(farm, edit marked)
 }
 
 // This step rules out D2, which leaves A2. It takes another step to put the wyvern there.

@@ -3,7 +3,7 @@ import storage
 import extra/undo
 import widgets/dialog
 import ./book { PuzzleId }
-import ./explain { explain }
+import ./explain { Explanation, explain }
 import ./hints { Hint }
 import ./knowledge { Piece, Spot }
 import ./moor { Hex }
@@ -42,7 +42,10 @@ pub helper game(id: PuzzleId, farm: Farm) {
 
   pub var hint: Hint? = none
   pub var is_hint_revealed = false
-  pub live advice = @hint.map(it => explain(@given, @sheet, it))
+
+  // The hint's words only make sense for the marks that it was found for, so they don't follow
+  // them.
+  pub var advice: Explanation? = none
 
   var choice: Choice? = none
   pub live sketch = @choice.map(it => sketch.of(it.way, @day)) else Sketch {}
@@ -213,10 +216,10 @@ pub helper game(id: PuzzleId, farm: Farm) {
     found = hints.find(farm, @sheet) else return
     @cable = found.cable()
     if found is :step(_) { @day = found.day() else @day }
-    @hint = found
+    (@hint, @advice) = (found, explain(@given, @sheet, found))
   }
 
-  pub fn drop_hint() { (@hint, @is_hint_revealed) = (none, false) }
+  pub fn drop_hint() { (@hint, @advice, @is_hint_revealed) = (none, none, false) }
 
   // Whether a hint has said something about this hex, for the day that's shown.
   pub fn is_hinted(hex: Hex) -> Bool {

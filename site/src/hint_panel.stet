@@ -27,7 +27,7 @@ pub view HintPanel(play: game, hint: Hint) {
     <div id="hint" class="hint">
       <p role="status">
         {words.nudge}
-        if play.is_hint_revealed { " " <b>{words.conclusion}</b> }
+        if play.is_hint_revealed { " {words.working} " <b>{words.conclusion}</b> }
       </p>
       <div class="row">
         <button class="primary small" on.click={ask_for_more(play, event)}>

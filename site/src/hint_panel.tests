@@ -15,6 +15,7 @@ test "a hint nudges, then tells, and then marks" {
   expect tab.count(css(".way")) == 0
 
   click_slowly(tab, "Tell me more")
+  expect tab.has_text(css(".hint p"), "along it. C3 is turning in all seven ways. So there's")
   expect tab.has_text(css(".hint b"), "there's a turbine on C3")
   expect tab.texts(css(".hinted")) == ["C3"]
   expect tab.is_visible("7 ways fit.") and way_texts(tab) == seven_ways
@@ -22,6 +23,33 @@ test "a hint nudges, then tells, and then marks" {
   tab.click("Mark it for me")
   expect tab.name_of(hex("C3")) == "C3, turbine, no wyvern, makes 4"
   expect tab.count(css(".hint")) == 0
+}
+
+test "a hint about a hex upwind says which turbine needs its shelter" {
+  set_time_limit(120s)
+  tab = open_puzzle("/?moor=glen-5")
+  for _ in 0..10 * 3 + 2 { tab.press("h") }
+  expect tab.is_visible("south-east wind")
+  expect tab.texts(css(".hint p")) == [
+    "On Wednesday cable C read 6, which is 3+3. The wyvern was elsewhere. "
+      + "C3 and C4 are turning in the only way. "
+      + "In it, C2 is empty; and C4 needs shelter from a turbine on D4. "
+      + "So there are turbines on C3, C4 and D4, and there's no turbine on C2.",
+  ]
+  expect way_texts(tab) == ["C3 C4. Wednesday: needs a turning turbine on D4."]
+  tab.press("h")
+  expect ["C2", "C3", "C4", "D4"].map(
+    name => Text(tab.name_of(hex(name)).split_text(", ").list()[1])
+  ) == ["no turbine", "turbine", "turbine", "turbine"]
+}
+
+test "a hint and its ways go when another tab makes a mark that they don't fit" {
+  (tab, other) = (open_puzzle(), open_puzzle())
+  for _ in 0..2 { tab.press("h") }
+  choose_way(tab, "C1 C2 C3")
+  mark(other, "No turbine", "C3")
+  expect tab.count(css("#advice")) == 0 and sketched(tab) == ""
+  expect tab.name_of(hex("C3")) == "C3, no turbine"
 }
 
 test "a hint about two days shows the ways that fit both, eight at first" {

@@ -1,11 +1,13 @@
 // Reads a hint as a player would, from its words alone, and holds each sentence to the answer.
 // It shares no wording with the page, and a sentence that it doesn't know fails the test.
 import ./explain { Explanation }
-import ./helpers { hex_at, plain_output, plain_total }
+import ./helpers { cable_called, hex_at, plain_output, plain_total }
 import ./knowledge { Piece, Spot }
 import ./moor { hex_name }
+import ./plain_ways { plain_ways }
 import ./setter { Farm }
 import ./sheet { Mark, Sheet }
+import ./working_reader { check_working }
 
 const weekdays: List<Text> = ["Monday", "Tuesday", "Wednesday", "Thursday"]
 
@@ -63,7 +65,7 @@ fn turning_on(farm: Farm, day: Int) -> List<Text> {
 pub data Mention { day: Int, cable: Text, reading: Int }
 
 // Checks "Monday cable C read 8, which is 4+4 or 3+3+2".
-fn check_reading(farm: Farm, text: Str) -> Mention {
+fn check_reading(farm: Farm, marked: Sheet, text: Str) -> Mention {
   (figures, meaning) = cut_at(text, ", ")
   [weekday, "cable", cable, "read", number] =
     figures.words().list() else panic("“{text}” is no reading")
@@ -76,6 +78,12 @@ fn check_reading(farm: Farm, text: Str) -> Mention {
   if meaning.strip_prefix("which is ") is some(sums) {
     real_sum = made.sorted().reversed().map(term => "{term}").join("+")
     expect items(sums, "or").has(if made.size == 1 { "a single turbine" } else { real_sum })
+
+    model = plain_ways(farm.given, marked, cable_called(farm.given, cable), [day])
+    possible = Set.of(model.flat_map(way => way.fillings[0].map(it => it.sum))).keys()
+    expect items(sums, "or") == possible.sorted().reversed().map(sum => {
+      if sum.size == 1 { "a single turbine" } else { sum.map(term => "{term}").join("+") }
+    })
   } else {
     expect meaning == "so nothing on it was turning" and made.is_empty()
   }
@@ -83,12 +91,12 @@ fn check_reading(farm: Farm, text: Str) -> Mention {
   Mention { day, cable, reading }
 }
 
-pub fn check_nudge(farm: Farm, marks: Beliefs, nudge: Str) -> List<Mention> {
-  count = farm.given.turbine_count
+pub fn check_nudge(farm: Farm, marked: Sheet, nudge: Str) -> List<Mention> {
+  (marks, count) = (beliefs(farm, marked), farm.given.turbine_count)
   var mentions = List<Mention>()
   for sentence in (nudge.strip_suffix(".") else panic("it has no full stop")).split_text(". ") {
     if sentence.strip_prefix("On ") is some(rest) {
-      mentions.push(check_reading(farm, rest))
+      mentions.push(check_reading(farm, marked, rest))
     } else if sentence == "The wind blew along it" {
       last = mentions[mentions.size - 1]
       along = if last.cable[0].is_digit() {
@@ -123,23 +131,29 @@ fn check_dip(farm: Farm, mentions: [Mention]) {
 }
 
 // Checks a step's words, and returns what a player who acted on them would believe.
-pub fn follow_words(farm: Farm, take marks: Beliefs, words: Explanation) -> Beliefs {
-  mentions = check_nudge(farm, marks, words.nudge)
+pub fn follow_words(farm: Farm, marked: Sheet, words: Explanation) -> Beliefs {
+  mentions = check_nudge(farm, marked, words.nudge)
   text = words.conclusion.strip_suffix(".") else panic("it has no full stop")
-  after_dip = text.strip_prefix("Shelter alone can't explain the dip. So ")
-  if after_dip is not none { check_dip(farm, mentions) }
-  clauses = after_dip
-    else text.strip_prefix("So ")
-    else text.strip_prefix("For that to add up, wakes and all, ")
-    else panic("“{text}” has no opening")
+  clauses = text.strip_prefix("So ") else panic("“{text}” has no opening")
 
+  var marks = beliefs(farm, marked)
   for clause in clauses.split_text(", and ") { marks.act_on(clause) }
   expect words.named == clauses.split_text(", and ").list().flat_map(it => spots_in(farm, it))
 
   expect marks.built.all(name => farm.answer.turbines[hex_at(name)])
   expect marks.empty.all(name => not farm.answer.turbines[hex_at(name)])
   for day, left in marks.perches { expect left.has(perch_on(farm, day)) }
-  Beliefs { ..marks, built: marks.built.sorted(), empty: marks.empty.sorted() }
+  told = Beliefs { ..marks, built: marks.built.sorted(), empty: marks.empty.sorted() }
+
+  after_dip = words.working.strip_prefix("Shelter alone can't explain the dip. ")
+  if after_dip is not none { check_dip(farm, mentions) }
+  if mentions.is_empty() {
+    expect words.working == ""
+  } else {
+    check_working(farm, marked, mentions, after_dip else words.working, told)
+  }
+
+  told
 }
 
 // The spots that a clause names, one by one or as a cable.
@@ -148,7 +162,9 @@ fn spots_in(farm: Farm, clause: Str) -> List<Spot> {
   piece = if words[0] == "on" { Piece.wyvern(day_called(words[1])) } else { Piece.turbine }
   cable = clause.cut_text("on cable ").1
   farm.given.land.hexes
-    .filter(hex => words.has(hex_name(hex)) or (cable is some(name) and hex_name(hex).contains(name)))
+    .filter(
+      hex => words.has(hex_name(hex)) or (cable is some(name) and hex_name(hex).contains(name))
+    )
     .map(hex => Spot { piece, hex })
 }
 

@@ -68,9 +68,9 @@ pub fn choose_way(tab: BrowserTab, title: Str) { tab.click(css(".way[aria-label^
 
 // The names of the hexes that have a sketched turbine.
 pub fn sketched(tab: BrowserTab) -> Text {
-  drawn = List.filled_by(moor.hex_count, at => at).filter(at => {
-    tab.count(css(".sketched[data-hex='{at}']")) > 0
-  })
+  drawn = List
+    .filled_by(moor.hex_count, at => at)
+    .filter(at => { tab.count(css(".sketched[data-hex='{at}']")) > 0 })
 
   drawn.map(at => moor.hex_name(at)).join(" ")
 }

@@ -16,9 +16,17 @@ pub data Fit { clue: Clue, perches: List<Hex>, built: List<Hex>, empty: List<Hex
 pub fn Fit.is_on_cable(self) -> Bool { @perches.all(hex => @clue.hexes.has(hex)) }
 pub fn Fit.is_off_cable(self) -> Bool { not @perches.any(hex => @clue.hexes.has(hex)) }
 
+pub fn Fit.settles(self, hex: Hex, is_built: Bool) -> Bool {
+  if is_built { @built.has(hex) } else { @empty.has(hex) }
+}
+
 // `hexes` are all of the cable's turbines, counting one under the wyvern. `known` has the marks and
 // those turbines, and there's a fit for each day.
 pub data Way { key hexes: List<Hex>, known: Knowledge, fits: List<Fit> }
+
+pub fn Way.on(self, day: Int) -> read Fit {
+  @fits.first_where(fit => fit.clue.day == day) else panic("the way wasn't found for that day")
+}
 
 pub fn Way.is_kept_empty(self, hex: Hex) -> Bool { @fits.any(fit => fit.empty.has(hex)) }
 
