@@ -1,3 +1,4 @@
+import random
 import ./book { Level }
 import ./helpers { hex_at, hexes_at, partly_marked }
 import ./hint_reader { beliefs, follow_words }
@@ -62,14 +63,32 @@ fn take_hint(farm: Farm, edit marked: Sheet) {
   expect beliefs(farm, marked) == told
 }
 
+// slow/read_back.sh raises this to 300.
+const sets_per_moor = 6
+
+// After the first four sets, the player is keener on some kinds of mark than on others.
+fn set_of_marks(farm: Farm, number: Int, set: Int) -> Sheet {
+  if [0.0, 0.2, 0.5, 0.9].get(set) is some(share) { return partly_marked(farm, share, number) }
+
+  var rng = random.new(set * 100 + number), marked = Sheet()
+  shares = List.filled_by(4, _ => rng.float() * rng.float())
+  for fact in partly_marked(farm, 1.0, 0).facts(farm.given) {
+    kind = (if fact.spot.piece == :turbine { 0 } else { 2 }) + (if fact.is_there { 0 } else { 1 })
+    if rng.chance(shares[kind]) {
+      marked.write(fact.spot, if fact.is_there { :here } else { :not_here })
+    }
+  }
+
+  marked
+}
+
 test "on every moor, each hint's words are true and say what it marks" {
   set_time_limit(10m)
-  for id in Level.all[each(0..Level.all.size)].puzzles() {
-    farm = id.farm()
-    for share in [0.0, 0.2, 0.5, 0.9] {
-      var marked = partly_marked(farm, share, id.number)
-      while not marked.solves(farm.given) { take_hint(farm, edit marked) }
-    }
+  id = book.all_puzzles()[each(0..Level.all.size * book.puzzles_per_level)]
+  farm = id.farm()
+  for set in 0..sets_per_moor {
+    var marked = set_of_marks(farm, id.number, set)
+    while not marked.solves(farm.given) { take_hint(farm, edit marked) }
   }
 }
 
