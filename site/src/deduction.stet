@@ -229,7 +229,21 @@ pub fn by_readings(given: Puzzle, known: Knowledge, cable: Int, days: [Int]) -> 
   Step { reason: :readings(cable, days), facts }
 }
 
+// Whether there's a clue for the cable's reading on each of the days, in order.
+pub spec fn are_clues_for(clues: [Clue], given: Puzzle, cable: Int, days: [Int]) -> Bool {
+  clues.size == days.size and every at, day in days {
+    0 <= day < given.days.size
+      and 0 <= cable < given.land.cables.size
+      and 0 <= cable < given.days[day].readings.size
+      and clues[at].day == day
+      and clues[at].wind == given.days[day].wind
+      and clues[at].hexes == given.land.cables[cable].hexes
+      and clues[at].reading == given.days[day].readings[cable]
+  }
+}
+
 pub fn clues_for(given: Puzzle, cable: Int, days: [Int]) -> List<Clue> {
+  claim are_clues_for(result, given, cable, days)
   claim every answer: Answer {
     if Reason.readings(cable, days).is_met_by(given, answer) { all_true(result, answer) }
   }

@@ -6,6 +6,7 @@ import ./moor { Hex, Wind, upwind }
 import ./power { Layout, is_turning }
 import ./puzzle { Answer, Puzzle }
 
+part knowledge_days
 part knowledge_lemmas
 part knowledge_order
 
@@ -101,6 +102,9 @@ pub fn Knowledge.new(given: Puzzle) -> Knowledge {
   }
 
   claim every answer: Answer { result.allows(answer) == answer.is_on(given) }
+  claim every day in 0..given.days.size {
+    every scene: Scene { result.allows_on(day, scene) == scene.is_on(given) }
+  }
 
   Knowledge {
     sure: power.layout_of([]),
@@ -165,7 +169,25 @@ pub fn Knowledge.learn_all(edit self, facts: [Fact]) {
     }
   }
 
-  for fact in facts { @learn(fact) }
+  claim if have_one_perch(facts) {
+    every fact in facts { @knows(fact) }
+  }
+
+  claim every day: Int {
+    every scene: Scene {
+      if (old self).allows_on(day, scene) and every fact in facts { fact.holds_on(day, scene) } {
+        @allows_on(day, scene)
+      }
+    }
+  }
+
+  for done, fact in facts {
+    invariant if have_one_perch(facts) {
+      every earlier in facts[..done] { @knows(earlier) }
+    }
+
+    @learn(fact)
+  }
 }
 
 pub fn Knowledge.supposing(self, fact: Fact) -> Knowledge {
@@ -185,6 +207,12 @@ pub fn Knowledge.supposing(self, fact: Fact) -> Knowledge {
 
   claim every answer: Answer {
     if @allows(answer) and fact.is_true_of(answer) { result.allows(answer) }
+  }
+
+  claim every day: Int {
+    every scene: Scene {
+      if @allows_on(day, scene) and fact.holds_on(day, scene) { result.allows_on(day, scene) }
+    }
   }
 
   var supposed = copy self
@@ -256,7 +284,10 @@ pub fn Knowledge.can_meet(self, clues: [Clue]) -> Bool {
         @can_meet_from(clue, answer.perches[clue.day])
       }
     } by {
-      a_true_reading_is_in_range(self, clue, answer)
+      a_true_reading_is_in_range(self, clue, Scene {
+        turbines: answer.turbines,
+        perch: answer.perches[clue.day],
+      })
     }
 
     if not @can_reach(clue) { return false }
@@ -267,17 +298,51 @@ pub fn Knowledge.can_meet(self, clues: [Clue]) -> Bool {
 
 // Whether one reading is in range, with the wyvern on some perch that's left.
 pub fn Knowledge.can_reach(self, clue: Clue) -> Bool {
+  claim result == any perch: Hex { @may_perch(clue.day, perch) and @can_meet_from(clue, perch) }
+  claim every scene: Scene {
+    if @allows_on(clue.day, scene) and scene.gives(clue) { result }
+  } by {
+    a_true_reading_is_in_range(self, clue, scene)
+  }
+
   @perches[clue.day].hexes.any(perch => @possible[perch] and @can_meet_from(clue, perch))
 }
 
 // Whether the rest of the moor and the day's perch can be filled in to give just this reading.
 // `can_reach` only says that it's in range, so this goes on to decide the hexes that bear on it.
-pub fn Knowledge.can_give(self, clue: Clue) -> Bool {
+fn Knowledge.can_give(self, clue: Clue) -> Bool {
+  claim result == any scene: Scene { @allows_on(clue.day, scene) and scene.gives(clue) }
+
   if not @can_reach(clue) { return false }
-  hex = @undecided(clue.nearby()).first() else return true
+  if any hex in 0..moor.hex_count { @sure[hex] and not @possible[hex] } { return false }
+  hex = @undecided(clue.nearby()).first() else {
+    prove every perch: Hex {
+      if @may_perch(clue.day, perch) and @can_meet_from(clue, perch) {
+        scene = Scene { turbines: @possible, perch }
+        @allows_on(clue.day, scene) and scene.gives(clue)
+      }
+    } by {
+      a_decided_range_is_exact(self, clue, perch)
+    }
+
+    return true
+  }
+
   spot = Spot { piece: :turbine, hex }
   @supposing(Fact { spot, is_there: false }).can_give(clue)
     or @supposing(Fact { spot, is_there: true }).can_give(clue)
+}
+
+pub fn Knowledge.can_give_each(self, clues: [Clue]) -> Bool {
+  claim result == every clue in clues {
+    any scene: Scene { @allows_on(clue.day, scene) and scene.gives(clue) }
+  }
+
+  for clue in clues {
+    if not @can_give(clue) { return false }
+  }
+
+  true
 }
 
 // Each way to decide all of these hexes that could still meet the clues.

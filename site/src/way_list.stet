@@ -2,7 +2,6 @@
 import ./art
 import ./game { game }
 import ./geometry { hex_spacing }
-import ./hints
 import ./moor { Hex }
 import ./way_words
 import ./ways { Way }
@@ -14,7 +13,7 @@ pub view WayList(play: game, id: Literal, cable: Int, days: List<Int>) {
   var is_showing_all = false
 
   live found = ways.find(play.given, play.sheet, cable, days)
-  live marks = hints.knowing(play.given, play.sheet.facts(play.given))
+  live marks = ways.known_from(play.given, play.sheet)
   live shown = if @is_showing_all { @found[..] } else { @found.first_items(shown_at_first) }
 
   task drop_sketch_on_closing {

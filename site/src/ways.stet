@@ -1,12 +1,14 @@
 // Where a cable's turbines could stand, going by its readings and the player's firm marks.
 import ./deduction
 import ./hints
-import ./knowledge { Clue, Fact, Knowledge, Piece, Spot }
+import ./knowledge { Clue, Fact, Knowledge, Piece, Scene, Spot }
 import ./moor { Hex, Wind }
-import ./power
-import ./puzzle { Puzzle }
+import ./power { Layout }
+import ./puzzle { Answer, Puzzle }
 import ./sheet { Sheet }
 import ./sums
+
+part ways_lemmas
 
 // What one day's reading forces, given a way. The wyvern is on one of `perches`. The hexes in
 // `built` and `empty` are off the cable, and have no firm mark.
@@ -30,18 +32,148 @@ pub fn Way.on(self, day: Int) -> read Fit {
 
 pub fn Way.is_kept_empty(self, hex: Hex) -> Bool { @fits.any(fit => fit.empty.has(hex)) }
 
+// Whether one day's moor agrees with every firm mark that's about turbines, or about that day.
+pub spec fn agrees(given: Puzzle, marked: Sheet, day: Int, scene: Scene) -> Bool {
+  scene.is_on(given) and every hex in given.land.hexes {
+    marked.says(Spot { piece: :turbine, hex }) != some(not scene.turbines[hex])
+      and marked.says(Spot { piece: :wyvern(day), hex }) != some(scene.perch != hex)
+  }
+}
+
+// Whether it also has just these turbines on the cable, and gives the cable's reading.
+pub spec fn fills_in(
+  given: Puzzle,
+  marked: Sheet,
+  cable: Int,
+  day: Int,
+  way: [Hex],
+  scene: Scene,
+) -> Bool {
+  (hexes, today) = (given.land.cables[cable].hexes, given.days[day])
+  agrees(given, marked, day, scene)
+    and hexes.filter(hex => scene.turbines[hex]) == way
+    and power.total(scene.turbines, scene.perch, today.wind, hexes) == today.readings[cable]
+}
+
+// A way fits several days if it fits each by itself.
+pub spec fn fits(given: Puzzle, marked: Sheet, cable: Int, days: [Int], way: [Hex]) -> Bool {
+  every day in days {
+    any scene: Scene { fills_in(given, marked, cable, day, way, scene) }
+  }
+}
+
+// What the firm marks say.
+pub fn known_from(given: Puzzle, marked: Sheet) -> Knowledge {
+  claim every day in 0..given.days.size {
+    every scene: Scene {
+      result.allows_on(day, scene) == agrees(given, marked, day, scene)
+    }
+  }
+
+  facts = marked.facts(given)
+  prove knowledge.have_one_perch(facts)
+  prove every day in 0..given.days.size {
+    every scene: Scene {
+      if scene.is_on(given) {
+        agrees(given, marked, day, scene) == every fact in facts { fact.holds_on(day, scene) }
+      }
+    }
+  } by {
+    to_agree_is_to_keep_the_facts(given, marked, facts, day, scene)
+  }
+
+  known = hints.knowing(given, facts)
+  prove every day in 0..given.days.size {
+    every scene: Scene {
+      if known.allows_on(day, scene) {
+        scene.is_on(given) and every fact in facts { fact.holds_on(day, scene) }
+      }
+    }
+  }
+
+  known
+}
+
 // The ways that fit each of these days, with the fewest turbines first and then by their names.
 pub fn find(given: Puzzle, marked: Sheet, cable: Int, days: [Int]) -> List<Way> {
+  require not days.is_empty()
+
+  // It lists just the ways that fit.
+  claim every way in result { fits(given, marked, cable, days, way.hexes) }
+  claim every hexes: List<Hex> {
+    if fits(given, marked, cable, days, hexes) {
+      any way in result { way.hexes == hexes }
+    }
+  }
+
   (hexes, clues) = (given.land.cables[cable].hexes, deduction.clues_for(given, cable, days))
-  hints.knowing(given, marked.facts(given))
-    .ways_to_fill(hexes, clues)
-    .filter(known => clues.all(clue => known.can_give(clue)))
+  marks = known_from(given, marked)
+  prove every layout: Layout {
+    (every clue in clues { marks.fits(clue, hexes, layout) })
+      == fits(given, marked, cable, days, hexes.filter(hex => layout[hex]))
+  } by {
+    fitting_the_clues_is_fitting_the_days(given, marked, marks, cable, days, clues, layout)
+  }
+
+  kept = fitting(marks, hexes, clues)
+  prove every way: List<Hex> {
+    if fits(given, marked, cable, days, way) {
+      any known in kept { hexes.filter(hex => known.sure[hex]) == way }
+    }
+  } by {
+    a_way_comes_of_a_layout(given, marked, cable, days, way)
+    filters_agree(hexes)
+  }
+
+  kept
     .map(known => Way {
       hexes: hexes.filter(hex => known.sure[hex]),
       known,
       fits: clues.map(clue => fit_to(given, clue, known)),
     })
     .sorted_by(way => (way.hexes.size, way.hexes[..]))
+}
+
+fn fitting(marks: Knowledge, hexes: [Hex], clues: [Clue]) -> List<Knowledge> {
+  claim every known in result {
+    known.decides(hexes) and every clue in clues { marks.fits(clue, hexes, known.sure) }
+  }
+
+  claim every layout: Layout {
+    if not clues.is_empty() and every clue in clues { marks.fits(clue, hexes, layout) } {
+      any known in result {
+        every hex in hexes { known.sure[hex] == layout[hex] }
+      }
+    }
+  }
+
+  filled = marks.ways_to_fill(hexes, clues)
+  prove every layout: Layout {
+    if every clue in clues { marks.fits(clue, hexes, layout) } {
+      any known in filled {
+        known.decides(hexes) and every clue in clues { known.fits(clue, hexes, layout) }
+      }
+    }
+  } by {
+    knowledge.what_fits_is_in_range(marks, hexes, clues, layout)
+  }
+
+  var kept = List<Knowledge>()
+  for done, known in filled {
+    invariant every it in kept {
+      it.decides(hexes) and every clue in clues { marks.fits(clue, hexes, it.sure) }
+    }
+
+    invariant every tried in filled[..done] {
+      every layout: Layout {
+        if every clue in clues { tried.fits(clue, hexes, layout) } { kept.has(tried) }
+      }
+    }
+
+    if known.can_give_each(clues) { kept.push(known) }
+  }
+
+  kept
 }
 
 fn fit_to(given: Puzzle, clue: Clue, known: Knowledge) -> Fit {

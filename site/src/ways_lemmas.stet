@@ -1,0 +1,114 @@
+// These tie the definition of a way, which speaks of marks and days, to knowledge and its clues.
+part of ways
+
+proof fn to_agree_is_to_keep_the_facts(
+  given: Puzzle,
+  marked: Sheet,
+  facts: [Fact],
+  day: Int,
+  scene: Scene,
+) {
+  require 0 <= day < given.days.size and scene.is_on(given)
+  require every fact: Fact {
+    facts.has(fact) == (fact.spot.is_in(given) and marked.says(fact.spot) == fact.is_there)
+  }
+
+  claim agrees(given, marked, day, scene) == every fact in facts { fact.holds_on(day, scene) }
+
+  prove every hex in given.land.hexes {
+    built = Fact { spot: Spot { piece: :turbine, hex }, is_there: not scene.turbines[hex] }
+    perched = Fact { spot: Spot { piece: :wyvern(day), hex }, is_there: scene.perch != hex }
+    not built.holds_on(day, scene)
+      and not perched.holds_on(day, scene)
+      and facts.has(built) == (marked.says(built.spot) == built.is_there)
+      and facts.has(perched) == (marked.says(perched.spot) == perched.is_there)
+  }
+}
+
+proof fn filters_agree(hexes: [Hex]) {
+  claim every a: Layout {
+    every b: Layout {
+      (hexes.filter(hex => a[hex]) == hexes.filter(hex => b[hex]))
+        == every hex in hexes { a[hex] == b[hex] }
+    }
+  }
+}
+
+proof fn a_way_comes_of_a_layout(
+  given: Puzzle,
+  marked: Sheet,
+  cable: Int,
+  days: [Int],
+  way: [Hex],
+) {
+  require 0 <= cable < given.land.cables.size
+  require every day in days {
+    0 <= day < given.days.size and cable < given.days[day].readings.size
+  }
+
+  require not days.is_empty() and fits(given, marked, cable, days, way)
+  claim any layout: Layout {
+    given.land.cables[cable].hexes.filter(hex => layout[hex]) == way
+  }
+
+  prove any scene: Scene { fills_in(given, marked, cable, days[0], way, scene) }
+}
+
+proof fn fitting_the_clues_is_fitting_the_days(
+  given: Puzzle,
+  marked: Sheet,
+  marks: Knowledge,
+  cable: Int,
+  days: [Int],
+  clues: [Clue],
+  layout: Layout,
+) {
+  require not days.is_empty() and deduction.are_clues_for(clues, given, cable, days)
+  require every day in 0..given.days.size {
+    every scene: Scene {
+      marks.allows_on(day, scene) == agrees(given, marked, day, scene)
+    }
+  }
+
+  spec hexes = given.land.cables[cable].hexes
+  spec way = hexes.filter(hex => layout[hex])
+  claim (every clue in clues { marks.fits(clue, hexes, layout) })
+    == fits(given, marked, cable, days, way)
+
+  filters_agree(hexes)
+  prove every at in 0..days.size {
+    every scene: Scene {
+      fills_in(given, marked, cable, days[at], way, scene)
+        == (marks.allows_on(clues[at].day, scene)
+          and scene.gives(clues[at])
+          and every hex in hexes { scene.turbines[hex] == layout[hex] })
+    }
+  }
+
+  prove every at in 0..days.size {
+    marks.fits(clues[at], hexes, layout)
+      == any scene: Scene { fills_in(given, marked, cable, days[at], way, scene) }
+  }
+}
+
+// While the marks are right, the real way fits, so it's never left out.
+pub proof fn the_real_way_fits(
+  given: Puzzle,
+  marked: Sheet,
+  answer: Answer,
+  cable: Int,
+  days: [Int],
+) {
+  require given.is_solved_by(answer) and hints.fits_the_marks(given, marked, answer)
+  require 0 <= cable < given.land.cables.size and every day in days { 0 <= day < given.days.size }
+
+  spec real = given.land.cables[cable].hexes.filter(hex => answer.turbines[hex])
+  claim fits(given, marked, cable, days, real)
+
+  prove every day in days {
+    fills_in(given, marked, cable, day, real, Scene {
+      turbines: answer.turbines,
+      perch: answer.perches[day],
+    })
+  }
+}
