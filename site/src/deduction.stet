@@ -59,9 +59,24 @@ pub proof fn a_solution_meets_any_reason(given: Puzzle, answer: Answer, reason: 
 // Whether the facts follow from what's known and from the reason, with no other help. `follow`
 // alone would let a step peek at the answer, since a puzzle has just one.
 pub spec fn Step.is_fair(self, given: Puzzle, known: Knowledge) -> Bool {
-  (if @reason is :readings(_, days) { days.size <= 2 }) and every answer: Answer {
-    if known.allows(answer) and @reason.is_met_by(given, answer) {
-      every fact in @facts { fact.is_true_of(answer) }
+  (if @reason is :readings(_, days) { days.size <= 2 })
+    and @is_forced(given, known)
+    and every answer: Answer {
+      if known.allows(answer) and @reason.is_met_by(given, answer) {
+        every fact in @facts { fact.is_true_of(answer) }
+      }
+    }
+}
+
+// Whether no way to fill the cable that it cites leaves room for the opposite of a fact.
+pub spec fn Step.is_forced(self, given: Puzzle, known: Knowledge) -> Bool {
+  opaque
+  :readings(cable, days) = @reason else return true
+  any clues: List<Clue> {
+    are_clues_for(clues, given, cable, days) and every fact in @facts {
+      not days.is_empty()
+        and known.is_open(fact.spot)
+        and not known.has_room_for(fact.opposite(), given.land.cables[cable].hexes, clues)
     }
   }
 }
@@ -264,6 +279,10 @@ pub fn clues_for(given: Puzzle, cable: Int, days: [Int]) -> List<Clue> {
 // A fact is forced if its opposite leaves no way to fill the cable and meet the clues.
 fn forced_facts(known: Knowledge, hexes: [Hex], clues: [Clue]) -> List<Fact> {
   claim every fact in result { known.is_open(fact.spot) }
+  claim every fact in result {
+    not clues.is_empty() and not known.has_room_for(fact.opposite(), hexes, clues)
+  }
+
   claim if result.is_empty() { forces_nothing(known, hexes, clues) }
   claim every finer: Knowledge {
     if finer.refines(known) and forces_nothing(finer, hexes, clues) { has_settled(finer, result) }
@@ -279,12 +298,7 @@ fn forced_facts(known: Knowledge, hexes: [Hex], clues: [Clue]) -> List<Fact> {
   var facts = List<Fact>()
   for spot in open_spots(known, hexes, clues) {
     invariant every fact in facts {
-      bears_on(fact.spot, hexes, clues)
-        and not known.has_room_for(
-          Fact { spot: fact.spot, is_there: not fact.is_there },
-          hexes,
-          clues,
-        )
+      bears_on(fact.spot, hexes, clues) and not known.has_room_for(fact.opposite(), hexes, clues)
     }
 
     if is_refuted(Fact { spot, is_there: true }, ways, clues) {

@@ -17,7 +17,7 @@ pub data Explanation { nudge: Text, working: Text = "", conclusion: Text, named:
 data Clause { text: Text, hexes: List<Hex> }
 
 pub fn explain(given: Puzzle, marked: Sheet, hint: Hint) -> Explanation {
-  known = hints.knowing(given, marked.facts(given))
+  known = ways.known_from(given, marked)
   match hint {
     :mistake(fact) => Explanation {
       nudge: "One of your marks is wrong.",

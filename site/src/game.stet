@@ -92,6 +92,9 @@ pub helper game(id: PuzzleId, farm: Farm) {
   }
 
   pub fn toggle_sketch(list: Str, way: Way) {
+    // The marks can only change by way of their slot.
+    claim never uses Storage
+
     @choice = if is_sketched(list, way) { none } else { Choice { list, way } }
   }
 

@@ -1,10 +1,12 @@
 // A hint points out a wrong mark, or else a step that follows from the player's marks.
 import ./deduction { Step }
 import ./knowledge { Fact, Knowledge, Spot }
+import ./moor { Hex }
 import ./puzzle { Answer, Puzzle }
 import ./setter { Farm }
 import ./sheet { Sheet }
 import ./sums
+import ./ways
 
 pub type Hint = mistake(Fact) | step(Step)
 
@@ -48,6 +50,13 @@ pub fn find(farm: Farm, marked: Sheet) -> Hint? {
 
   claim if result is some(:step(Step { reason: :readings(_, days), .. })) { days.size <= 2 }
 
+  // What it concludes of a cable holds in every way that fits, though the days are taken singly.
+  claim if result is some(:step(Step { reason: :readings(cable, days), facts: concluded })) {
+    every fact in concluded {
+      every way: List<Hex> { ways.bears_out(farm.given, marked, cable, days, way, fact) }
+    }
+  }
+
   // There's always a hint until the moor is solved, whatever the player has marked.
   claim if result is none { marked.shows(farm.given, farm.answer) }
 
@@ -62,13 +71,16 @@ pub fn find(farm: Farm, marked: Sheet) -> Hint? {
   }
 
   known = knowing(farm.given, facts)
+  prove known == ways.known_from(farm.given, marked)
   prove every spot: Spot {
     if spot.is_in(farm.given) and marked.says(spot) is some(is_there) {
       facts.has(Fact { spot, is_there }) and not known.is_open(spot)
     }
   }
 
-  Hint.step(try best_step(farm.given, known))
+  step = try best_step(farm.given, known)
+  proof ways.forced_facts_hold_in_every_way(farm.given, marked, known, step)
+  Hint.step(step)
 }
 
 // Any step does for the setter, but a person wants the one that gives the most for the least

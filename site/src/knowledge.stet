@@ -32,6 +32,8 @@ pub fn Fact.is_true_of(self, answer: Answer) -> Bool {
   }
 }
 
+pub spec fn Fact.opposite(self) -> Fact { Fact { spot: @spot, is_there: not @is_there } }
+
 // Whether the fact says that the spot is taken. A perch has a turbine under it.
 pub spec fn Fact.places(self, spot: Spot) -> Bool {
   @is_there and (spot == @spot or spot == Spot { piece: :turbine, hex: @spot.hex })

@@ -93,3 +93,33 @@ pub proof fn what_fits_is_in_range(known: Knowledge, hexes: [Hex], clues: [Clue]
     a_true_reading_is_in_range(finer, clue, scene)
   }
 }
+
+// If the days can each be filled in with a fact, and with the same cable, there's room for it.
+pub proof fn what_fits_has_room(
+  known: Knowledge,
+  fact: Fact,
+  hexes: [Hex],
+  clues: [Clue],
+  layout: Layout,
+) {
+  require known.is_open(fact.spot) and not clues.is_empty()
+  require every clue in clues {
+    any scene: Scene {
+      known.allows_on(clue.day, scene)
+        and scene.gives(clue)
+        and fact.holds_on(clue.day, scene)
+        and every hex in hexes { scene.turbines[hex] == layout[hex] }
+    }
+  }
+
+  claim known.has_room_for(fact, hexes, clues)
+
+  spec supposed = known.supposing(fact)
+  prove supposed.refines(known) and supposed.knows(fact)
+  what_fits_is_in_range(supposed, hexes, clues, layout)
+  prove every finer: Knowledge {
+    if finer.refines(supposed) and finer.fits(clues[0], hexes, layout) {
+      finer.refines(known) and finer.knows(fact) and not finer.contradicts(fact)
+    }
+  }
+}

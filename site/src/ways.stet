@@ -1,5 +1,5 @@
 // Where a cable's turbines could stand, going by its readings and the player's firm marks.
-import ./deduction
+import ./deduction { Step }
 import ./hints
 import ./knowledge { Clue, Fact, Knowledge, Piece, Scene, Spot }
 import ./moor { Hex, Wind }
@@ -59,6 +59,24 @@ pub spec fn fills_in(
 pub spec fn fits(given: Puzzle, marked: Sheet, cable: Int, days: [Int], way: [Hex]) -> Bool {
   every day in days {
     any scene: Scene { fills_in(given, marked, cable, day, way, scene) }
+  }
+}
+
+// Whether a way settles the fact on at least one of the days, however that day is filled in.
+pub spec fn bears_out(
+  given: Puzzle,
+  marked: Sheet,
+  cable: Int,
+  days: [Int],
+  way: [Hex],
+  fact: Fact,
+) -> Bool {
+  any day in days {
+    every scene: Scene {
+      if fills_in(given, marked, cable, day, way, scene) {
+        not fact.opposite().holds_on(day, scene)
+      }
+    }
   }
 }
 

@@ -112,3 +112,78 @@ pub proof fn the_real_way_fits(
     })
   }
 }
+
+pub proof fn forced_facts_hold_in_every_way(
+  given: Puzzle,
+  marked: Sheet,
+  known: Knowledge,
+  step: Step,
+) {
+  require step.is_forced(given, known)
+  require every day in 0..given.days.size {
+    every scene: Scene {
+      known.allows_on(day, scene) == agrees(given, marked, day, scene)
+    }
+  }
+
+  claim if step.reason is :readings(cable, days) {
+    every fact in step.facts {
+      every way: List<Hex> { bears_out(given, marked, cable, days, way, fact) }
+    }
+  }
+
+  if step.reason is :readings(cable, days) {
+    prove every clues: List<Clue> {
+      every fact in step.facts {
+        every way: List<Hex> {
+          if not days.is_empty()
+              and deduction.are_clues_for(clues, given, cable, days)
+              and known.is_open(fact.spot)
+              and not bears_out(given, marked, cable, days, way, fact) {
+            known.has_room_for(fact.opposite(), given.land.cables[cable].hexes, clues)
+          }
+        }
+      }
+    } by {
+      an_unsettled_fact_has_room(given, marked, known, cable, days, clues, way, fact)
+    }
+  }
+}
+
+proof fn an_unsettled_fact_has_room(
+  given: Puzzle,
+  marked: Sheet,
+  known: Knowledge,
+  cable: Int,
+  days: [Int],
+  clues: [Clue],
+  way: [Hex],
+  fact: Fact,
+) {
+  require not days.is_empty() and deduction.are_clues_for(clues, given, cable, days)
+  require every day in 0..given.days.size {
+    every scene: Scene {
+      known.allows_on(day, scene) == agrees(given, marked, day, scene)
+    }
+  }
+
+  require known.is_open(fact.spot) and not bears_out(given, marked, cable, days, way, fact)
+
+  spec hexes = given.land.cables[cable].hexes
+  claim known.has_room_for(fact.opposite(), hexes, clues)
+
+  a_way_comes_of_a_layout(given, marked, cable, days, way)
+  filters_agree(hexes)
+  prove every layout: Layout {
+    if hexes.filter(hex => layout[hex]) == way { known.has_room_for(fact.opposite(), hexes, clues) }
+  } by {
+    prove every at in 0..days.size {
+      any scene: Scene {
+        fills_in(given, marked, cable, days[at], way, scene)
+          and fact.opposite().holds_on(days[at], scene)
+      }
+    }
+
+    knowledge.what_fits_has_room(known, fact.opposite(), hexes, clues, layout)
+  }
+}
