@@ -115,7 +115,6 @@ pub proof fn what_fits_has_room(
   claim known.has_room_for(fact, hexes, clues)
 
   spec supposed = known.supposing(fact)
-  prove supposed.refines(known) and supposed.knows(fact)
   what_fits_is_in_range(supposed, hexes, clues, layout)
   prove every finer: Knowledge {
     if finer.refines(supposed) and finer.fits(clues[0], hexes, layout) {

@@ -100,16 +100,7 @@ pub fn known_from(given: Puzzle, marked: Sheet) -> Knowledge {
     to_agree_is_to_keep_the_facts(given, marked, facts, day, scene)
   }
 
-  known = hints.knowing(given, facts)
-  prove every day in 0..given.days.size {
-    every scene: Scene {
-      if known.allows_on(day, scene) {
-        scene.is_on(given) and every fact in facts { fact.holds_on(day, scene) }
-      }
-    }
-  }
-
-  known
+  hints.knowing(given, facts)
 }
 
 // The ways that fit each of these days, with the fewest turbines first and then by their names.
@@ -178,10 +169,6 @@ fn fitting(marks: Knowledge, hexes: [Hex], clues: [Clue]) -> List<Knowledge> {
 
   var kept = List<Knowledge>()
   for done, known in filled {
-    invariant every it in kept {
-      it.decides(hexes) and every clue in clues { marks.fits(clue, hexes, it.sure) }
-    }
-
     invariant every tried in filled[..done] {
       every layout: Layout {
         if every clue in clues { tried.fits(clue, hexes, layout) } { kept.has(tried) }

@@ -50,8 +50,6 @@ proof fn a_way_comes_of_a_layout(
   claim any layout: Layout {
     given.land.cables[cable].hexes.filter(hex => layout[hex]) == way
   }
-
-  prove any scene: Scene { fills_in(given, marked, cable, days[0], way, scene) }
 }
 
 proof fn fitting_the_clues_is_fitting_the_days(
@@ -76,19 +74,6 @@ proof fn fitting_the_clues_is_fitting_the_days(
     == fits(given, marked, cable, days, way)
 
   filters_agree(hexes)
-  prove every at in 0..days.size {
-    every scene: Scene {
-      fills_in(given, marked, cable, days[at], way, scene)
-        == (marks.allows_on(clues[at].day, scene)
-          and scene.gives(clues[at])
-          and every hex in hexes { scene.turbines[hex] == layout[hex] })
-    }
-  }
-
-  prove every at in 0..days.size {
-    marks.fits(clues[at], hexes, layout)
-      == any scene: Scene { fills_in(given, marked, cable, days[at], way, scene) }
-  }
 }
 
 // While the marks are right, the real way fits, so it's never left out.
@@ -113,6 +98,7 @@ pub proof fn the_real_way_fits(
   }
 }
 
+// Deduction only concludes a fact if there's no room for its opposite, in any way.
 pub proof fn forced_facts_hold_in_every_way(
   given: Puzzle,
   marked: Sheet,
@@ -172,18 +158,12 @@ proof fn an_unsettled_fact_has_room(
   spec hexes = given.land.cables[cable].hexes
   claim known.has_room_for(fact.opposite(), hexes, clues)
 
+  // Each day can be filled in against the fact, and any layout that has the way will do for them
+  // all.
   a_way_comes_of_a_layout(given, marked, cable, days, way)
-  filters_agree(hexes)
   prove every layout: Layout {
     if hexes.filter(hex => layout[hex]) == way { known.has_room_for(fact.opposite(), hexes, clues) }
   } by {
-    prove every at in 0..days.size {
-      any scene: Scene {
-        fills_in(given, marked, cable, days[at], way, scene)
-          and fact.opposite().holds_on(days[at], scene)
-      }
-    }
-
     knowledge.what_fits_has_room(known, fact.opposite(), hexes, clues, layout)
   }
 }
