@@ -1,0 +1,36 @@
+#!/usr/bin/env node
+// The longest lists of ways come with no noticeable wait, and so does a mark while one is open.
+import assert from "node:assert/strict";
+import { launch } from "./chromium.mjs";
+
+const tab = await launch();
+await tab.send("Emulation.setDeviceMetricsOverride", { width: 1280, height: 800, deviceScaleFactor: 1, mobile: false });
+
+// Gives the milliseconds from a click until the frame that shows it has been drawn.
+const click = (selector) => tab.read(`(async () => {
+  const start = performance.now();
+  document.querySelector(${JSON.stringify(selector)}).dispatchEvent(new MouseEvent("click", { bubbles: true }));
+  await new Promise((resolve) => requestAnimationFrame(() => setTimeout(resolve)));
+  return Math.round(performance.now() - start);
+})()`);
+
+async function slowestStep(moor, reading, other, count) {
+  await tab.open(moor);
+  const waits = [await click(`[aria-label^='${reading}:']`), await click("#asked-ways button")];
+  assert.deepEqual(await tab.texts(".tally"), [`${count} ways fit.`]);
+  waits.push(await click(".ways > button"));
+  assert.equal((await tab.texts(".way")).length, count);
+  waits.push(await click("#logbook-ways-40"), await click("#hex-0"), await click("[aria-label=Undo]"));
+  waits.push(await click(`[aria-label='Compare with ${other}']`));
+  console.log(`${moor}, ${reading}: ${waits.join(", ")} ms`);
+  return Math.max(...waits);
+}
+
+// The other scripts run beside this one at first, so it tries for long enough to outlast them.
+for (const list of [["summit-14", "Thursday, cable 4", "Monday", 64], ["summit-6", "Tuesday, cable D", "Monday", 102]]) {
+  const waits = [];
+  while (waits.length < 40 && Math.min(...waits) >= 200) waits.push(await slowestStep(...list));
+  assert(Math.min(...waits) < 200, `${list[0]} took ${waits.join(", ")} ms`);
+}
+
+await tab.kill();
