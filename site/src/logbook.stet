@@ -112,14 +112,15 @@ view Ways(play: game, cable: Int) {
     @days = []
   }
 
-  // The page scrolls as the list opens or closes, which could bring a hex under a second click.
+  // The page scrolls as the list changes length, which could bring a hex under a second click.
   fn toggle(click: PointerEvent) {
     double_press.drop_second_half(click)
     @days = if @is_open { [] } else { [play.day] }
     Window.scroll_into_view("asked-ways")
   }
 
-  fn compare_with(other: Int) {
+  fn compare_with(other: Int, click: PointerEvent) {
+    double_press.drop_second_half(click)
     @days = if @days.has(other) { [play.day] } else { [min(play.day, other), max(play.day, other)] }
   }
 
@@ -136,7 +137,7 @@ view Ways(play: game, cable: Int) {
               class="small"
               aria-label="Compare with {day_name(other)}"
               aria-pressed={@days.has(other)}
-              on.click={compare_with(other)}
+              on.click={compare_with(other, event)}
             >
               {day_name(other).first_bytes(3)}
             </button>
@@ -145,7 +146,7 @@ view Ways(play: game, cable: Int) {
       }
     </div>
     if @is_open {
-      <WayList key={@days} play={play} id="logbook-ways" cable={cable} days={@days}/>
+      <WayList play={play} id="logbook-ways" cable={cable} days={@days}/>
     }
   </div>
 }

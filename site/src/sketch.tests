@@ -1,6 +1,6 @@
 import test_tabs { BrowserTab, css, wait }
 import ./page_helpers {
-  choose_way, hex, mark, open_puzzle, show_day, show_ways, sketched, way_titles,
+  choose_way, click_slowly, hex, mark, open_puzzle, show_day, show_ways, sketched, way_titles,
 }
 
 with test_tabs
@@ -88,7 +88,7 @@ test "a sketched turbine has no wake if the wyvern has to be on it" {
 test "a sketch of two days has the turbines that either forces, in the wind of the day shown" {
   tab = open_puzzle()
   show_ways(tab, "Tuesday, cable 5")
-  tab.click("Compare with Monday")
+  click_slowly(tab, "Compare with Monday")
   choose_way(tab, "C5")
   show_day(tab, "Monday")
   expect sketched(tab) == "C3 C4 C5"
@@ -104,7 +104,7 @@ test "looking at ways and sketching them leaves the marks, Undo and Redo as they
   saved = tab.stored(:unsent, "sheet-croft-1")
   show_ways(tab, "Monday, cable C")
   for step in ["Show all", "Compare with Tuesday"] {
-    tab.click(step)
+    click_slowly(tab, step)
     for title in tab.texts(css(".way strong")) {
       choose_way(tab, title)
       expect sketched(tab) == title and tab.stored(:unsent, "sheet-croft-1") == saved

@@ -9,6 +9,7 @@ li { margin: 0 }
   display: flex;
   flex-wrap: wrap;
   align-items: center;
+  justify-content: start;
   gap: 0.1rem 0.6rem;
   width: 100%;
   padding: 0.25rem 0.4rem;
@@ -32,3 +33,8 @@ polygon { fill: light-dark(#d9cfe3, #57506a); stroke: #4a405a55; stroke-width: 3
 text { font-size: 36px; fill: var(--muted-foreground); text-anchor: middle }
 .built polygon { fill: var(--blueprint) }
 .built text { font-weight: 700; fill: var(--foreground) }
+
+/* On a phone the words go under the picture, unless the cable is short. */
+@media (max-width: 36rem) {
+  .words { flex-basis: 12.5rem }
+}

@@ -16,7 +16,11 @@ pub view WayList(play: game, id: Literal, cable: Int, days: List<Int>) {
   live marks = ways.known_from(play.given, play.sheet)
   live shown = if @is_showing_all { @found[..] } else { @found.first_items(shown_at_first) }
 
-  task drop_sketch_on_closing {
+  // Other days make it another list. It isn't drawn afresh, so that the new tally is read aloud.
+  task start_and_close {
+    restart on days
+
+    @is_showing_all = false
     on_exit(() => play.drop_sketch_from(id))
     await until false
   }
@@ -27,9 +31,9 @@ pub view WayList(play: game, id: Literal, cable: Int, days: List<Int>) {
   }
 
   // The list takes the focus if the marks take away the way that had it.
-  <div id={id} class="ways" role="group" aria-label="Ways" tabindex="-1">
+  <div id={id} class="ways" role="group" aria-labelledby="{id}-tally" tabindex="-1">
     <p>
-      <span class="tally" role="status">{way_words.tally(@found.size, days)}</span>
+      <span id="{id}-tally" class="tally" role="status">{way_words.tally(@found.size, days)}</span>
       if not @found.is_empty() {
         <span class="muted">" Choose a way to sketch it on the moor."</span>
       }

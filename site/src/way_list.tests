@@ -56,11 +56,12 @@ test "eight ways show at first, and a comparison keeps those that fit both days"
   expect way_texts(tab).size == 16 and not tab.is_visible("Show all")
   expect way_texts(tab)[15] == "C1 C2 C3 C4 C5. Monday: wyvern on C1, C2, C3, C4 or C5."
 
-  tab.click("Compare with Tuesday")
+  click_slowly(tab, "Compare with Tuesday")
   expect tally(tab) == "7 ways fit both Monday and Tuesday."
   expect way_titles(tab) == seven_ways.map(text => text.cut('.').0).join(", ")
-  tab.click("Compare with Tuesday")
-  expect tally(tab) == "16 ways fit."
+  click_slowly(tab, "Compare with Tuesday")
+  expect tally(tab) == "16 ways fit." and way_texts(tab).size == 8
+  expect tab.name_of(css("#logbook-ways")) == "16 ways fit."
 }
 
 test "a way says which turbines it needs upwind" {
@@ -80,7 +81,7 @@ test "a way says which turbines it needs upwind" {
 test "a cable that read 0 on both days has no turbines, or one under the wyvern" {
   tab = open_puzzle()
   show_ways(tab, "Monday, cable A")
-  tab.click("Compare with Tuesday")
+  click_slowly(tab, "Compare with Tuesday")
   expect way_texts(tab) == [
     "No turbines. Monday: wyvern off the cable. Tuesday: wyvern off the cable.",
     "A1. Monday: wyvern on A1. Tuesday: wyvern on A1.",
@@ -92,8 +93,8 @@ test "a cable that read 0 on both days has no turbines, or one under the wyvern"
 test "a comparison is with one other day, and lasts while the player turns between the two" {
   tab = open_puzzle("/?moor=glen-5")
   show_ways(tab, "Tuesday, cable C")
-  tab.click("Compare with Monday")
-  tab.click("Compare with Wednesday")
+  click_slowly(tab, "Compare with Monday")
+  click_slowly(tab, "Compare with Wednesday")
   expect tally(tab).ends_with("both Tuesday and Wednesday.")
   show_day(tab, "Wednesday")
   expect tally(tab).ends_with("both Tuesday and Wednesday.")
@@ -153,20 +154,23 @@ test "at 375 by 630 the longest cable's ways don't scroll sideways" {
   tab = open_puzzle("/?moor=summit-14")
   tab.resize(375, 630)
   show_ways(tab, "Thursday, cable 4")
-  tab.click("Compare with Wednesday")
+  click_slowly(tab, "Compare with Wednesday")
   tab.click("Show all")
   for part in ["html", "#asked-ways", "#logbook-ways-9"] {
     expect not tab.overflows_horizontally(css(part))
   }
 }
 
-test "a double click opens the list or closes it, and does nothing else" {
+test "a double click opens the list, compares it or closes it, and does nothing else" {
   set_time_limit(120s)
   tab = open_puzzle()
   tab.resize(375, 630)
   tab.click("Monday, cable C: 0 of 12")
   tab.double_click("Show the ways")
   expect tally(tab) == "16 ways fit."
+  wait(1s)
+  tab.double_click("Compare with Tuesday")
+  expect tally(tab) == "7 ways fit both Monday and Tuesday."
   wait(1s)
   tab.double_click("Hide the ways")
   expect tab.is_visible("Show the ways") and tab.is_disabled("Undo")
