@@ -43,6 +43,21 @@ test "a hint about a hex upwind says which turbine needs its shelter" {
   ) == ["no turbine", "turbine", "turbine", "turbine"]
 }
 
+test "a way that each day needs different things of is listed, and sketched as the day shown needs" {
+  set_time_limit(120s)
+  tab = open_puzzle("/?moor=fell-8")
+  for _ in 0..10 * 3 + 2 { tab.press("h") }
+  expect way_texts(tab)[2]
+    == "D4 D5. Monday: needs turning turbines on B2, B3 and C4. "
+      + "Tuesday: no turbine on B4, B5, C4 or C5. "
+      + "The days disagree about C4, so this can't be the real way."
+
+  choose_way(tab, "D4 D5")
+  expect sketched(tab) == "B2 B3 C4 D4 D5"
+  page_helpers.show_day(tab, "Tuesday")
+  expect sketched(tab) == "B2 B3 D4 D5"
+}
+
 test "a hint and its ways go when another tab makes a mark that they don't fit" {
   (tab, other) = (open_puzzle(), open_puzzle())
   for _ in 0..2 { tab.press("h") }
