@@ -6,8 +6,9 @@ turbine and stops it. Mark all the turbines, and each day's perch.
 
 Pick a day and a tool, and click a hex. The two "maybe" tools are pencil notes, and a right click
 rules a hex out. The meters show how far your marks are from the readings, and the logbook puts the
-days side by side. A hint nudges first, and only then tells. There are 96 moors in four levels, each
-with its own address, and your marks are saved in the browser.
+days side by side. Choose a reading to see the ways in which its cable's turbines could stand. A hint
+nudges first, and only then tells and shows its working. There are 96 moors in four levels, each with
+its own address, and your marks are saved in the browser.
 
     stet run --watch    # serves it at http://127.0.0.1:8080
     stet test           # needs Node 22.15 or later, and Chromium
@@ -44,8 +45,9 @@ A *way* is a set of a cable's hexes that could be all of its turbines, counting 
   firm marks, to give that cable's reading.
 - Other readings, the number of turbines and pencil notes play no part. So a way can fit and still
   be ruled out by something else.
-- It fits two days if it fits each by itself, even if they ask opposite things of a hex upwind. What
-  it forces is worked out for each day by itself too.
+- It fits two days if it fits each by itself, and what it forces is worked out for each by itself.
+  If one needs a turbine on a hex that the other needs empty, the way is still listed, and says that
+  it can't be the real one.
 - A reading's sums are those that some way makes on that day, whichever day it's compared with.
 
 And these are how the page behaves.
@@ -65,12 +67,14 @@ And these are how the page behaves.
   second half does nothing, whatever has come under it. That's a press within 0.6 seconds and 48
   pixels of the first, or one within 0.9 seconds that the browser counts as a double click. Each
   press of a key counts, however quick.
-- A reading's ways show only when they're asked for, and close when you turn to another cable or
-  day. The fewest turbines come first, and ties go by hex names. Eight show until "Show all". The
-  list follows your marks, and says that one must be wrong if no way fits.
-- Choosing a way sketches it on the moor, with the turbines that it forces and their wakes. A sketch
-  isn't saved, counts toward nothing and adds no step to Undo. There's one at a time, and it goes when
-  that way is chosen again, any mark changes, or its list closes or is compared with another day.
+- A reading's ways show only when they're asked for, and close when you turn to another cable, or to
+  a day that they aren't about. The fewest turbines come first, and ties go by hex names. Eight show
+  until "Show all". The list follows your marks, and says that one must be wrong if no way fits. A
+  double click on "Show the ways", or on a day to compare with, counts once.
+- Choosing a way sketches it on the moor, with the turbines that it forces and their wakes in the wind
+  of the day that's shown. A wing marks where the wyvern could be, if it has to be on one of them. A
+  sketch isn't saved, counts toward nothing and adds no step to Undo. There's one at a time, and it
+  goes when that way is chosen again, any mark changes, or its list closes or gets another comparison.
 - A hint about a cable shows its ways at "Tell me more", and says in their terms why its conclusion
   follows. The hexes that are outlined are those that the conclusion names, for the day that's shown.
 - A key that's held down acts once, except for the arrows, Undo and Redo.
@@ -78,7 +82,7 @@ And these are how the page behaves.
 ## What's proved
 
 These hold for every call that returns. No proof says that a call ends or can't panic, none covers
-what the page draws, and only the one about "Start over" covers its state. A *solution* is whatever
+what the page draws, and only those about "Start over" and sketching cover its state. A *solution* is whatever
 `Puzzle.is_solved_by` accepts: the right number of turbines, a perch on one of them each day, and
 every reading met. That definition is tested by examples.
 
@@ -91,7 +95,8 @@ every reading met. That definition is tested by examples.
 - In any solution, on each day, the wyvern's turbine makes 0 and every other makes 2 to 4. So a
   cable reads 0 just when nothing on it turns.
 - The sums found for a reading are all the ways to make it from 2s, 3s and 4s, with no more terms
-  than they're allowed. Asking for the right reading and writing the sums out are only tested.
+  than they're allowed. Asking for the right reading, keeping the sums that some way makes, and
+  writing them out are only tested.
 
 **The setter**
 
@@ -118,6 +123,14 @@ every reading met. That definition is tested by examples.
   question. That it's the right question, and that the marks are still those that it was about, are
   only tested.
 
+**Ways**
+
+- The ways that are found are exactly those that fit, as defined above. The search is never given the
+  answer. While the firm marks are right, the real way is among them.
+- That each is listed once, their order, and what each is said to force are only tested.
+- The function that sketches a way can't reach the saved marks. That the list's controls change no
+  mark in any other way is only tested.
+
 **Hints**
 
 - There's a hint for any marks that don't solve the moor, in whatever order they were made.
@@ -127,6 +140,9 @@ every reading met. That definition is tested by examples.
   about spots that have no firm mark yet.
 - Its conclusions follow from the player's firm marks and what it cites, with no peeking. It cites
   at most the number of turbines, or else two readings of one cable.
+- What it concludes of a cable holds in every way that fits. With two days, each way settles it on at
+  least one of them, however that day is filled in. A hex that's empty on one day has no wyvern on the
+  other.
 - "Rub it out" clears the mark that was blamed, and "Mark it for me" makes every mark that the hint
   concluded, with a turbine under any perch. Neither adds a wrong mark, and no other mark changes
   unless it was wrong. That's for the marks that the hint was found for. Dropping a hint when the
@@ -144,15 +160,23 @@ every reading met. That definition is tested by examples.
 - The hexes that shelter one are those that are drawn upwind of it.
 - On small moors, a search of every layout finds the same single answer as deduction.
 - Following the hints leads to the solution, even from a muddle of wrong marks.
-- A hint's words. All 96 moors are played by their hints, from four sets of marks each. Every
-  sentence is read back and held to the answer, and acting on the words has to leave the same
-  turbines, empty hexes and possible perches as "Mark it for me". Each kind of correction has an
-  example. That a nudge is enough for a person to find the step isn't checked.
+- A cable's ways, their order, their sums and all that they force match a plain model that tries
+  every filling, on several moors with right and wrong marks. What's said of each way is read back,
+  and has to be true and to leave nothing out.
+- A hint's words. All 96 moors are played by their hints, from six sets of marks each, or 300 in
+  slow/read_back.sh, which has to be run by hand. Every sentence is read back and held to the answer,
+  and the sums, the ways and the working to the plain model. The working has to lead to the
+  conclusion, and acting on that has to leave the same turbines, empty hexes and possible perches as
+  "Mark it for me". Each kind of correction has an example. That a nudge is enough for a person to
+  find the step isn't checked.
 - All that the page does: the readings, outputs and totals on each of four days, showing that a moor
   is solved, saving, two tabs at once, links, the keyboard before and after a dialog, held keys,
   double clicks and taps, asking before starting over, looking at readings while a hint is open, and
-  fitting a phone with the hint in view. The tools, Undo and Redo are also played at random against
-  a plain model.
+  fitting a phone with the hint's words and buttons in view. So are listing, comparing and sketching
+  ways, by keyboard too, with the moor in view at 1280 by 800. The tools, Undo and Redo are also
+  played at random against a plain model. The names that a screen reader gets are checked, but no
+  screen reader has been tried.
+- That the longest lists of ways, of 64 and 102, answer each click within 0.2 seconds (test/ways.mjs).
 - That a page left alone gives the main thread no frames to draw (test/idle.mjs), and that the gusts
   blow with each of the six winds (test/gusts.mjs).
 - That marks and ticks are saved where a crash can't take them. test/crash.mjs kills a real browser,
@@ -160,18 +184,20 @@ every reading met. That definition is tested by examples.
 
 ## The code
 
-It's all in site/src. The scripts in test/ and slow/ drive the built site through test/chromium.mjs.
+It's all in site/src. The .mjs scripts in test/ and slow/ drive the built site through test/chromium.mjs.
 
 | Part | Files |
 |-|-|
 | The rules | moor, power, puzzle |
 | Solving and setting | knowledge, deduction, rivals, setter, book |
-| Lemmas about solving | knowledge_lemmas, knowledge_order, deduction_order |
-| Marks and hints | sheet, tools, hints, explain, wording, sums |
+| Lemmas about solving | knowledge_lemmas, knowledge_order, knowledge_days, deduction_order |
+| Marks and hints | sheet, tools, hints, explain, working, wording, sums |
+| Ways | ways, ways_lemmas, way_words |
 | State | game, progress, commands, double_press |
-| The drawing | board, geometry, meters, pieces, weather, art |
-| The rest of the page | app, days, toolbox, logbook, hint_panel, finish, shelf, help |
+| The drawing | board, geometry, meters, pieces, sketch, weather, art |
+| The rest of the page | app, days, toolbox, logbook, way_list, hint_panel, finish, shelf, help |
 
 The page uses Stet's look, icons, tabs, dialog, tooltips, shortcuts, data_table and undo. It leaves
 out menus, since 96 moors are easier to scan as a grid in a dialog, and toasts, since a hint has to
-stay while you think about it.
+stay while you think about it. The ways aren't a data_table, since each is one button with a picture
+and has no columns to sort, and they don't use list_keys, since Tab already goes through buttons.
