@@ -7,8 +7,9 @@ turbine and stops it. Mark all the turbines, and each day's perch.
 Pick a day and a tool, and click a hex. The two "maybe" tools are pencil notes, and a right click
 rules a hex out. The meters show how far your marks are from the readings, and the logbook puts the
 days side by side. Choose a reading to see the ways in which its cable's turbines could stand. A hint
-nudges first, and only then tells and shows its working. There are 96 moors in four levels, each with
-its own address, and your marks are saved in the browser.
+nudges first, and only then tells and shows its working. You can also ask for one on the cable that
+you're looking at. There are 96 moors in four levels, each with its own address, and your marks are
+saved in the browser.
 
     stet run --watch    # serves it at http://127.0.0.1:8080
     stet test           # needs Node 22.15 or later, and Chromium
@@ -50,6 +51,24 @@ A *way* is a set of a cable's hexes that could be all of its turbines, counting 
   it can't be the real one.
 - A reading's sums are those that some way makes on that day, whichever day it's compared with.
 
+*Hint on this cable* works from your firm marks and one or two of that cable's readings.
+
+- It takes the first day or pair of days that settles something new, and concludes all that the ways
+  settle. Single days come before pairs. Among each, those with the day that's shown come first, and
+  then they go from Monday on. An open comparison plays no part, and Hint's own steps don't change.
+- If a firm mark is wrong, anywhere on the moor, it points that out as Hint does, since anything that
+  was built on it could be false.
+- It says "Nothing more follows from cable A yet." only if no one or two of the cable's readings
+  settle anything that your marks don't.
+- A hint's conclusion has to hold in every way that it lists, and those take each day by itself. Two
+  days can settle more than that, since the turbines upwind stay put as well. If that's all that is
+  left, as for cable 3 on a blank Croft 1, the page names the days and says that it's too subtle for
+  a hint.
+- Its answer replaces any open hint, even if it has none to give. A message changes no mark, and goes
+  when the marks change, you leave the cable or you ask for a hint. It stays on another day.
+- The button keeps its place and the focus while a hint spells out the reading. It's disabled on a
+  solved moor.
+
 And these are how the page behaves.
 
 - A moor is ready within a second. The book knows how many layouts the setter throws away for each,
@@ -63,10 +82,10 @@ And these are how the page behaves.
 - "Start over" asks first, and names the moor. Escape keeps the marks, and the shortcuts are off
   while it asks. If another tab changes the marks, or the player leaves the moor, the question closes
   and nothing is rubbed out. "Play it again" doesn't ask. Undo brings the marks back after either.
-- A double click or tap on Hint, or on the hint's own button, moves the hint on by one stage. Its
-  second half does nothing, whatever has come under it. That's a press within 0.6 seconds and 48
-  pixels of the first, or one within 0.9 seconds that the browser counts as a double click. Each
-  press of a key counts, however quick.
+- A double click or tap on Hint, or on the hint's own button, moves the hint on by one stage, and one
+  on "Hint on this cable" gives only the nudge. Its second half does nothing, whatever has come under
+  it. That's a press within 0.6 seconds and 48 pixels of the first, or one within 0.9 seconds that the
+  browser counts as a double click. Each press of a key counts, however quick.
 - A reading's ways show only when they're asked for, and close when you turn to another cable, or to
   a day that they aren't about. The fewest turbines come first, and ties go by hex names. Eight show
   until "Show all". The list follows your marks, and says that one must be wrong if no way fits. A
@@ -75,6 +94,9 @@ And these are how the page behaves.
   of the day that's shown. A wing marks where the wyvern could be, if it has to be on one of them. A
   sketch isn't saved, counts toward nothing and adds no step to Undo. There's one at a time, and it
   goes when that way is chosen again, any mark changes, or its list closes or gets another comparison.
+- Where the moor doesn't stay beside the list, as on a phone, choosing a way scrolls to the sketch.
+  "Back to the ways" is under the moor for as long as the sketch lasts, and returns to that way. There
+  a double tap on either counts once.
 - A hint about a cable shows its ways at "Tell me more", and says in their terms why its conclusion
   follows. The hexes that are outlined are those that the conclusion names, for the day that's shown.
 - A key that's held down acts once, except for the arrows, Undo and Redo.
