@@ -50,7 +50,7 @@ fn correction(wrong: Fact) -> Text {
 
 fn nudge(given: Puzzle, marked: Sheet, known: Knowledge, reason: Reason) -> Text {
   match reason {
-    :only_perch(day) => "Your marks leave the wyvern just one place on {day_name(day)}."
+    :only_perch(day) => about_last_perch(day)
     :all_turbines_found => "You've found all {given.turbine_count} turbines."
     :no_hexes_to_spare =>
       "There are only just enough hexes left for {given.turbine_count} turbines."
@@ -65,7 +65,12 @@ fn about_clue(given: Puzzle, marked: Sheet, known: Knowledge, cable: Int, day: I
   is_wind_along = moor.upwind(hexes[1], wind).any(hex => hexes.has(hex))
   if is_wind_along and given.days[day].readings[cable] > 0 { text.add(" The wind blew along it.") }
   if is_elsewhere(known, day, hexes) { text.add(" The wyvern was elsewhere.") }
+  if known.has_last_perch_to_place(day) { text.add(" {about_last_perch(day)}") }
   text
+}
+
+fn about_last_perch(day: Int) -> Text {
+  "Your marks leave the wyvern just one place on {day_name(day)}."
 }
 
 fn conclusion(given: Puzzle, after: Knowledge, step: Step) -> (Text, List<Spot>) {

@@ -1,5 +1,6 @@
 import random
 import ./book { Level }
+import ./cable_hints
 import ./helpers { hex_at, hexes_at, partly_marked }
 import ./hint_reader { beliefs, follow_words }
 import ./knowledge { Piece, Spot }
@@ -55,9 +56,12 @@ test "a conclusion about a hex upwind says which turbine needs its shelter, or c
   expect walkthrough(slug).any(said => said.contains(working))
 }
 
-// Takes one hint. Its words have to be true, and to come to just what "Mark it for me" marks.
 fn take_hint(farm: Farm, edit marked: Sheet) {
-  hint = hints.find(farm, marked) else panic("the hints ran out")
+  follow(farm, edit marked, hints.find(farm, marked) else panic("the hints ran out"))
+}
+
+// A hint's words have to be true, and to come to just what "Mark it for me" marks.
+fn follow(farm: Farm, edit marked: Sheet, hint: Hint) {
   told = follow_words(farm, marked, explain(farm.given, marked, hint))
   hint.apply(edit marked)
   expect beliefs(farm, marked) == told
@@ -89,6 +93,24 @@ test "on every moor, each hint's words are true and say what it marks" {
   for set in 0..sets_per_moor {
     var marked = set_of_marks(farm, id.number, set)
     while not marked.solves(farm.given) { take_hint(farm, edit marked) }
+  }
+}
+
+// The player asks about cables at random, which comes to many steps that Hint would never choose.
+test "on every moor, the words of each hint on a cable are true and say what it marks" {
+  set_time_limit(10m)
+  id = book.all_puzzles()[each(0..Level.all.size * book.puzzles_per_level)]
+  farm = id.farm()
+  for set in 0..sets_per_moor {
+    var marked = set_of_marks(farm, id.number, set), rng = random.new(set)
+    while not marked.solves(farm.given) {
+      (cable, shown) = (rng.below(farm.given.land.cables.size), rng.below(farm.given.days.size))
+      if cable_hints.find(farm, marked, cable, shown) is :hint(hint) {
+        follow(farm, edit marked, hint)
+      } else if rng.chance(0.1) {
+        take_hint(farm, edit marked)
+      }
+    }
   }
 }
 
@@ -142,4 +164,23 @@ test "a hint only says where the wyvern was if it would mark it there" {
     "on Tuesday the wyvern was on E4, and on Wednesday the wyvern can only have been on A2."
   )
   take_hint(farm, edit marked)
+}
+
+// Hint would place the wyvern first, but a cable can be asked about at any time.
+test "a hint on a cable places a wyvern that has one place left, and says that the marks did it" {
+  farm = book.first_puzzle.farm()
+  var marked = Sheet()
+  marked.fill_blanks(
+    :wyvern(0),
+    farm.given.land.hexes.filter(hex => hex != hex_at("D4")),
+    :not_here,
+  )
+  marked.fill_blanks(:turbine, hexes_at("A1 A2 A3"), :not_here)
+  :hint(hint) = cable_hints.find(farm, marked, 0, 1) else panic("there's no hint")
+  words = explain(farm.given, marked, hint)
+  expect "{words.nudge} {words.working} {words.conclusion}"
+    == "On Monday cable A read 0, so nothing on it was turning. The wyvern was elsewhere. "
+      + "Your marks leave the wyvern just one place on Monday. "
+      + "In the only way, the wyvern is on D4. So on Monday the wyvern was on D4."
+  follow(farm, edit marked, hint)
 }

@@ -243,6 +243,11 @@ pub fn Knowledge.possible_perches(self, day: Int) -> List<Hex> {
   @perches[day].hexes.filter(hex => @possible[hex])
 }
 
+// Whether the wyvern has just one place left, and has yet to be put there.
+pub fn Knowledge.has_last_perch_to_place(self, day: Int) -> Bool {
+  not @has_found_perch(day) and @possible_perches(day).size == 1
+}
+
 // Returns none while anything is undecided.
 pub fn Knowledge.only_answer(self) -> Answer? {
   claim if result is some(found) {

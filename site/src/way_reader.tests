@@ -76,7 +76,7 @@ pub fn check_lines(
 
     // It says nothing of the wyvern that the marks say already.
     if seen.perches == allowed { expect not rest.contains("wyvern") }
-    built.extend(seen.built)
+    built.extend(seen.built.sorted())
     empty.extend(seen.empty)
   }
 

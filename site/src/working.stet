@@ -102,6 +102,10 @@ fn Working.about_wyvern(self) -> List<Text> {
   turning = @turning()
   @days.filter_map(day => {
     perches = @perches(day)
+    if @marks.has_last_perch_to_place(day) {
+      return @dated(day, "the wyvern is on {names(perches, "or")}")
+    }
+
     barred = @ruled_out(day).filter(hex => @cable.has(hex) and not turning.has(hex))
     is_news = @marks.possible_perches(day).any(hex => not @cable.has(hex))
     place = if @is_on_cable(day) and (is_news or not barred.is_empty()) {
