@@ -6,7 +6,8 @@ import ./setter { Farm }
 import ./sheet { Sheet }
 import ./ways
 
-pub type Reply = hint(Hint) | nothing_more
+// Readings are too subtle for a hint if they settle something, but their ways don't show it.
+pub type Reply = hint(Hint) | too_subtle(days: List<Int>) | nothing_more
 
 // `shown` is the day that the player is looking at.
 pub fn find(farm: Farm, marked: Sheet, cable: Int, shown: Int) -> Reply {
@@ -16,9 +17,16 @@ pub fn find(farm: Farm, marked: Sheet, cable: Int, shown: Int) -> Reply {
   }
 
   known = ways.known_from(farm.given, marked)
-  for days in choices_of_days(farm.given, shown) {
+  choices = choices_of_days(farm.given, shown)
+  for days in choices {
     step = deduction.by_readings(farm.given, known, cable, days)
     if not step.facts.is_empty() { return :hint(:step(step)) }
+  }
+
+  for days in choices {
+    if known.is_narrowed_by(deduction.clues_for(farm.given, cable, days)) {
+      return :too_subtle(days)
+    }
   }
 
   :nothing_more

@@ -1,4 +1,4 @@
-import ./helpers { farm_at, muddled, partly_marked }
+import ./helpers { cable_called, farm_at, muddled, partly_marked }
 import ./knowledge { Fact, Spot }
 import ./plain_ways { Filling, open_perches, plain_ways }
 
@@ -62,24 +62,48 @@ fn with_facts(take marked: Sheet, facts: [Fact]) -> Sheet {
   marked
 }
 
-fn expect_as_the_model(farm: Farm, marked: Sheet, cable: Int) {
-  given = farm.given
-  settled = Map.of(
-    plain_order(given.days.size, 0),
-    days => (days, settled_by_the_ways(given, marked, cable, days)),
-  )
-  for shown in 0..given.days.size {
-    reply = find(farm, marked, cable, shown)
-    days = plain_order(given.days.size, shown)
-        .first_where(days => not settled[days].is_empty()) else {
-      expect reply == :nothing_more
-      continue
+// Whether one layout could be behind all of these days, with the fact false.
+fn can_deny(given: Puzzle, marked: Sheet, days: [Int], moors: [Filling], fact: Fact) -> Bool {
+  if any at, day in days { bears_out(moors[at], day, fact) } { return false }
+  var empty = moors.flat_map(moor => moor.empty)
+  if fact.is_there and fact.spot.piece == :turbine { empty.push(fact.spot.hex) }
+  moors.all(moor => not moor.turbines.any(hex => empty.has(hex)))
+    and every day in 0..given.days.size {
+      open_perches(given, marked, day).any(hex => not empty.has(hex))
     }
+}
 
-    :hint(:step(step)) = reply else panic("cable {cable} has a hint to give")
-    expect step.reason == :readings(cable, days)
-    expect with_facts(marked, step.facts) == with_facts(marked, settled[days])
+fn settles_anything(given: Puzzle, marked: Sheet, cable: Int, days: [Int]) -> Bool {
+  model = plain_ways(given, marked, cable, days)
+  unmarked_facts(given, marked, days).any(fact => not model.any(way => {
+    way.fillings[0].any(first => match way.fillings.get(1) {
+      some(seconds) => seconds.any(second => can_deny(given, marked, days, [first, second], fact))
+      none => can_deny(given, marked, days, [first], fact)
+    })
+  }))
+}
+
+// Returns the reply that's given from Monday.
+fn expect_as_the_model(farm: Farm, marked: Sheet, cable: Int) -> Reply {
+  given = farm.given
+  choices = plain_order(given.days.size, 0)
+  settled = Map.of(choices, days => (days, settled_by_the_ways(given, marked, cable, days)))
+  has_hint = settled.any((_, facts) => not facts.is_empty())
+  subtle = choices.filter(days => not has_hint and settles_anything(given, marked, cable, days))
+  for shown in 0..given.days.size {
+    (reply, order) = (find(farm, marked, cable, shown), plain_order(given.days.size, shown))
+    if order.first_where(days => not settled[days].is_empty()) is some(days) {
+      :hint(:step(step)) = reply else panic("cable {cable} has a hint to give")
+      expect step.reason == :readings(cable, days)
+      expect with_facts(marked, step.facts) == with_facts(marked, settled[days])
+    } else if order.first_where(days => subtle.has(days)) is some(days) {
+      expect reply == :too_subtle(days)
+    } else {
+      expect reply == :nothing_more
+    }
   }
+
+  find(farm, marked, cable, 0)
 }
 
 test "a cable's hint takes the days that a plain model does, and concludes all that they settle" {
@@ -87,8 +111,21 @@ test "a cable's hint takes the days that a plain model does, and concludes all t
   farm = farm_at(each("croft-1", "croft-6", "glen-1", "glen-5", "fell-1", "summit-7"))
   for seed, share in [0.2, 0.4, 0.6, 0.9] {
     marked = partly_marked(farm, share, seed)
-    for cable in 0..farm.given.land.cables.size { expect_as_the_model(farm, marked, cable) }
+    for cable in 0..farm.given.land.cables.size { _ = expect_as_the_model(farm, marked, cable) }
   }
+}
+
+// On Fell 1, cable A has two ways, and one of them says that the days disagree.
+test "a cable isn't said to have nothing more while its days settle something together" {
+  set_time_limit(5m)
+  (slug, hints_taken, name) = each(("croft-1", 0, "3"), ("fell-1", 10, "A"), ("summit-4", 10, "6"))
+  farm = farm_at(slug)
+  var marked = Sheet()
+  for _ in 0..hints_taken {
+    (hints.find(farm, marked) else panic("the hints ran out")).apply(edit marked)
+  }
+
+  expect expect_as_the_model(farm, marked, cable_called(farm.given, name)) == :too_subtle([0, 1])
 }
 
 test "any cable points out the wrong mark that Hint would, and builds nothing on it" {

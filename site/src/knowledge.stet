@@ -9,6 +9,7 @@ import ./puzzle { Answer, Puzzle }
 part knowledge_days
 part knowledge_lemmas
 part knowledge_order
+part knowledge_together
 
 pub type Piece = turbine | wyvern(day: Int)
 
