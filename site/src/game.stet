@@ -3,6 +3,7 @@ import storage
 import extra/undo
 import widgets/dialog
 import ./book { PuzzleId }
+import ./cable_hints
 import ./explain { Explanation, explain }
 import ./hints { Hint }
 import ./knowledge { Piece, Spot }
@@ -12,6 +13,7 @@ import ./sheet { Mark, Sheet }
 import ./sketch { Sketch }
 import ./tools { Tool }
 import ./ways { Way }
+import ./wording
 
 // A way that's been chosen, and the list that it's in.
 data Choice { list: Text, way: Way }
@@ -46,6 +48,9 @@ pub helper game(id: PuzzleId, farm: Farm) {
   // The hint's words only make sense for the marks that it was found for, so they don't follow
   // them.
   pub var advice: Explanation? = none
+
+  // What "Hint on this cable" last said: a hint's nudge, or why there's no hint.
+  pub var cable_reply: Text? = none
 
   var choice: Choice? = none
   pub live sketch = @choice.map(it => sketch.of(it.way, @day)) else Sketch {}
@@ -83,7 +88,8 @@ pub helper game(id: PuzzleId, farm: Farm) {
 
   // Choosing the same reading again lets it go.
   pub fn look_at(chosen: Int, on_day: Int) {
-    @cable = if @cable == chosen and @day == on_day { none } else { chosen }
+    next = if @cable == chosen and @day == on_day { none } else { some(chosen) }
+    if next != @cable { (@cable, @cable_reply) = (next, none) }
     show_day(on_day)
   }
 
@@ -218,11 +224,29 @@ pub helper game(id: PuzzleId, farm: Farm) {
     if @is_solved { return }
     found = hints.find(farm, @sheet) else return
     @cable = found.cable()
+    open_hint(found)
+  }
+
+  // Whatever the cable has to say takes the place of any hint that's open.
+  pub fn ask_about(chosen: Int) {
+    if @is_solved { return }
+    drop_hint()
+    reply = cable_hints.find(farm, @sheet, chosen, @day)
+    if reply is :hint(found) { open_hint(found) }
+    @cable_reply = match reply {
+      :hint(_) => @advice?.nudge
+      :too_subtle(days) => wording.too_subtle(@given, chosen, days)
+      :nothing_more => wording.nothing_more(@given, chosen)
+    }
+  }
+
+  fn open_hint(found: Hint) {
+    @cable_reply = none
     if found is :step(_) { @day = found.day() else @day }
     (@hint, @advice) = (found, explain(@given, @sheet, found))
   }
 
-  pub fn drop_hint() { (@hint, @advice, @is_hint_revealed) = (none, none, false) }
+  pub fn drop_hint() { (@hint, @advice, @is_hint_revealed, @cable_reply) = (none, none, false, none) }
 
   // Whether a hint has said something about this hex, for the day that's shown.
   pub fn is_hinted(hex: Hex) -> Bool {

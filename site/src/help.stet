@@ -50,6 +50,7 @@ pub view Help(on.close) {
       </li>
       <li>"Look for the perch where a lettered cable's dip crosses a numbered cable's."</li>
       <li>"Choose a reading, and “Show the ways” lists where its cable's turbines could stand."</li>
+      <li>"Stuck on one cable? Choose its reading, and then “Hint on this cable”."</li>
       <li>"A reading of 3 is one turbine, with another close upwind."</li>
       <li>
         "The two “maybe” tools are pencil notes. The wyvern's marks belong to the day that's shown."

@@ -37,6 +37,9 @@ th:first-child { width: 1.8rem }
 .reading.over { background: var(--over); color: var(--peat); text-decoration: underline }
 .reading[aria-pressed=true] { box-shadow: 0 0 0 2px var(--primary-text) }
 
+.cable-hint { scroll-margin: 0.8rem }
+.cable-hint p { padding-top: 0.6rem; font-weight: 600 }
+
 .asked-ways { display: grid; gap: 0.6rem; scroll-margin: 0.8rem }
 .compare { display: flex; align-items: center; gap: 0.3rem; font-size: 0.85rem }
 .compare button { padding-inline: 0.5rem }

@@ -1,5 +1,6 @@
 // Every day's readings side by side, and a closer look at the chosen cable.
 import fields
+import icons { Icon }
 import extra/data_table
 import ./double_press
 import ./game { game }
@@ -19,8 +20,7 @@ pub view Logbook(play: game) {
       <Readings play={play} is_lettered={false}/>
     </div>
     if play.cable is some(cable) {
-      // A hint spells out its own readings.
-      if play.hint?.speaks_of(cable, play.day) != true { <CloseLook play={play} cable={cable}/> }
+      <CloseLook play={play} cable={cable}/>
     } else if play.hint is none {
       <p class="muted">
         "Compare the days: a dip may be the wyvern. Choose a reading to see what could make it."
@@ -83,19 +83,49 @@ view Reading(play: game, cable: Int, day: Int) {
 }
 
 view CloseLook(play: game, cable: Int) {
-  <p class="close-look">
-    "{wording.about_reading(play.given, play.sheet, cable, play.day)} "
-    "Your turbines make {play.totals[play.day][cable]}."
-  </p>
-  <div class="row">
-    <button class="small" disabled={play.is_solved} on.click={play.clear_rest_of(cable)}>
-      "Mark the rest empty"
+  // A hint spells out its own readings. The button that asks for one stays, to keep the focus.
+  live is_in_hint = play.hint?.speaks_of(cable, play.day) == true
+
+  if not @is_in_hint {
+    <p class="close-look">
+      "{wording.about_reading(play.given, play.sheet, cable, play.day)} "
+      "Your turbines make {play.totals[play.day][cable]}."
+    </p>
+    <div class="row">
+      <button class="small" disabled={play.is_solved} on.click={play.clear_rest_of(cable)}>
+        "Mark the rest empty"
+      </button>
+      <button class="small" disabled={play.is_solved} on.click={play.pencil_wyvern_along(cable)}>
+        "Pencil the wyvern along it"
+      </button>
+    </div>
+  }
+  <CableHint play={play} cable={cable}/>
+  if not @is_in_hint { <Ways key={cable} play={play} cable={cable}/> }
+}
+
+view CableHint(play: game, cable: Int) {
+  var times_asked = 0
+
+  fn ask(click: PointerEvent) {
+    double_press.drop_second_half(click)
+    play.ask_about(cable)
+    @times_asked += 1
+    Window.scroll_into_view(if play.hint is none { "cable-hint" } else { "hint" })
+  }
+
+  // A screen reader may miss a status that appears with its words, as the hint's does. So this one
+  // is here beforehand, and gets each reply afresh.
+  <div id="cable-hint" class="cable-hint">
+    <button class="small" disabled={play.is_solved} on.click={ask(event)}>
+      <Icon name={icons.lightbulb}/>"Hint on this cable"
     </button>
-    <button class="small" disabled={play.is_solved} on.click={play.pencil_wyvern_along(cable)}>
-      "Pencil the wyvern along it"
-    </button>
+    <div role="status">
+      if play.cable_reply is some(reply) {
+        <p key={@times_asked} class.sr-only={play.hint is not none}>{reply}</p>
+      }
+    </div>
   </div>
-  <Ways key={cable} play={play} cable={cable}/>
 }
 
 view Ways(play: game, cable: Int) {

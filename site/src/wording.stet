@@ -29,6 +29,15 @@ pub fn about_reading(given: Puzzle, marked: Sheet, cable: Int, day: Int) -> Text
   "{opening}, which is {series(found.map(sum => about_sum(sum)), "or")}."
 }
 
+pub fn nothing_more(given: Puzzle, cable: Int) -> Text {
+  "Nothing more follows from cable {given.land.cables[cable].name} yet."
+}
+
+pub fn too_subtle(given: Puzzle, cable: Int, days: [Int]) -> Text {
+  (name, when) = (given.land.cables[cable].name, series(days.map(day_name), "and"))
+  "More follows from cable {name} on {when}, but it's too subtle for a hint."
+}
+
 fn about_sum(sum: [Int]) -> Text {
   if sum.size == 1 { "a single turbine" } else { sums.spell(sum) }
 }
