@@ -18,6 +18,7 @@ import ./hint_panel { HintPanel }
 import ./logbook { Logbook }
 import ./setter { Farm }
 import ./toolbox { Toolbox }
+import ./way_list { BackToWays }
 
 const config = site.Config { base: "./" }
 
@@ -92,7 +93,10 @@ view PlayArea(id: PuzzleId, farm: Farm) {
 
   <commands.Shortcuts play={@play}/>
   <main>
-    <section class="moor"><DayTabs play={@play}><Board play={@play}/></DayTabs></section>
+    <section id="moor" class="moor">
+      <DayTabs play={@play}><Board play={@play}/></DayTabs>
+      if @play.is_sketching { <BackToWays/> }
+    </section>
     <aside>
       if id == book.first_puzzle or progress.solved.is_empty() {
         <Primer turbine_count={farm.given.turbine_count}/>

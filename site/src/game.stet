@@ -53,6 +53,7 @@ pub helper game(id: PuzzleId, farm: Farm) {
   pub var cable_reply: Text? = none
 
   var choice: Choice? = none
+  pub live is_sketching = @choice is not none
   pub live sketch = @choice.map(it => sketch.of(it.way, @day)) else Sketch {}
 
   pub live is_solved = @sheet.solves(@given)
@@ -246,7 +247,9 @@ pub helper game(id: PuzzleId, farm: Farm) {
     (@hint, @advice) = (found, explain(@given, @sheet, found))
   }
 
-  pub fn drop_hint() { (@hint, @advice, @is_hint_revealed, @cable_reply) = (none, none, false, none) }
+  pub fn drop_hint() {
+    (@hint, @advice, @is_hint_revealed, @cable_reply) = (none, none, false, none)
+  }
 
   // Whether a hint has said something about this hex, for the day that's shown.
   pub fn is_hinted(hex: Hex) -> Bool {

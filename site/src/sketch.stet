@@ -33,7 +33,7 @@ pub fn Sketch.words_for(self, hex: Hex) -> Text? {
 pub view Blueprint(play: game) {
   (land, wind, drawn) = (play.given.land, play.today.wind, play.sketch)
 
-  <g class="blueprint">
+  <g id="blueprint" class="blueprint">
     for hex in drawn.turbines if drawn.perches != [hex] and play.perch != hex {
       <weather.Wake
         from={geometry.center(land, hex)}

@@ -1,6 +1,8 @@
 import test_tabs { BrowserTab, css, wait }
+import ./helpers { hexes_at }
 import ./page_helpers {
-  choose_way, click_slowly, hex, mark, open_puzzle, show_day, show_ways, sketched, way_titles,
+  choose_way, click_slowly, hex, is_in_view, mark, open_puzzle, show_day, show_ways, sketched,
+  way_titles,
 }
 
 with test_tabs
@@ -114,4 +116,76 @@ test "looking at ways and sketching them leaves the marks, Undo and Redo as they
   expect tab.name_of(hex("C3")) == "C3, turbine, makes 4, sketch of a turbine"
   tab.click("Redo")
   expect tab.name_of(hex("C5")) == "C5, maybe turbine"
+}
+
+const back = "Back to the ways"
+
+fn way(title: Str) -> Text { css(".way[aria-label^='{title}.']") }
+
+fn open_summit_ways(width: Int, height: Int) -> BrowserTab {
+  tab = open_puzzle("/?moor=summit-14")
+  tab.resize(width, height)
+  show_ways(tab, "Thursday, cable 4")
+  tab
+}
+
+fn is_sketch_in_view(tab: BrowserTab, names: Str, height: Int) -> Bool {
+  sketched(tab) == names
+    and hexes_at(names).all(at => is_in_view(tab, css(".sketched[data-hex='{at}']"), F64(height)))
+}
+
+test "in a small window a chosen way's sketch comes into view, and one tap goes back to the way" {
+  set_time_limit(5m)
+  (width, height) = each((375, 630), (740, 340), (1280, 480))
+  tab = open_summit_ways(width, height)
+  expect not tab.is_visible(back)
+  for title in ["A4 B4 C4 F4", "D4 E4 F4 G4"] {
+    click_slowly(tab, way(title))
+    expect is_sketch_in_view(tab, title, height) and is_in_view(tab, back, F64(height))
+    expect not tab.overflows_horizontally(css("html"))
+    click_slowly(tab, back)
+    expect is_in_view(tab, way(title), F64(height)) and sketched(tab) == title
+    if tab.is_visible("Show all") { click_slowly(tab, "Show all") }
+  }
+
+  // Taking the sketch away leaves the player in the list.
+  click_slowly(tab, way("D4 E4 F4 G4"))
+  expect is_in_view(tab, way("D4 E4 F4 G4"), F64(height)) and not tab.is_visible(back)
+  expect tab.is_disabled("Undo") and tab.stored_keys(:unsent).is_empty()
+}
+
+test "on a phone a double click on a way, or on the button that goes back, counts once" {
+  set_time_limit(120s)
+  tab = open_summit_ways(375, 630)
+  tab.double_click(way("A4 B4 C4 F4"))
+  expect is_sketch_in_view(tab, "A4 B4 C4 F4", 630) and tab.is_disabled("Undo")
+  wait(1s)
+  tab.double_click(back)
+  expect is_in_view(tab, way("A4 B4 C4 F4"), 630.0) and sketched(tab) == "A4 B4 C4 F4"
+}
+
+test "on a phone the focus goes to a hint's sketch and back, though the key is held down" {
+  set_time_limit(120s)
+  tab = open_puzzle()
+  tab.resize(375, 630)
+  for _ in 0..2 { tab.press("h") }
+  tab.focus(way("C2 C3 C4 C5"))
+  key = each("enter", "space")
+  for target in [back, way("C2 C3 C4 C5")] {
+    tab.key_down(key)
+    tab.key_repeat(key)
+    tab.key_up(key)
+    expect tab.is_focused(target) and is_in_view(tab, target, 630.0)
+    expect sketched(tab) == "C2 C3 C4 C5"
+  }
+}
+
+test "at 1280 by 800 choosing a way moves neither the page nor the focus" {
+  set_time_limit(120s)
+  tab = open_summit_ways(1280, 800)
+  places = [way("A4 B4 C4 F4"), css(".moor")].map(part => tab.bounding_box(part))
+  choose_way(tab, "A4 B4 C4 F4")
+  expect [way("A4 B4 C4 F4"), css(".moor")].map(part => tab.bounding_box(part)) == places
+  expect is_sketch_in_view(tab, "A4 B4 C4 F4", 800) and tab.is_focused(way("A4 B4 C4 F4"))
+  expect not tab.is_visible(back)
 }

@@ -1,5 +1,7 @@
 // The ways that fit a cable's readings, as the logbook and the hints both show them.
+import icons { Icon }
 import ./art
+import ./double_press
 import ./game { game }
 import ./geometry { hex_spacing }
 import ./moor { Hex }
@@ -7,6 +9,9 @@ import ./way_words
 import ./ways { Way }
 
 const shown_at_first = 8
+
+// The windows in which the moor stays beside a list. app.css and way_list.css have this too.
+const roomy = "(width > 56rem) and (height >= 34rem)"
 
 // `id` tells the logbook's list from the hint's.
 pub view WayList(play: game, id: Literal, cable: Int, days: List<Int>) {
@@ -23,6 +28,17 @@ pub view WayList(play: game, id: Literal, cable: Int, days: List<Int>) {
     @is_showing_all = false
     on_exit(() => play.drop_sketch_from(id))
     await until false
+  }
+
+  // If the moor is too tall for the window, the sketch comes before the rest of it. The scrolling
+  // could bring a hex under a second tap.
+  fn choose(way: Way, click: PointerEvent) {
+    play.toggle_sketch(id, way)
+    if not play.is_sketching or Window.matches_media(roomy) { return }
+    double_press.drop_second_half(click)
+    Window.focus("back-to-ways")
+    Window.scroll_into_view("moor")
+    Window.scroll_into_view("blueprint")
   }
 
   fn show_all() {
@@ -47,7 +63,7 @@ pub view WayList(play: game, id: Literal, cable: Int, days: List<Int>) {
             class="plain way"
             aria-label="{title}. {lines.join(" ")}"
             aria-pressed={play.is_sketched(id, way)}
-            on.click={play.toggle_sketch(id, way)}
+            on.click={choose(way, event)}
           >
             <Picture cable={play.given.land.cables[cable].hexes} way={way}/>
             <span class="words">
@@ -62,6 +78,18 @@ pub view WayList(play: game, id: Literal, cable: Int, days: List<Int>) {
       <button class="small" on.click={show_all()}>"Show all"</button>
     }
   </div>
+}
+
+// It goes under the moor, and leads to the way that's sketched.
+pub view BackToWays() {
+  fn go_back(click: PointerEvent) {
+    double_press.drop_second_half(click)
+    Window.focus_match(".way[aria-pressed=true]", 0)
+  }
+
+  <button id="back-to-ways" class="back primary" on.click={go_back(event)}>
+    <Icon name={icons.arrow_down}/>"Back to the ways"
+  </button>
 }
 
 view Picture(cable: List<Hex>, way: Way) {
