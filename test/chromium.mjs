@@ -79,6 +79,14 @@ export async function launch(profile = "profile") {
       })()`);
     },
 
+    // Gives the milliseconds from a click until the frame that shows it has been drawn.
+    click: (selector) => tab.read(`(async () => {
+      const start = performance.now();
+      document.querySelector(${JSON.stringify(selector)}).dispatchEvent(new MouseEvent("click", { bubbles: true }));
+      await new Promise((resolve) => requestAnimationFrame(() => setTimeout(resolve)));
+      return Math.round(performance.now() - start);
+    })()`),
+
     async press(key) {
       for (const type of ["keyDown", "keyUp"]) await tab.send("Input.dispatchKeyEvent", { type, key });
       await tab.read("new Promise(requestAnimationFrame)");

@@ -6,22 +6,14 @@ import { launch } from "./chromium.mjs";
 const tab = await launch();
 await tab.send("Emulation.setDeviceMetricsOverride", { width: 1280, height: 800, deviceScaleFactor: 1, mobile: false });
 
-// Gives the milliseconds from a click until the frame that shows it has been drawn.
-const click = (selector) => tab.read(`(async () => {
-  const start = performance.now();
-  document.querySelector(${JSON.stringify(selector)}).dispatchEvent(new MouseEvent("click", { bubbles: true }));
-  await new Promise((resolve) => requestAnimationFrame(() => setTimeout(resolve)));
-  return Math.round(performance.now() - start);
-})()`);
-
 async function slowestStep(moor, reading, other, count) {
   await tab.open(moor);
-  const waits = [await click(`[aria-label^='${reading}:']`), await click("#asked-ways button")];
+  const waits = [await tab.click(`[aria-label^='${reading}:']`), await tab.click("#asked-ways button")];
   assert.deepEqual(await tab.texts(".tally"), [`${count} ways fit.`]);
-  waits.push(await click(".ways > button"));
+  waits.push(await tab.click(".ways > button"));
   assert.equal((await tab.texts(".way")).length, count);
-  waits.push(await click("#logbook-ways-40"), await click("#hex-0"), await click("[aria-label=Undo]"));
-  waits.push(await click(`[aria-label='Compare with ${other}']`));
+  waits.push(await tab.click("#logbook-ways-40"), await tab.click("#hex-0"), await tab.click("[aria-label=Undo]"));
+  waits.push(await tab.click(`[aria-label='Compare with ${other}']`));
   console.log(`${moor}, ${reading}: ${waits.join(", ")} ms`);
   return Math.max(...waits);
 }
