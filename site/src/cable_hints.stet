@@ -1,7 +1,9 @@
 // A hint on the cable that the player has chosen, from their firm marks and its readings.
-import ./deduction
-import ./hints { Hint }
-import ./puzzle { Puzzle }
+import ./deduction { Reason, Step }
+import ./hints { Hint, fits_the_marks }
+import ./knowledge { Clue, Fact, Knowledge, Spot }
+import ./moor { Hex }
+import ./puzzle { Answer, Puzzle }
 import ./setter { Farm }
 import ./sheet { Sheet }
 import ./ways
@@ -9,8 +11,59 @@ import ./ways
 // Readings are too subtle for a hint if they settle something, but their ways don't show it.
 pub type Reply = hint(Hint) | too_subtle(days: List<Int>) | nothing_more
 
+// Whether the fact is true of every answer that fits the firm marks and gives these readings.
+spec fn is_settled(given: Puzzle, marked: Sheet, cable: Int, days: List<Int>, fact: Fact) -> Bool {
+  every answer: Answer {
+    if fits_the_marks(given, marked, answer)
+        and Reason.readings(cable, days).is_met_by(given, answer) {
+      fact.is_true_of(answer)
+    }
+  }
+}
+
+// Whether the readings settle nothing but what the marks do by themselves.
+spec fn settles_nothing_new(given: Puzzle, marked: Sheet, cable: Int, days: List<Int>) -> Bool {
+  every fact: Fact {
+    if is_settled(given, marked, cable, days, fact) { is_settled(given, marked, cable, [], fact) }
+  }
+}
+
 // `shown` is the day that the player is looking at.
 pub fn find(farm: Farm, marked: Sheet, cable: Int, shown: Int) -> Reply {
+  // It says that nothing more follows only if no one or two of the readings settle anything new.
+  claim if result == :nothing_more {
+    every later in 0..farm.given.days.size {
+      settles_nothing_new(farm.given, marked, cable, [later]) and every earlier in 0..later {
+        settles_nothing_new(farm.given, marked, cable, [earlier, later])
+      }
+    }
+  }
+
+  // And it only says that more follows if they do settle something that has no firm mark.
+  claim if result is :too_subtle(days) {
+    any fact: Fact {
+      marked.says(fact.spot) is none and is_settled(farm.given, marked, cable, days, fact)
+    }
+  }
+
+  // A wrong mark is always pointed out, and a right one never is. A step is true, and is news.
+  claim (result is :hint(:mistake(_))) == any spot: Spot {
+    spot.is_in(farm.given) and marked.is_wrong_at(spot, farm.answer)
+  }
+
+  claim if result is :hint(hint) { hint.suits(farm.answer, marked) }
+
+  // A step cites this cable alone, follows with no peeking, and holds in every way that fits.
+  claim if result is :hint(:step(step)) {
+    step.reason is :readings(cited, days)
+      and cited == cable
+      and days.size <= 2
+      and every fact in step.facts {
+        is_settled(farm.given, marked, cable, days, fact)
+          and every way: List<Hex> { ways.bears_out(farm.given, marked, cable, days, way, fact) }
+      }
+  }
+
   // Whatever was built on a wrong mark could be false.
   for fact in marked.facts(farm.given) {
     if not fact.is_true_of(farm.answer) { return :hint(:mistake(fact)) }
@@ -20,13 +73,28 @@ pub fn find(farm: Farm, marked: Sheet, cable: Int, shown: Int) -> Reply {
   choices = choices_of_days(farm.given, shown)
   for days in choices {
     step = deduction.by_readings(farm.given, known, cable, days)
-    if not step.facts.is_empty() { return :hint(:step(step)) }
+    if step.facts.is_empty() { continue }
+    proof ways.forced_facts_hold_in_every_way(farm.given, marked, known, step)
+    return :hint(:step(step))
   }
 
-  for days in choices {
-    if known.is_narrowed_by(deduction.clues_for(farm.given, cable, days)) {
+  for done, days in choices {
+    invariant every tried in choices[..done] {
+      settles_nothing_new(farm.given, marked, cable, tried)
+    }
+
+    clues = deduction.clues_for(farm.given, cable, days)
+    if known.is_narrowed_by(clues) {
+      prove every fact: Fact {
+        if not known.admits(fact, clues) {
+          is_settled(farm.given, marked, cable, days, fact.opposite())
+        }
+      }
+
       return :too_subtle(days)
     }
+
+    proof what_is_open_both_ways_is_unsettled(farm, marked, known, cable, days, clues)
   }
 
   :nothing_more
@@ -34,7 +102,57 @@ pub fn find(farm: Farm, marked: Sheet, cable: Int, shown: Int) -> Reply {
 
 // Single days come before pairs. Among each, those with the day that's shown come first.
 fn choices_of_days(given: Puzzle, shown: Int) -> List<List<Int>> {
+  claim every days in result { days.size <= 2 }
+  claim every later in 0..given.days.size {
+    result.has([later]) and every earlier in 0..later { result.has([earlier, later]) }
+  }
+
   (deduction.single_days(given) + deduction.pairs_of_days(given)).sorted_by(
     days => (days.size, not days.has(shown), days[..])
   )
+}
+
+proof fn what_is_open_both_ways_is_unsettled(
+  farm: Farm,
+  marked: Sheet,
+  known: Knowledge,
+  cable: Int,
+  days: List<Int>,
+  clues: [Clue],
+) {
+  spec given = farm.given
+
+  require deduction.are_clues_for(clues, given, cable, days)
+  require every answer: Answer {
+    known.allows(answer) == fits_the_marks(given, marked, answer)
+  }
+
+  require known.allows(farm.answer) and knowledge.all_true(clues, farm.answer)
+  require every fact: Fact {
+    if known.is_open(fact.spot) { known.admits(fact, clues) }
+  }
+
+  claim settles_nothing_new(given, marked, cable, days)
+
+  prove every answer: Answer {
+    if knowledge.all_true(clues, answer) { Reason.readings(cable, days).is_met_by(given, answer) }
+  }
+
+  prove every fact: Fact {
+    if is_settled(given, marked, cable, days, fact) {
+      not known.admits(fact.opposite(), clues)
+        and not known.is_open(fact.spot)
+        and fact.is_true_of(farm.answer)
+    }
+  }
+
+  prove every fact: Fact {
+    every answer: Answer {
+      if known.allows(answer) and not known.is_open(fact.spot) {
+        fact.is_true_of(answer) == fact.is_true_of(farm.answer)
+      }
+    }
+  } by {
+    knowledge.answers_agree_unless_open(known, answer, farm.answer, fact)
+  }
 }

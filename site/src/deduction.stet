@@ -140,6 +140,9 @@ pub fn single_days(given: Puzzle) -> List<List<Int>> {
 
 pub fn pairs_of_days(given: Puzzle) -> List<List<Int>> {
   claim every days in result { days.size == 2 }
+  claim every later in 0..given.days.size {
+    every earlier in 0..later { result.has([earlier, later]) }
+  }
 
   var pairs = List<List<Int>>()
   for day in 0..given.days.size {

@@ -230,6 +230,8 @@ pub helper game(id: PuzzleId, farm: Farm) {
 
   // Whatever the cable has to say takes the place of any hint that's open.
   pub fn ask_about(chosen: Int) {
+    claim never uses Storage
+
     if @is_solved { return }
     drop_hint()
     reply = cable_hints.find(farm, @sheet, chosen, @day)

@@ -51,6 +51,10 @@ pub fn Clue.is_true_of(self, answer: Answer) -> Bool {
 // The hexes whose turbines bear on the reading. Some may be off the moor.
 pub fn Clue.nearby(self) -> List<Hex> { @hexes + @hexes.flat_map(hex => upwind(hex, @wind)) }
 
+spec fn Clue.depends_on(self, hex: Hex) -> Bool {
+  @hexes.has(hex) or any other in @hexes { upwind(other, @wind).has(hex) }
+}
+
 pub spec fn all_true(clues: [Clue], answer: Answer) -> Bool {
   every clue in clues { clue.is_true_of(answer) }
 }

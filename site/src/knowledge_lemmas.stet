@@ -29,7 +29,10 @@ proof fn a_true_reading_is_in_range(known: Knowledge, clue: Clue, scene: Scene) 
 
 // Once all that bears on a reading is decided, the least and the most are what the cable carries.
 proof fn a_decided_range_is_exact(known: Knowledge, clue: Clue, perch: Hex) {
-  require every hex in clue.nearby() { known.sure[hex] == known.possible[hex] }
+  require every hex: Hex {
+    if clue.depends_on(hex) { known.sure[hex] == known.possible[hex] }
+  }
+
   require known.can_meet_from(clue, perch)
   claim Scene { turbines: known.possible, perch }.gives(clue)
 

@@ -88,8 +88,22 @@ pub fn known_from(given: Puzzle, marked: Sheet) -> Knowledge {
     }
   }
 
+  claim every answer: Answer {
+    result.allows(answer) == hints.fits_the_marks(given, marked, answer)
+  }
+
+  claim every spot: Spot {
+    if result.is_open(spot) { marked.says(spot) is none }
+  }
+
   facts = marked.facts(given)
   prove knowledge.have_one_perch(facts)
+  prove every spot: Spot {
+    if spot.is_in(given) and marked.says(spot) is some(is_there) {
+      facts.has(Fact { spot, is_there })
+    }
+  }
+
   prove every day in 0..given.days.size {
     every scene: Scene {
       if scene.is_on(given) {
