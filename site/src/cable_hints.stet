@@ -39,10 +39,11 @@ pub fn find(farm: Farm, marked: Sheet, cable: Int, shown: Int) -> Reply {
     }
   }
 
-  // And it only says that more follows if they do settle something that has no firm mark.
+  // And it only says that more follows if they do settle a spot that the marks leave open.
   claim if result is :too_subtle(days) {
     any fact: Fact {
-      marked.says(fact.spot) is none and is_settled(farm.given, marked, cable, days, fact)
+      ways.known_from(farm.given, marked).is_open(fact.spot)
+        and is_settled(farm.given, marked, cable, days, fact)
     }
   }
 
@@ -51,7 +52,9 @@ pub fn find(farm: Farm, marked: Sheet, cable: Int, shown: Int) -> Reply {
     spot.is_in(farm.given) and marked.is_wrong_at(spot, farm.answer)
   }
 
-  claim if result is :hint(hint) { hint.suits(farm.answer, marked) }
+  claim if result is :hint(hint) {
+    hint.suits(farm.answer, marked) and every fact in hint.facts() { fact.spot.is_in(farm.given) }
+  }
 
   // A step cites this cable alone, follows with no peeking, and holds in every way that fits.
   claim if result is :hint(:step(step)) {
@@ -134,25 +137,11 @@ proof fn what_is_open_both_ways_is_unsettled(
 
   claim settles_nothing_new(given, marked, cable, days)
 
-  prove every answer: Answer {
-    if knowledge.all_true(clues, answer) { Reason.readings(cable, days).is_met_by(given, answer) }
-  }
-
   prove every fact: Fact {
     if is_settled(given, marked, cable, days, fact) {
       not known.admits(fact.opposite(), clues)
         and not known.is_open(fact.spot)
         and fact.is_true_of(farm.answer)
     }
-  }
-
-  prove every fact: Fact {
-    every answer: Answer {
-      if known.allows(answer) and not known.is_open(fact.spot) {
-        fact.is_true_of(answer) == fact.is_true_of(farm.answer)
-      }
-    }
-  } by {
-    knowledge.answers_agree_unless_open(known, answer, farm.answer, fact)
   }
 }

@@ -136,8 +136,6 @@ fn Knowledge.open_spots(self) -> List<Spot> {
 
   var spots = List<Spot>()
   for hex in 0..moor.hex_count {
-    invariant every spot: Spot { spots.has(spot) == (spot.hex < hex and @is_open(spot)) }
-
     if not @possible[hex] { continue }
     if not @sure[hex] { spots.push(Spot { piece: :turbine, hex }) }
     spec before = spots
@@ -155,10 +153,4 @@ fn Knowledge.open_spots(self) -> List<Spot> {
   }
 
   spots
-}
-
-// The answers that are left only differ on the spots that are open.
-pub proof fn answers_agree_unless_open(known: Knowledge, one: Answer, other: Answer, fact: Fact) {
-  require known.allows(one) and known.allows(other) and not known.is_open(fact.spot)
-  claim fact.is_true_of(one) == fact.is_true_of(other)
 }
