@@ -18,8 +18,8 @@ async function ask(moor, cable) {
 // The other scripts run beside this one at first, so it tries for long enough to outlast them.
 for (const [moor, cable] of [["summit-14", "4"], ["summit-11", "D"]]) {
   const waits = [];
-  while (waits.length < 40 && Math.min(...waits) >= 300) waits.push(await ask(moor, cable));
-  assert(Math.min(...waits) < 300, `${moor} took ${waits.join(", ")} ms`);
+  while (waits.length < 40 && Math.min(...waits) >= 200) waits.push(await ask(moor, cable));
+  assert(Math.min(...waits) < 200, `${moor} took ${waits.join(", ")} ms`);
 }
 
 await tab.kill();

@@ -115,6 +115,18 @@ test "a cable's hint takes the days that a plain model does, and concludes all t
   }
 }
 
+// A wyvern with few places left needs a turbine on one of them, which can clash with another day.
+test "the replies match the model when the marks are mostly about where the wyvern wasn't" {
+  set_time_limit(5m)
+  farm = farm_at(each("croft-2", "glen-1", "glen-9"))
+  for seed in 0..6 {
+    facts = partly_marked(farm, 0.85, seed).facts(farm.given)
+    marked =
+      with_facts(Sheet(), facts.filter(fact => fact.spot.piece != :turbine and not fact.is_there))
+    for cable in 0..farm.given.land.cables.size { _ = expect_as_the_model(farm, marked, cable) }
+  }
+}
+
 // On Fell 1, cable A has two ways, and one of them says that the days disagree.
 test "a cable isn't said to have nothing more while its days settle something together" {
   set_time_limit(5m)

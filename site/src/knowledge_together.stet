@@ -17,42 +17,49 @@ pub fn Knowledge.is_narrowed_by(self, clues: [Clue]) -> Bool {
 
   claim result == any fact: Fact { @is_open(fact.spot) and not @admits(fact, clues) }
 
-  // A hex that bears on both days is decided early, since that's where they can clash.
-  nearby = clues.flat_map(clue => clue.nearby())
-  hexes = nearby.sorted_by(hex => -nearby.count(other => other == hex))
-  spots = @open_spots()
-  for done, spot in spots {
-    invariant every tried in spots[..done] {
-      @admits(Fact { spot: tried, is_there: true }, clues)
-        and @admits(Fact { spot: tried, is_there: false }, clues)
-    }
+  hexes = clues.flat_map(clue => clue.nearby())
+  facts =
+    @open_spots().flat_map(spot => [Fact { spot, is_there: true }, Fact { spot, is_there: false }])
+  prove every fact: Fact { facts.has(fact) == @is_open(fact.spot) }
 
-    if not @can_have(Fact { spot, is_there: true }, clues, hexes) { return true }
-    if not @can_have(Fact { spot, is_there: false }, clues, hexes) { return true }
+  // A search can be long, and most facts only take a small change to an answer that one has found.
+  var found = List<Answer>()
+  for done, fact in facts {
+    invariant every tried in facts[..done] { @admits(tried, clues) }
+
+    if found.any(answer => @is_example(bent_to(answer, fact), fact, clues)) { continue }
+    answer = @supposing(fact).answer_to(clues, hexes) else return true
+    prove @allows(answer) and fact.is_true_of(answer)
+    found.push(answer)
   }
 
   false
 }
 
-fn Knowledge.can_have(self, fact: Fact, clues: [Clue], hexes: [Hex]) -> Bool {
-  proved require every clue in clues {
-    every hex: Hex {
-      if clue.depends_on(hex) { hexes.has(hex) }
-    }
-  }
-
-  proved require @is_open(fact.spot) and every hex: Hex {
-    if @sure[hex] { @possible[hex] }
-  }
-
-  claim result == @admits(fact, clues)
-
-  found = @supposing(fact).answer_to(clues, hexes) else return false
-  prove @allows(found) and fact.is_true_of(found)
-  true
+// It's only a guess, which may not give the readings any more.
+fn bent_to(take answer: Answer, fact: Fact) -> Answer {
+  hex = fact.spot.hex
+  if fact.is_there or fact.spot.piece == :turbine { answer.turbines[hex] = fact.is_there }
+  if fact.is_there and fact.spot.piece is :wyvern(day) { answer.perches[day] = hex }
+  answer
 }
 
-// An answer that gives all of the readings. It decides the hexes that bear on them, in order.
+// Whether this answer shows that the fact is possible.
+fn Knowledge.is_example(self, answer: Answer, fact: Fact, clues: [Clue]) -> Bool {
+  claim if result { @admits(fact, clues) }
+
+  fact.is_true_of(answer)
+    and clues.all(clue => clue.is_true_of(answer))
+    and (every hex in 0..moor.hex_count {
+      if answer.turbines[hex] { @possible[hex] } else { not @sure[hex] }
+    })
+    and answer.perches.size == @perches.size
+    and every day, perch in answer.perches {
+      answer.turbines[perch] and @perches[day].hexes.has(perch)
+    }
+}
+
+// An answer that gives all of the readings. It decides the hexes that bear on them, one by one.
 fn Knowledge.answer_to(self, clues: [Clue], hexes: [Hex]) -> Answer? {
   proved require every clue in clues {
     every hex: Hex {
@@ -71,13 +78,29 @@ fn Knowledge.answer_to(self, clues: [Clue], hexes: [Hex]) -> Answer? {
 
   if not @can_meet(clues) { return none }
   if @perches.any(perch => not perch.hexes.any(hex => @possible[hex])) { return none }
-  hex = @undecided(hexes).first() else return @with_perches_for(clues)
+  hex = @most_pressing(@undecided(hexes), clues) else return @with_perches_for(clues)
   spot = Spot { piece: :turbine, hex }
   if @supposing(Fact { spot, is_there: false }).answer_to(clues, hexes) is some(found) {
     return found
   }
 
   @supposing(Fact { spot, is_there: true }).answer_to(clues, hexes)
+}
+
+// The cable is decided first, and then any hex that days could clash over, so that a dead end shows
+// early. A day wants a hex if it could shelter a turbine, or if the wyvern has to be on one of
+// these.
+fn Knowledge.most_pressing(self, open: [Hex], clues: [Clue]) -> Hex? {
+  claim if result is some(hex) { open.has(hex) } else { open.is_empty() }
+
+  if open.first_where(hex => clues.any(clue => clue.hexes.has(hex))) is some(hex) { return hex }
+  shelters = clues.flat_map(clue => {
+    clue.hexes.filter(hex => @sure[hex]).flat_map(hex => upwind(hex, clue.wind))
+  })
+
+  perches = List.filled_by(@perches.size, day => @possible_perches(day))
+  wanted = shelters + perches.filter(left => left.all(hex => open.has(hex))).flatten()
+  open.max_by(hex => wanted.count(other => other == hex))
 }
 
 // Once the hexes that bear on the readings are decided, each day's perch can be chosen by itself.
