@@ -53,9 +53,10 @@ A *way* is a set of a cable's hexes that could be all of its turbines, counting 
 
 *Hint on this cable* works from your firm marks and one or two of that cable's readings.
 
-- It takes the first day or pair of days that settles something new, and concludes all that the ways
+- It takes the first day or pair of days whose ways settle something new, and concludes all that they
   settle. Single days come before pairs. Among each, those with the day that's shown come first, and
   then they go from Monday on. An open comparison plays no part, and Hint's own steps don't change.
+- A wyvern that your marks leave one place for counts as settled on that day, whatever the cable.
 - If a firm mark is wrong, anywhere on the moor, it points that out as Hint does, since anything that
   was built on it could be false.
 - It says "Nothing more follows from cable A yet." only if no one or two of the cable's readings
@@ -104,9 +105,9 @@ And these are how the page behaves.
 ## What's proved
 
 These hold for every call that returns. No proof says that a call ends or can't panic, none covers
-what the page draws, and only those about "Start over" and sketching cover its state. A *solution* is whatever
-`Puzzle.is_solved_by` accepts: the right number of turbines, a perch on one of them each day, and
-every reading met. That definition is tested by examples.
+what the page draws, and only those about "Start over", sketching and asking about a cable cover its
+state. A *solution* is whatever `Puzzle.is_solved_by` accepts: the right number of turbines, a perch
+on one of them each day, and every reading met. That definition is tested by examples.
 
 **Power**
 
@@ -155,7 +156,7 @@ every reading met. That definition is tested by examples.
 
 **Hints**
 
-- There's a hint for any marks that don't solve the moor, in whatever order they were made.
+- Hint has a hint for any marks that don't solve the moor, in whatever order they were made.
 - If a firm mark on the moor is wrong, the hint points one out. A mark that it blames is one that
   the player made, and is wrong.
 - Any other hint concludes at least one thing. All that it concludes is true of the answer, and is
@@ -169,6 +170,17 @@ every reading met. That definition is tested by examples.
   concluded, with a turbine under any perch. Neither adds a wrong mark, and no other mark changes
   unless it was wrong. That's for the marks that the hint was found for. Dropping a hint when the
   marks change is only tested, as is putting it into words and onto the moor.
+
+**A hint on a cable**
+
+- Its hints keep all of those promises but the first, and a step cites only the cable that was asked
+  about. That it takes the right days, and concludes all that their ways settle, is only tested.
+- It only finds that nothing more follows if no one or two of the cable's readings settle anything
+  new. Readings *settle* a thing if it's so for every layout and set of perches that agrees with the
+  firm marks and gives them, whatever its number of turbines. It's *new* if the marks alone don't.
+- It only finds days too subtle if they do settle a spot that the marks leave open. That there was
+  no hint to give instead is only tested, as is putting either finding into words.
+- The function that asks can't reach the saved marks.
 
 ## What's only tested
 
@@ -185,20 +197,22 @@ every reading met. That definition is tested by examples.
 - A cable's ways, their order, their sums and all that they force match a plain model that tries
   every filling, on several moors with right and wrong marks. What's said of each way is read back,
   and has to be true and to leave nothing out.
-- A hint's words. All 96 moors are played by their hints, from six sets of marks each, or 300 in
-  slow/read_back.sh, which has to be run by hand. Every sentence is read back and held to the answer,
-  and the sums, the ways and the working to the plain model. The working has to lead to the
-  conclusion, and acting on that has to leave the same turbines, empty hexes and possible perches as
-  "Mark it for me". Each kind of correction has an example. That a nudge is enough for a person to
-  find the step isn't checked.
+- What each cable replies, from each day, matches a plain model on several moors and sets of marks.
+- A hint's words. All 96 moors are played by Hint, and again by asking about cables at random, from
+  six sets of marks each, or 300 in slow/read_back.sh, which has to be run by hand. Every sentence is
+  read back and held to the answer, and the sums, the ways and the working to the plain model. The
+  working has to lead to the conclusion, and acting on that has to leave the same turbines, empty
+  hexes and possible perches as "Mark it for me". Each kind of correction has an example. That a
+  nudge is enough for a person to find the step isn't checked.
 - All that the page does: the readings, outputs and totals on each of four days, showing that a moor
   is solved, saving, two tabs at once, links, the keyboard before and after a dialog, held keys,
   double clicks and taps, asking before starting over, looking at readings while a hint is open, and
   fitting a phone with the hint's words and buttons in view. So are listing, comparing and sketching
-  ways, by keyboard too, with the moor in view at 1280 by 800. The tools, Undo and Redo are also
-  played at random against a plain model. The names that a screen reader gets are checked, but no
-  screen reader has been tried.
+  ways, by keyboard too, with the moor in view at 1280 by 800, going to a sketch and back on a phone,
+  and asking about a cable. The tools, Undo and Redo are also played at random against a plain model.
+  The names and replies that a screen reader gets are checked, but no screen reader has been tried.
 - That the longest lists of ways, of 64 and 102, answer each click within 0.2 seconds (test/ways.mjs).
+  So do two long cables that have nothing more to give (test/cable_hint.mjs).
 - That a page left alone gives the main thread no frames to draw (test/idle.mjs), and that the gusts
   blow with each of the six winds (test/gusts.mjs).
 - That marks and ticks are saved where a crash can't take them. test/crash.mjs kills a real browser,
@@ -211,15 +225,16 @@ It's all in site/src. The .mjs scripts in test/ and slow/ drive the built site t
 | Part | Files |
 |-|-|
 | The rules | moor, power, puzzle |
-| Solving and setting | knowledge, deduction, rivals, setter, book |
+| Solving and setting | knowledge, knowledge_together, deduction, rivals, setter, book |
 | Lemmas about solving | knowledge_lemmas, knowledge_order, knowledge_days, deduction_order |
-| Marks and hints | sheet, tools, hints, explain, working, wording, sums |
+| Marks and hints | sheet, tools, hints, cable_hints, explain, working, wording, sums |
 | Ways | ways, ways_lemmas, way_words |
 | State | game, progress, commands, double_press |
 | The drawing | board, geometry, meters, pieces, sketch, weather, art |
 | The rest of the page | app, days, toolbox, logbook, way_list, hint_panel, finish, shelf, help |
 
 The page uses Stet's look, icons, tabs, dialog, tooltips, shortcuts, data_table and undo. It leaves
-out menus, since 96 moors are easier to scan as a grid in a dialog, and toasts, since a hint has to
-stay while you think about it. The ways aren't a data_table, since each is one button with a picture
-and has no columns to sort, and they don't use list_keys, since Tab already goes through buttons.
+out menus, since 96 moors are easier to scan as a grid in a dialog, and toasts, since a hint or a
+cable's reply has to stay while you think about it. The ways aren't a data_table, since each is one
+button with a picture and has no columns to sort, and they don't use list_keys, since Tab already
+goes through buttons.

@@ -25,6 +25,7 @@ pub fn Knowledge.is_narrowed_by(self, clues: [Clue]) -> Bool {
   // A search can be long, and most facts only take a small change to an answer that one has found.
   var found = List<Answer>()
   for done, fact in facts {
+    // Each fact so far has had an example.
     invariant every tried in facts[..done] { @admits(tried, clues) }
 
     if found.any(answer => @is_example(bent_to(answer, fact), fact, clues)) { continue }
