@@ -104,10 +104,13 @@ And these are how the page behaves.
 
 ## What's proved
 
-These hold for every call that returns. No proof says that a call ends or can't panic, none covers
-what the page draws, and only those about "Start over", sketching and asking about a cable cover its
-state. A *solution* is whatever `Puzzle.is_solved_by` accepts: the right number of turbines, a perch
-on one of them each day, and every reading met. That definition is tested by examples.
+The proofs are about the functions behind the page. That the page gives them the right marks, cable
+and day, and draws and words their answers rightly, is only tested. No proof says that a call ends or
+can't panic.
+
+A *firm* mark is any that isn't a pencil note. A *solution* has the right number of turbines, a perch
+on one of them each day, and every reading met. That definition, `Puzzle.is_solved_by`, is tested by
+examples.
 
 **Power**
 
@@ -151,36 +154,41 @@ on one of them each day, and every reading met. That definition is tested by exa
 - The ways that are found are exactly those that fit, as defined above. The search is never given the
   answer. While the firm marks are right, the real way is among them.
 - That each is listed once, their order, and what each is said to force are only tested.
-- The function that sketches a way can't reach the saved marks. That the list's controls change no
-  mark in any other way is only tested.
+- The function that sketches a way saves nothing. That the list's other controls change no mark is
+  only tested.
 
 **Hints**
 
 - Hint has a hint for any marks that don't solve the moor, in whatever order they were made.
 - If a firm mark on the moor is wrong, the hint points one out. A mark that it blames is one that
   the player made, and is wrong.
-- Any other hint concludes at least one thing. All that it concludes is true of the answer, and is
-  about spots that have no firm mark yet.
-- Its conclusions follow from the player's firm marks and what it cites, with no peeking. It cites
-  at most the number of turbines, or else two readings of one cable.
-- What it concludes of a cable holds in every way that fits. With two days, each way settles it on at
-  least one of them, however that day is filled in. A hex that's empty on one day has no wyvern on the
-  other.
+- Any other hint concludes at least one thing. All that it concludes is true of the answer, and none
+  of it is firmly marked yet.
+- Its conclusions follow from the player's firm marks and what it cites, with no peeking at the
+  answer. It cites at most the number of turbines, or else one or two readings of one cable.
+- What it concludes from a cable holds in every way that fits. With two days, it's enough that one of
+  them forces it in each way. A day that forces a hex empty also keeps the other day's wyvern off it.
 - "Rub it out" clears the mark that was blamed, and "Mark it for me" makes every mark that the hint
   concluded, with a turbine under any perch. Neither adds a wrong mark, and no other mark changes
   unless it was wrong. That's for the marks that the hint was found for. Dropping a hint when the
-  marks change is only tested, as is putting it into words and onto the moor.
+  marks change is only tested.
 
 **A hint on a cable**
 
-- Its hints keep all of those promises but the first, and a step cites only the cable that was asked
-  about. That it takes the right days, and concludes all that their ways settle, is only tested.
-- It only finds that nothing more follows if no one or two of the cable's readings settle anything
-  new. Readings *settle* a thing if it's so for every layout and set of perches that agrees with the
-  firm marks and gives them, whatever its number of turbines. It's *new* if the marks alone don't.
-- It only finds days too subtle if they do settle a spot that the marks leave open. That there was
-  no hint to give instead is only tested, as is putting either finding into words.
-- The function that asks can't reach the saved marks.
+Readings *settle* a thing if it's true of all the layouts and perches that give those readings and
+agree with the firm marks, whatever the number of turbines. It's *new* if the marks alone don't
+settle it.
+
+- A cable may have no hint to give. Any that it gives keeps the other promises under "Hints", and
+  cites no other cable.
+- That it takes the first days whose ways settle something new, and concludes all that those ways
+  settle, is only tested. The readings can settle more than their ways do, so a hint may leave
+  something out, or pass over earlier days.
+- It says "Nothing more follows" only if none of the cable's readings settles anything new, alone or
+  in a pair.
+- It says "too subtle" only if those days settle something that isn't firmly marked. That the thing
+  is new, and that there was no hint to give instead, are only tested.
+- The function that asks saves nothing.
 
 ## What's only tested
 
