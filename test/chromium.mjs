@@ -69,6 +69,9 @@ export async function launch(profile = "profile") {
     texts: (selector) =>
       tab.read(`[...document.querySelectorAll(${JSON.stringify(selector)})].map((it) => it.textContent)`),
 
+    resize: (width, height, deviceScaleFactor = 1) =>
+      tab.send("Emulation.setDeviceMetricsOverride", { width, height, deviceScaleFactor, mobile: false }),
+
     // Gives the milliseconds from asking for the page until the moor had been drawn.
     async open(moor) {
       await tab.send("Page.navigate", { url: `http://127.0.0.1:${server.address().port}/?moor=${moor}` });

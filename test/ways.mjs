@@ -4,7 +4,7 @@ import assert from "node:assert/strict";
 import { launch } from "./chromium.mjs";
 
 const tab = await launch();
-await tab.send("Emulation.setDeviceMetricsOverride", { width: 1280, height: 800, deviceScaleFactor: 1, mobile: false });
+await tab.resize(1280, 800);
 
 async function slowestStep(moor, reading, other, count) {
   await tab.open(moor);
