@@ -76,6 +76,8 @@ And these are how the page behaves.
   so the page skips those, and sets only the one that's kept.
 - Placing the wyvern marks a turbine under it, which stays when the wyvern goes. Taking a turbine
   away takes its perches too, on every day. Notes about the wyvern are hidden on an empty hex.
+- A click on a mark acts on that mark's own hex, since each is drawn inside its hex. So is a perched
+  wyvern, whose turbine sinks to make room for it. A wyvern in flight catches no clicks.
 - Marks and solved moors' ticks outlast a crash of the browser. If nothing can be saved, the page
   says so, and the marks last until the moor is left.
 - Tabs share their marks. If another tab has saved some that aren't shown yet, a move is dropped and
@@ -221,6 +223,7 @@ settle it.
   The names and replies that a screen reader gets are checked, but no screen reader has been tried.
 - That the longest lists of ways, of 64 and 102, answer each click within 0.2 seconds (test/ways.mjs).
   So do two long cables that have nothing more to give (test/cable_hint.mjs).
+- That every part of each mark and sketch is clicked as its own hex (test/hit_areas.mjs).
 - That a page left alone gives the main thread no frames to draw (test/idle.mjs), and that the gusts
   blow with each of the six winds (test/gusts.mjs).
 - That marks and ticks are saved where a crash can't take them. test/crash.mjs kills a real browser,

@@ -1,10 +1,12 @@
 path { stroke-linecap: round; stroke-linejoin: round }
 
 .turbine { fill: white; stroke: #3b4454; stroke-width: 1.2 }
-.turbine.stopped { fill: #d9dbe0 }
 .shadow { fill: #0003; stroke: none }
 .rotor { animation: turn linear infinite }
 .stopped .rotor { animation-name: none }
+
+/* It sinks until its hub is in the middle of the hex, which leaves room for the wyvern on top. */
+.turbine.stopped { fill: #d9dbe0; scale: 0.66; transform-origin: 0 23px }
 
 .pencil { fill: none; stroke: #474256; stroke-width: 2.2; stroke-dasharray: 4 4 }
 .sketched-turbine { fill: none; stroke: white; stroke-width: 5 }

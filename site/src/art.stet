@@ -1,7 +1,8 @@
 // The pictures that stand on a hex. Each is drawn round the hex's middle, unless it says otherwise.
+// Clicks pass through them to the ground, so on the moor each has to stay inside its own hex.
 
-// How far a turbine's hub is above the middle of its hex.
-pub const hub_height = 14.0
+// How far a turning turbine's hub is above the middle of its hex.
+const hub_height = 14.0
 
 // The more power it makes, the faster it turns.
 pub view Turbine(output: Int) {

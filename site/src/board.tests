@@ -65,7 +65,7 @@ test "the wyvern stops its turbine and that one's wake, on its own day alone" wi
   expect tab.texts(css(".marks .output")) == ["0", "4"]
   expect tab.attribute(css(".wake"), "transform") == "translate(0 86) rotate(0)"
   expect tab.attribute(css(".wake"), "d")?.contains("L-23 86 ") == true
-  expect tab.attribute(css(".roost.perched"), "style")?.contains("0px -100px") == true
+  expect tab.attribute(css(".roost.perched"), "style")?.contains("0px -86px") == true
   expect tab.texts(css("[role=tab] small")) == ["wyvern on B2", "no perch yet"]
 
   show_day(tab, "Tuesday")

@@ -80,7 +80,7 @@ view Example(perch: Hex?, children: view()) {
           <polygon points={geometry.hex_outline} transform="rotate(90)"/>
           <RatedTurbine output={power.output(turbines, perch, Wind.north_east, hex)}/>
           if perch == hex {
-            <g transform="translate(0 {-art.hub_height}) scale(0.55)"><art.Wyvern/></g>
+            <g transform="scale(-0.5 0.5)"><art.Wyvern/></g>
           }
         </g>
       }

@@ -4,7 +4,9 @@
 .nothing text { fill: white }
 
 .roost { transition: translate 0.7s ease-in-out, scale 0.7s ease-in-out }
-.roost.perched { scale: 0.55 }
+
+/* It turns round as it lands, to keep its tail off the turbine's output. */
+.roost.perched { scale: -0.5 0.5 }
 
 @media (prefers-reduced-motion: reduce) {
   .roost { transition: none }

@@ -37,7 +37,7 @@ view Marks(play: game, hex: Hex) {
     if play.shown_mark(:turbine, hex) != Mark.not_here
         and play.shown_mark(:wyvern(play.day), hex) is some(note)
         and note != :here {
-      <g transform="translate(-25 14)"><art.WingNote is_ruled_out={note == :not_here}/></g>
+      <g transform="translate(-24 13)"><art.WingNote is_ruled_out={note == :not_here}/></g>
     }
   </g>
 }
@@ -55,13 +55,9 @@ pub view RatedTurbine(output: Int) {
 view Roost(play: game) {
   extent = geometry.extent(play.given.land)
   at = play.perch.map(hex => geometry.center(play.given.land, hex))
-    else Point { x: extent.x - 76.0, y: 100.0 - extent.y }
+    else Point { x: extent.x - 76.0, y: 86.0 - extent.y }
 
-  <g
-    class="roost"
-    class.perched={play.perch is not none}
-    style.translate="{at.x}px {at.y - art.hub_height}px"
-  >
+  <g class="roost" class.perched={play.perch is not none} style.translate="{at.x}px {at.y}px">
     <art.Wyvern is_flying={play.perch is none}/>
   </g>
 }

@@ -50,7 +50,7 @@ pub view Blueprint(play: game) {
           <g transform="translate(0 -6) scale(0.85)"><art.SketchedTurbine/></g>
         }
         if drawn.perches.has(hex) and play.perch != hex {
-          <g transform="translate(27 -16)"><art.WingNote is_ruled_out={false}/></g>
+          <g transform="translate(24 -14)"><art.WingNote is_ruled_out={false}/></g>
         }
       </g>
     }
