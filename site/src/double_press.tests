@@ -1,15 +1,10 @@
 import json
 import test_tabs { BrowserTab, css, open_blank_tab, wait }
 import ./helpers { hexes_at }
-import ./page_helpers { click_slowly, hex, open_puzzle }
+import ./page_helpers { Place, Pointer, click_slowly, hex, middle_of, open_puzzle, press_at }
 import ./sheet { Sheet }
 
 with test_tabs
-
-type Pointer = mouse | finger
-
-// A place on the screen, whatever the page may come to have there.
-data Place { x: F64, y: F64 }
 
 fn open_sized(width: Int, height: Int, marks: Sheet, browser: Str = "tab") -> BrowserTab {
   tab = open_blank_tab(browser: browser)
@@ -23,24 +18,7 @@ fn open_sized(width: Int, height: Int, marks: Sheet, browser: Str = "tab") -> Br
 // The focus scrolls it into view.
 fn place_of(tab: BrowserTab, target: Str) -> Place {
   tab.focus(target)
-  box = tab.bounding_box(target)
-  Place { x: box.x + box.width / 2.0, y: box.y + box.height / 2.0 }
-}
-
-fn press_at(tab: BrowserTab, pointer: Pointer, place: Place) {
-  body = tab.bounding_box(css("body"))
-  (x, y) = (place.x - body.x, place.y - body.y)
-  match pointer {
-    :mouse => {
-      tab.point_at(css("body"), x, y)
-      tab.pointer_down()
-      tab.pointer_up()
-    }
-    :finger => {
-      tab.finger_down(css("body"), x, y)
-      tab.finger_up()
-    }
-  }
+  middle_of(tab, target)
 }
 
 fn expect_only_the_nudge(tab: BrowserTab) {

@@ -48,6 +48,32 @@ pub fn is_in_view(tab: BrowserTab, target: Str, window_height: F64) -> Bool {
   box.y.round() >= 0.0 and (box.y + box.height).floor() <= window_height
 }
 
+pub type Pointer = mouse | finger
+
+// A place on the screen, whatever the page may come to have there.
+pub data Place { x: F64, y: F64 }
+
+pub fn middle_of(tab: BrowserTab, target: Str) -> Place {
+  box = tab.bounding_box(target)
+  Place { x: box.x + box.width / 2.0, y: box.y + box.height / 2.0 }
+}
+
+pub fn press_at(tab: BrowserTab, pointer: Pointer, place: Place) {
+  body = tab.bounding_box(css("body"))
+  (x, y) = (place.x - body.x, place.y - body.y)
+  match pointer {
+    :mouse => {
+      tab.point_at(css("body"), x, y)
+      tab.pointer_down()
+      tab.pointer_up()
+    }
+    :finger => {
+      tab.finger_down(css("body"), x, y)
+      tab.finger_up()
+    }
+  }
+}
+
 // Takes a closer look at a reading, such as "Monday, cable C", and asks for its ways.
 pub fn show_ways(tab: BrowserTab, reading: Str) {
   tab.click(css("[aria-label^='{reading}:']"))
