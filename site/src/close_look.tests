@@ -1,3 +1,4 @@
+import random
 import test_tabs { BrowserTab, css, wait }
 import ./page_helpers { Pointer, is_in_view, middle_of, open_puzzle, press_at }
 
@@ -75,4 +76,79 @@ test "at 1280 by 800 a meter's closer look is in view already, and the page does
   tab = open_sized("croft-1", 1280, 800)
   press(tab, :mouse, meter("A"))
   expect is_close_look_in_view(tab, 800) and scrolled(tab) == 0.0
+}
+
+// Where the page should be if it has had no reason to move. It can't stay beyond its own end.
+fn resting_place(tab: BrowserTab, before: F64, height: Int) -> F64 {
+  min(before, tab.bounding_box(css("body")).height - F64(height))
+}
+
+test "any meter or reading shows its closer look, moves the page only if it must, and marks nothing" {
+  set_time_limit(5m)
+  (width, height) = each((320, 500), (740, 340), (820, 1100), (1280, 480), (1280, 760))
+  tab = open_sized("summit-8", width, height)
+  var rng = random.new(width + height)
+  for round, name in ["A", "4", "G", "7", "D", "1"] {
+    is_meter = round % 3 < 2
+    target = if is_meter { meter(name) } else { reading("Wednesday, cable {name}") }
+    pointer = [Pointer.mouse, Pointer.finger][rng.below(2)]
+    scroll_until(tab, target, 40 + rng.below(height - 40))
+    (before, place) = (scrolled(tab), middle_of(tab, target))
+    press_at(tab, pointer, place)
+    wait(550ms)
+    expect tab.has_text(css(".close-look"), "cable {name} read")
+      and is_close_look_in_view(tab, height)
+
+    distance = scrolled(tab) - resting_place(tab, before, height)
+    if distance.abs() >= 1.0 {
+      (top, foot) = (tab.bounding_box(css(".close-look")), tab.bounding_box("Show the ways"))
+      expect top.y + distance < 0.0 or foot.y + foot.height + distance > F64(height)
+
+      // This makes it a double press.
+      shown = tab.screen()
+      press_at(tab, pointer, place)
+      expect tab.screen() == shown
+    }
+
+    wait(1s)
+    if is_meter and not is_in_view(tab, css(".moor"), F64(height)) and distance >= 1.0 {
+      expect is_in_view(tab, back, F64(height))
+      press(tab, pointer, back, times: 2)
+      expect is_in_view(tab, css(".meter.chosen"), F64(height))
+      expect is_in_view(tab, css(".moor"), F64(height))
+        or tab.bounding_box(css(".moor")).height > F64(height)
+    }
+
+    expect tab.texts(css(".meter.chosen .tag")) == [name] and tab.is_disabled("Undo")
+  }
+}
+
+test "a closer look that only just fits leaves the page still" {
+  set_time_limit(120s)
+  tab = open_sized("croft-1", 1280, 800)
+  press(tab, :mouse, meter("B"))
+  last = tab.bounding_box("Show the ways")
+  tab.resize(1280, (last.y + last.height).ceil().to_int() else panic("it's on the page"))
+  press(tab, :mouse, meter("A"))
+  expect tab.has_text(css(".close-look"), "cable A read") and scrolled(tab) == 0.0
+}
+
+test "while the page is still, quick clicks on readings all count" {
+  set_time_limit(120s)
+  tab = open_sized("croft-1", 1280, 800)
+  for name in ["A", "B"] {
+    press_at(tab, :mouse, middle_of(tab, reading("Monday, cable {name}")))
+  }
+
+  expect tab.texts(css(".meter.chosen .tag")) == ["B"]
+}
+
+test "a long list of ways doesn't push the top of its closer look out of view" {
+  set_time_limit(120s)
+  tab = open_sized("summit-14", 375, 630)
+  page_helpers.show_ways(tab, "Thursday, cable 4")
+  for step in ["Compare with Wednesday", "Show all"] { page_helpers.click_slowly(tab, step) }
+  scroll_until(tab, reading("Wednesday, cable 4"), 630)
+  press(tab, :finger, reading("Wednesday, cable 4"))
+  expect tab.count(css(".way")) > 8 and is_close_look_in_view(tab, 630)
 }
