@@ -89,6 +89,11 @@ And these are how the page behaves.
   on "Hint on this cable" gives only the nudge. Its second half does nothing, whatever has come under
   it. That's a press within 0.6 seconds and 48 pixels of the first, or one within 0.9 seconds that the
   browser counts as a double click. Each press of a key counts, however quick.
+- Choosing a meter or a reading scrolls to its closer look, down to "Show the ways", unless that's
+  all in view. While a hint spells out the reading, the closer look is only "Hint on this cable".
+  Where the moor doesn't stay beside it, as on a phone, it has "Back to the moor", which leaves the
+  cable lit. A double click or tap counts once on that button, and on a meter or a reading that moves
+  the page.
 - A reading's ways show only when they're asked for, and close when you turn to another cable, or to
   a day that they aren't about. The fewest turbines come first, and ties go by hex names. Eight show
   until "Show all". The list follows your marks, and says that one must be wrong if no way fits. A
@@ -219,8 +224,9 @@ settle it.
   double clicks and taps, asking before starting over, looking at readings while a hint is open, and
   fitting a phone with the hint's words and buttons in view. So are listing, comparing and sketching
   ways, by keyboard too, with the moor in view at 1280 by 800, going to a sketch and back on a phone,
-  and asking about a cable. The tools, Undo and Redo are also played at random against a plain model.
-  The names and replies that a screen reader gets are checked, but no screen reader has been tried.
+  going to a closer look and back in windows of many shapes, and asking about a cable. The tools, Undo
+  and Redo are also played at random against a plain model. The names and replies that a screen reader
+  gets are checked, but no screen reader has been tried.
 - That the longest lists of ways, of 64 and 102, answer each click within 0.2 seconds (test/ways.mjs).
   So do two long cables that have nothing more to give (test/cable_hint.mjs).
 - That every part of each mark and sketch is clicked as its own hex (test/hit_areas.mjs).

@@ -152,3 +152,15 @@ test "a long list of ways doesn't push the top of its closer look out of view" {
   press(tab, :finger, reading("Wednesday, cable 4"))
   expect tab.count(css(".way")) > 8 and is_close_look_in_view(tab, 630)
 }
+
+test "the keys go to a closer look and back, and a second press marks nothing" {
+  set_time_limit(120s)
+  tab = open_sized("summit-8", 375, 630)
+  key = each("enter", "space")
+  tab.press_in(reading("Tuesday, cable G"), key)
+  expect is_close_look_in_view(tab, 630) and tab.is_focused(reading("Tuesday, cable G"))
+  tab.press_in(back, key)
+  tab.press(key)
+  expect is_in_view(tab, css(".moor"), 630.0) and tab.is_focused(css("[aria-selected=true]"))
+  expect tab.texts(css(".meter.chosen .tag")) == ["G"] and tab.is_disabled("Undo")
+}

@@ -10,7 +10,8 @@ figure svg { width: 100% }
 polygon { fill: #a6b87a }
 .blowing { fill: none; stroke: var(--primary-text); stroke-width: 4; stroke-linecap: round; stroke-linejoin: round }
 
-/* On a phone the tools have to stay next to the moor. */
+/* On a phone the tools have to stay next to the moor. The browser would still take the primer for
+   the first panel, and hold it still as the closer look changes length above it. */
 @media (max-width: 56rem) {
-  .primer { order: 1 }
+  .primer { order: 1; overflow-anchor: none }
 }

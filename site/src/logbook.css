@@ -40,6 +40,10 @@ th:first-child { width: 1.8rem }
 .cable-hint { scroll-margin: 0.8rem }
 .cable-hint p { padding-top: 0.6rem; font-weight: 600 }
 
+@media (width > 56rem) and (height >= 34rem) {
+  .back { display: none }
+}
+
 .asked-ways { display: grid; gap: 0.6rem; scroll-margin: 0.8rem }
 .compare { display: flex; align-items: center; gap: 0.3rem; font-size: 0.85rem }
 .compare button { padding-inline: 0.5rem }

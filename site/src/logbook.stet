@@ -1,4 +1,5 @@
 // Every day's readings side by side, and a closer look at the chosen cable.
+import browser
 import fields
 import icons { Icon }
 import extra/data_table
@@ -76,10 +77,28 @@ view Reading(play: game, cable: Int, day: Int) {
     class.today={day == play.day}
     aria-label="{day_name(day)}, cable {play.given.land.cables[cable].name}: {made} of {reading}"
     aria-pressed={play.cable == cable and play.day == day}
-    on.click={play.look_at(cable, day)}
+    on.click={look_closer(play, cable, day, event)}
   >
     "{reading}"
   </button>
+}
+
+// Chooses a meter or a reading, and scrolls if any of its closer look is out of view. If it can't
+// all be shown, its top comes first.
+pub action look_closer(play: game, cable: Int, day: Int, click: PointerEvent) {
+  restart if running
+
+  scrolled = window.scroll_y
+  play.look_at(cable, day)
+  for part in ["show-ways", "cable-buttons", "close-look"] { Window.scroll_into_view(part) }
+  await next_draw()
+  if window.scroll_y == scrolled { return }
+
+  // The scrolling could bring anything under a second tap.
+  double_press.drop_second_half(click)
+
+  // A page that has to move anyway can leave some room below the last button.
+  for part in ["asked-ways", "close-look"] { Window.scroll_into_view(part) }
 }
 
 view CloseLook(play: game, cable: Int) {
@@ -87,7 +106,7 @@ view CloseLook(play: game, cable: Int) {
   live is_in_hint = play.hint?.speaks_of(cable, play.day) == true
 
   if not @is_in_hint {
-    <p class="close-look">
+    <p id="close-look" class="close-look">
       "{wording.about_reading(play.given, play.sheet, cable, play.day)} "
       "Your turbines make {play.totals[play.day][cable]}."
     </p>
@@ -117,15 +136,33 @@ view CableHint(play: game, cable: Int) {
   // A screen reader may miss a status that appears with its words, as the hint's does. So this one
   // is here beforehand, and gets each reply afresh.
   <div id="cable-hint" class="cable-hint">
-    <button class="small" disabled={play.is_solved} on.click={ask(event)}>
-      <Icon name={icons.lightbulb}/>"Hint on this cable"
-    </button>
+    <div id="cable-buttons" class="row">
+      <button class="small" disabled={play.is_solved} on.click={ask(event)}>
+        <Icon name={icons.lightbulb}/>"Hint on this cable"
+      </button>
+      <BackToMoor cable={cable}/>
+    </div>
     <div role="status">
       if play.cable_reply is some(reply) {
         <p key={@times_asked} class.sr-only={play.hint is not none}>{reply}</p>
       }
     </div>
   </div>
+}
+
+// If the moor is too tall for the window, the meter comes before the rest of it. The focus goes to
+// the day's tab, where a second press of a key marks nothing.
+view BackToMoor(cable: Int) {
+  fn go_back(click: PointerEvent) {
+    double_press.drop_second_half(click)
+    Window.focus_match("#moor [role=tab][aria-selected=true]", 0)
+    Window.scroll_into_view("moor")
+    Window.scroll_into_view("meter-{cable}")
+  }
+
+  <button class="back small primary" on.click={go_back(event)}>
+    <Icon name={icons.arrow_up}/>"Back to the moor"
+  </button>
 }
 
 view Ways(play: game, cable: Int) {
@@ -156,7 +193,7 @@ view Ways(play: game, cable: Int) {
 
   <div id="asked-ways" class="asked-ways">
     <div class="row">
-      <button class="small" aria-expanded={@is_open} on.click={toggle(event)}>
+      <button id="show-ways" class="small" aria-expanded={@is_open} on.click={toggle(event)}>
         if @is_open { "Hide the ways" } else { "Show the ways" }
       </button>
       if @is_open {

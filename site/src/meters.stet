@@ -1,6 +1,7 @@
 // The cables across the moor, and the meter at the end of each.
 import ./game { game }
 import ./geometry
+import ./logbook
 import ./moor { Cable, Moor }
 
 pub view CableLine(land: Moor, cable: Cable, is_chosen: Bool) {
@@ -19,6 +20,7 @@ pub view Meter(play: game, at: Int) {
   (reading, made) = (play.today.readings[at], play.totals[play.day][at])
 
   <g
+    id="meter-{at}"
     class="meter"
     class.lettered={cable.is_lettered}
     class.met={made == reading}
@@ -27,7 +29,7 @@ pub view Meter(play: game, at: Int) {
     role="presentation"
     aria-hidden="true"
     class.chosen={play.cable == at}
-    on.click={play.look_at(at, play.day)}
+    on.click={logbook.look_closer(play, at, play.day, event)}
   >
     <g class="tag" transform="translate({if cable.is_lettered { -35 } else { 35 }} 20)">
       <rect x="-12" y="-12" width="24" height="24" rx="6"/>

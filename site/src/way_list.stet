@@ -10,7 +10,8 @@ import ./ways { Way }
 
 const shown_at_first = 8
 
-// The windows in which the moor stays beside a list. app.css and way_list.css have this too.
+// The windows in which the moor stays beside a list. app.css, logbook.css and way_list.css have
+// this too.
 const roomy = "(width > 56rem) and (height >= 34rem)"
 
 // `id` tells the logbook's list from the hint's.
