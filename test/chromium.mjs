@@ -69,8 +69,8 @@ export async function launch(profile = "profile") {
     texts: (selector) =>
       tab.read(`[...document.querySelectorAll(${JSON.stringify(selector)})].map((it) => it.textContent)`),
 
-    resize: (width, height, deviceScaleFactor = 1) =>
-      tab.send("Emulation.setDeviceMetricsOverride", { width, height, deviceScaleFactor, mobile: false }),
+    resize: (width, height) =>
+      tab.send("Emulation.setDeviceMetricsOverride", { width, height, deviceScaleFactor: 1, mobile: false }),
 
     // Gives the milliseconds from asking for the page until the moor had been drawn.
     async open(moor) {
@@ -89,6 +89,11 @@ export async function launch(profile = "profile") {
       await new Promise((resolve) => requestAnimationFrame(() => setTimeout(resolve)));
       return Math.round(performance.now() - start);
     })()`),
+
+    // Waits for the animations that end, such as the wyvern's flight or a dialog's fading in.
+    settle: () => tab.read(`Promise.allSettled(
+      document.getAnimations().filter((it) => it.effect.getTiming().iterations < Infinity).map((it) => it.finished)
+    )`),
 
     async press(key) {
       for (const type of ["keyDown", "keyUp"]) await tab.send("Input.dispatchKeyEvent", { type, key });

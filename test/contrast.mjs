@@ -1,5 +1,6 @@
 #!/usr/bin/env node
-// With forced colors on, what's chosen can be read. It goes by the pixels, and not by the styles.
+// With forced colors on, whatever is chosen can be read, and stands out from its neighbors. It goes
+// by the pixels, and not by the styles.
 import assert from "node:assert/strict";
 import { launch } from "./chromium.mjs";
 
@@ -15,7 +16,7 @@ function wordsIn(element) {
   return found;
 }
 
-// So does this. In a picture of words, the commonest color is the ground, and the next is the ink.
+// So does this. In an enlarged picture of words, the commonest color is the ground, and the next is the ink.
 async function commonestColors(png) {
   const picture = await createImageBitmap(new Blob([Uint8Array.from(atob(png), (it) => it.charCodeAt(0))]));
   const pen = new OffscreenCanvas(picture.width, picture.height).getContext("2d");
@@ -29,6 +30,18 @@ async function commonestColors(png) {
   return [...counts].sort((a, b) => b[1] - a[1]).map(([color]) => color.split(",").map(Number));
 }
 
+// And this. It tags all that says it's chosen, and the nearest thing of its kind that isn't.
+function tagChosen() {
+  const chosen = "[aria-pressed=true], [aria-selected=true], [aria-checked=true], [aria-current]";
+  for (const old of document.querySelectorAll("[data-tag]")) delete old.dataset.tag;
+  return [...(document.querySelector("dialog") ?? document).querySelectorAll(chosen)].map((element, at) => {
+    let neighbor, around = element;
+    while (!neighbor) neighbor = (around = around.parentElement).querySelector(`${element.tagName}:not(${chosen})`);
+    [element.dataset.tag, neighbor.dataset.tag] = [`chosen-${at}`, `neighbor-${at}`];
+    return [element, neighbor].map((it) => `[data-tag=${it.dataset.tag}]`);
+  });
+}
+
 // As WCAG defines it.
 function contrast(...colors) {
   const [darker, lighter] = colors.map((color) => {
@@ -39,24 +52,42 @@ function contrast(...colors) {
 }
 
 const tab = await launch();
-await tab.resize(1280, 1400, 3);
-const faults = [];
+await tab.resize(1280, 1400);
+const faults = new Set();
 
 async function colorsOf(selector) {
   const found = [];
+  await tab.settle();
   for (const { words, ...box } of await tab.read(`(${wordsIn})(document.querySelector(${JSON.stringify(selector)}))`)) {
-    const { data } = await tab.send("Page.captureScreenshot", { clip: { ...box, scale: 1 } });
+    const { data } = await tab.send("Page.captureScreenshot", { clip: { ...box, scale: 8 } });
     const [ground, ink] = await tab.read(`(${commonestColors})("${data}")`);
-    found.push({ words, ground, ink });
+    found.push({ words, ground, ink, box });
   }
   assert(found.length > 0, `${selector} has no words`);
   return found;
 }
 
 async function expectLegible(scene, selector) {
-  for (const { words, ground, ink } of await colorsOf(selector)) {
+  const runs = await colorsOf(selector);
+  for (const { words, ground, ink } of runs) {
     const ratio = contrast(ground, ink);
-    if (ratio < 4.5) faults.push(`${scene}: "${words}" has a contrast of ${ratio.toFixed(1)}`);
+    if (ratio < 4.5) faults.add(`${scene}: "${words}" has a contrast of ${ratio.toFixed(1)}`);
+  }
+  return runs.at(-1);
+}
+
+const pointAt = ({ x, y }) => tab.send("Input.dispatchMouseEvent", { type: "mouseMoved", x, y });
+
+async function expectAllChosenToShow(scene, count) {
+  const pairs = await tab.read(`(${tagChosen})()`);
+  assert.equal(pairs.length, count);
+  for (const [chosen, neighbor] of pairs) {
+    const { words, ground, box } = await expectLegible(scene, chosen);
+    const [beside] = await colorsOf(neighbor);
+    if (contrast(ground, beside.ground) < 3) faults.add(`${scene}: "${words}" doesn't stand out`);
+    await pointAt(box);
+    await expectLegible(scene, chosen);
+    await pointAt({ x: 0, y: 0 });
   }
 }
 
@@ -67,8 +98,26 @@ for (const theme of ["light", "dark"]) {
   await tab.click("[aria-label^='Tuesday, cable 6:']");
   await tab.click("#show-ways");
   await tab.click(".way[aria-label^='D6 E6 F6.']");
-  for (const kind of [".way", ".reading", ".tools button"]) await expectLegible(theme, `${kind}[aria-pressed=true]`);
+  await expectAllChosenToShow(theme, 4);
+  await expectLegible(theme, ".meter.chosen");
+  await tab.click("[aria-label='Compare with Monday']");
+  await expectAllChosenToShow(theme, 4);
+  await tab.click(".chooser");
+  await expectAllChosenToShow(theme, 1);
+
+  // A reading that's met or overshot has colors of its own, and so has a moor that's solved.
+  await tab.open(theme == "light" ? "croft-1" : "croft-2");
+  for (const hex of [0, 1, 2]) await tab.click(`#hex-${hex}`);
+  for (const state of ["met", "over"]) {
+    await tab.click(`.readings .${state}`);
+    await expectAllChosenToShow(theme, 3);
+    await expectLegible(theme, ".meter.chosen");
+  }
+
+  while ((await tab.texts(".finish")).length == 0) await tab.press("h");
+  await tab.click(".chooser");
+  await expectAllChosenToShow(theme, 1);
 }
 
-assert(faults.length == 0, faults.join("\n"));
+assert(faults.size == 0, [...faults].join("\n"));
 await tab.kill();

@@ -30,7 +30,6 @@ function clicked(picture) {
 const tab = await launch();
 await tab.resize(1280, 1000);
 const strays = [];
-const landing = () => tab.read(`Promise.all(document.querySelector(".roost").getAnimations().map((it) => it.finished))`);
 const clicksOn = (selector) => tab.read(`(${clicked})(document.querySelector(${JSON.stringify(selector)}))`);
 
 async function expectOwnHex(what, selector, name) {
@@ -45,7 +44,7 @@ for (const [at, tool] of (await tab.texts(".tools button")).entries()) {
   await tab.press(`${at + 1}`);
   for (const [hex, name] of Object.entries(cable)) {
     await tab.click(`#hex-${hex}`);
-    await landing();
+    await tab.settle();
     await expectOwnHex(tool, `.marks[data-hex='${hex}']`, name);
     if (tool == "Wyvern") await expectOwnHex("The perched wyvern", ".roost", name);
     await tab.click("[aria-label=Undo]");
@@ -58,7 +57,7 @@ await tab.click(".way[aria-label^='C1 C2 C3 C4.']");
 await expectOwnHex("A sketch with a wing", ".sketched[data-hex='17']", "C4");
 
 // It's stopped a third of the way to its perch.
-await landing();
+await tab.settle();
 await tab.press("4");
 await tab.read(`(async () => {
   document.querySelector("#hex-16").dispatchEvent(new MouseEvent("click", { bubbles: true }));
