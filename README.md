@@ -107,6 +107,7 @@ And these are how the page behaves.
   a double tap on either counts once.
 - A hint about a cable shows its ways at "Tell me more", and says in their terms why its conclusion
   follows. The hexes that are outlined are those that the conclusion names, for the day that's shown.
+- With forced colors on, whatever is chosen has the system's highlight, in either theme.
 - A key that's held down acts once, except for the arrows, Undo and Redo.
 
 ## What's proved
@@ -230,6 +231,8 @@ settle it.
 - That the longest lists of ways, of 64 and 102, answer each click within 0.2 seconds (test/ways.mjs).
   So do two long cables that have nothing more to give (test/cable_hint.mjs).
 - That every part of each mark and sketch is clicked as its own hex (test/hit_areas.mjs).
+- That with forced colors on, the words of whatever is chosen have a contrast of 4.5 to 1, and its
+  ground one of 3 to 1 with a neighbor's (test/contrast.mjs). That's in Chromium's two emulated themes.
 - That a page left alone gives the main thread no frames to draw (test/idle.mjs), and that the gusts
   blow with each of the six winds (test/gusts.mjs).
 - That marks and ticks are saved where a crash can't take them. test/crash.mjs kills a real browser,

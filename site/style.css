@@ -39,3 +39,12 @@ body {
 
 .panel :is(h2, p) { margin: 0 }
 .panel h2 { font-size: 1.25rem }
+
+/* With forced colors on, the look leaves what's chosen to its own colors. Its words and its ground
+   have to be the system's pair, whatever a part's own styles say. */
+@media (forced-colors: active) {
+  [aria-pressed=true], [aria-selected=true], [aria-current] {
+    background: Highlight !important;
+    color: HighlightText !important;
+  }
+}

@@ -34,6 +34,10 @@ text { font-size: 36px; fill: var(--muted-foreground); text-anchor: middle }
 .built polygon { fill: var(--blueprint) }
 .built text { font-weight: 700; fill: var(--foreground) }
 
+@media (forced-colors: active) {
+  .way[aria-pressed=true] text { fill: HighlightText }
+}
+
 /* It stays in the window while any of the moor does. */
 .back { position: sticky; bottom: 0.5rem; display: flex; margin: 0.3rem 0 0 auto }
 
