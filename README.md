@@ -92,8 +92,8 @@ And these are how the page behaves.
 - Choosing a meter or a reading scrolls to its closer look, down to "Show the ways", unless that's
   all in view. While a hint spells out the reading, the closer look is only "Hint on this cable".
   Where the moor doesn't stay beside it, as on a phone, it has "Back to the moor", which leaves the
-  cable lit. A double click or tap counts once on that button, and on a meter or a reading that moves
-  the page.
+  cable lit, and is in view even if the window is too short for the rest. A double click or tap counts
+  once on that button, and on a meter or a reading that moves the page.
 - A reading's ways show only when they're asked for, and close when you turn to another cable, or to
   a day that they aren't about. The fewest turbines come first, and ties go by hex names. Eight show
   until "Show all". The list follows your marks, and says that one must be wrong if no way fits. A
@@ -107,6 +107,9 @@ And these are how the page behaves.
   a double tap on either counts once.
 - A hint about a cable shows its ways at "Tell me more", and says in their terms why its conclusion
   follows. The hexes that are outlined are those that the conclusion names, for the day that's shown.
+- With a font of up to 24 pixels, in a window 320 wide or more, nothing scrolls sideways and no words
+  overlap or are cut off. The days, the tools and the logbook wrap instead. The lettering in the
+  drawing of the moor goes by the drawing's size, and not by the font.
 - With forced colors on, whatever is chosen has the system's highlight, in either theme.
 - A key that's held down acts once, except for the arrows, Undo and Redo.
 
@@ -233,6 +236,8 @@ settle it.
 - That every part of each mark and sketch is clicked as its own hex (test/hit_areas.mjs).
 - That with forced colors on, the words of whatever is chosen have a contrast of 4.5 to 1, and its
   ground one of 3 to 1 with a neighbor's (test/contrast.mjs). That's in Chromium's two emulated themes.
+- That every word fits on ten screens, with fonts of 16, 20 and 24 pixels, by touch and by mouse
+  (test/large_text.mjs). Only the typefaces of the machine that runs it are tried.
 - That a page left alone gives the main thread no frames to draw (test/idle.mjs), and that the gusts
   blow with each of the six winds (test/gusts.mjs).
 - That marks and ticks are saved where a crash can't take them. test/crash.mjs kills a real browser,

@@ -30,6 +30,7 @@ body {
 
 .panel {
   display: grid;
+  grid-template-columns: minmax(0, 1fr);
   gap: 0.6rem;
   padding: 0.8rem 1rem;
   border-radius: 14px;
@@ -39,6 +40,14 @@ body {
 
 .panel :is(h2, p) { margin: 0 }
 .panel h2 { font-size: 1.25rem }
+
+/* A phone is this narrow only when its font is enlarged. */
+@media (width < 20rem) {
+  dialog { padding-inline: 1rem }
+  .panel { padding-inline: 0.5rem }
+  .panel, .panel .row { gap: 0.3rem }
+  .panel button { max-width: 100%; white-space: normal }
+}
 
 /* With forced colors on, the look leaves what's chosen to its own colors. Its words and its ground
    have to be the system's pair, whatever a part's own styles say. */

@@ -111,5 +111,12 @@ await tab.open("summit-23");
 while ((await tab.texts(".finish")).length == 0) await tab.press("h");
 await expectEachToFit("summit-23", ["A solved moor"]);
 
+// No Summit has a longer closer look than this.
+await setWindow({ font: 24, width: 320, device: "touch" });
+await tab.open("summit-12");
+await tab.click("[aria-label^='Wednesday, cable 4:']");
+const [words, lastButton] = await tab.read(`["close-look", "show-ways"].map((id) => document.getElementById(id).getBoundingClientRect().toJSON())`);
+if (Math.round(words.top) < 0 || Math.round(lastButton.bottom) > 630) faults.push("The longest closer look isn't all in view");
+
 assert(faults.length == 0, `${faults.length} don't fit:\n${faults.join("\n")}`);
 await tab.kill();

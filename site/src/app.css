@@ -8,6 +8,7 @@ h1 i { font-weight: 400; color: var(--primary-text) }
 
 main { display: grid; grid-template-columns: minmax(0, 1fr) 26rem; gap: 0.5rem 1.5rem; align-items: start }
 aside { display: grid; grid-template-columns: minmax(0, 1fr); gap: 0.7rem }
+.moor { container-type: inline-size }
 
 /* A long list of ways scrolls past the moor, if the window has room for all of it. */
 @media (width > 56rem) and (height >= 34rem) {

@@ -164,3 +164,13 @@ test "the keys go to a closer look and back, and a second press marks nothing" {
   expect is_in_view(tab, css(".moor"), 630.0) and tab.is_focused(css("[aria-selected=true]"))
   expect tab.texts(css(".meter.chosen .tag")) == ["G"] and tab.is_disabled("Undo")
 }
+
+test "the way back is in view, even in a window that's too short for the closer look" {
+  set_time_limit(120s)
+  tab = open_sized("summit-12", 320, 220)
+  scroll_until(tab, meter("4"), 200)
+  press(tab, :finger, meter("4"))
+  expect is_in_view(tab, back, 220.0) and not is_close_look_in_view(tab, 220)
+  press(tab, :finger, back)
+  expect is_in_view(tab, css(".meter.chosen"), 220.0)
+}

@@ -24,10 +24,17 @@
 
 .shown-day { margin: 0; padding: 0.25rem 0 0 }
 
-@media (max-width: 36rem) {
-  .days { gap: 0.25rem }
-  .days :global([role=tab]) { flex-direction: column; gap: 0.1rem; min-width: 0; padding-inline: 0.1rem }
+/* These go by the moor's width, which is also small when it only just fits beside the panels. A tab
+   starts with room for any perch, so that marking one doesn't wrap the row and shift the moor. */
+@container (width <= 34.5rem) {
+  .days { flex-wrap: wrap; gap: 0.25rem }
+  .days :global([role=tab]) { flex: 1 0 4.3rem; flex-direction: column; gap: 0.1rem; max-width: 10.5rem; padding-inline: 0 }
   .day { text-align: center }
   .day b { font-size: 0.9rem }
   .day small { font-size: 0.68rem }
+}
+
+/* Four days go two by two. */
+@container (width < 19rem) {
+  .days:has(> :global(:nth-child(4))) :global([role=tab]) { flex-basis: 40% }
 }

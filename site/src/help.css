@@ -3,7 +3,7 @@
 .help h3 { font-size: 1.15rem }
 .help ul { padding-inline-start: 1.2rem; list-style: disc }
 
-.examples { display: grid; grid-template-columns: repeat(auto-fit, minmax(15rem, 1fr)); gap: 1.2rem }
+.examples { display: grid; grid-template-columns: repeat(auto-fit, minmax(min(15rem, 100%), 1fr)); gap: 1.2rem }
 
 figure { margin: 0 }
 figure svg { width: 100% }

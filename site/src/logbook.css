@@ -1,4 +1,8 @@
-.pages { display: grid; grid-template-columns: repeat(2, minmax(0, 1fr)); gap: 1.3rem }
+.pages { display: grid; grid-template-columns: repeat(auto-fit, minmax(8.2rem, 1fr)); gap: 1.3rem }
+
+@media (width < 21rem) {
+  .pages { gap: 0.5rem }
+}
 
 .readings { overflow: visible; border: 0; background: none; --row-background: transparent }
 .readings :global(table) { width: 100%; min-width: 0; table-layout: fixed }
@@ -45,6 +49,6 @@ th:first-child { width: 1.8rem }
 }
 
 .asked-ways { display: grid; gap: 0.6rem; scroll-margin: 0.8rem }
-.compare { display: flex; align-items: center; gap: 0.3rem; font-size: 0.85rem }
+.compare { display: flex; flex-wrap: wrap; align-items: center; gap: 0.3rem; font-size: 0.85rem }
 .compare button { padding-inline: 0.5rem }
 .compare button[aria-pressed=true] { background: var(--selected); box-shadow: 0 0 0 2px var(--primary-text) }

@@ -83,8 +83,7 @@ view Reading(play: game, cable: Int, day: Int) {
   </button>
 }
 
-// Chooses a meter or a reading, and scrolls if any of its closer look is out of view. If it can't
-// all be shown, its top comes first.
+// Chooses a meter or a reading, and scrolls if any of its closer look is out of view.
 pub action look_closer(play: game, cable: Int, day: Int, click: PointerEvent) {
   restart if running
 
@@ -97,8 +96,9 @@ pub action look_closer(play: game, cable: Int, day: Int, click: PointerEvent) {
   // The scrolling could bring anything under a second tap.
   double_press.drop_second_half(click)
 
-  // A page that has to move anyway can leave some room below the last button.
-  for part in ["asked-ways", "close-look"] { Window.scroll_into_view(part) }
+  // A page that has to move anyway can leave some room below the last button. If the window is too
+  // short for all of it, the way back comes first, and then the words.
+  for part in ["asked-ways", "close-look", "cable-buttons"] { Window.scroll_into_view(part) }
 }
 
 view CloseLook(play: game, cable: Int) {

@@ -21,3 +21,7 @@ a:is(:hover, [aria-current]) { box-shadow: 0 0 0 2px var(--primary-text) }
 @media (max-width: 36rem) {
   .numbers { grid-template-columns: repeat(8, 1fr) }
 }
+
+@media (width < 20rem) {
+  .numbers { grid-template-columns: repeat(4, 1fr) }
+}

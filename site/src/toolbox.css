@@ -26,3 +26,9 @@
   .tools button { font-size: 0.7rem }
   .tools svg { width: 2.3rem; height: 2.1rem }
 }
+
+@media (width < 20rem) {
+  .tools { grid-template-columns: repeat(3, minmax(0, 1fr)) }
+  .actions { flex-wrap: wrap; justify-content: end }
+  .actions p { flex-basis: 100% }
+}
