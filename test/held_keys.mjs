@@ -1,6 +1,6 @@
 #!/usr/bin/env node
-// A key that's held down acts once. The browser makes a right click of some keys, which a page
-// test doesn't do.
+// A key that's held down acts once. That's for every key, and not just those that the page listens
+// for, since the browser makes clicks of some.
 import assert from "node:assert/strict";
 import { launch } from "./chromium.mjs";
 
@@ -46,4 +46,49 @@ for (const key of [menu, shiftF10]) {
   assert.deepEqual(await outcome(() => hold(key, 2), rightClick, rightClick), ["B2, no turbine", 3]);
 }
 
+// Tab is the browser's own, and so are the function keys that are left out.
+const named = { Backspace: 8, Escape: 27, PageUp: 33, PageDown: 34, End: 35, Home: 36, Insert: 45, Delete: 46, F2: 113, F10: 121 };
+const enter = { key: "Enter", text: "\r", windowsVirtualKeyCode: 13 };
+const typed = (text) => ({ key: text, text, windowsVirtualKeyCode: text.toUpperCase().charCodeAt(0) });
+const everyKey = [
+  ...[..."abcdefghijklmnopqrstuvwxyz0123456789 "].map(typed),
+  ...Object.entries(named).map(([key, windowsVirtualKeyCode]) => ({ key, windowsVirtualKeyCode })),
+  enter,
+  menu,
+].flatMap((key) => [key, { ...key, modifiers: shift }]);
+
+const shown = () => tab.read(`JSON.stringify([
+  ...["main", "dialog"].map((part) => document.querySelector(part)?.textContent),
+  ...[...document.querySelectorAll(".ground, button")].map((it) => [it.ariaLabel, it.ariaPressed, it.ariaSelected]),
+])`);
+
+const repeating = [];
+async function expectToActOnce(target, key) {
+  await focus(target);
+  await down(key);
+  await frame();
+  const pressed = await shown();
+  await down(key, true);
+  await frame();
+  if ((await shown()) != pressed) repeating.push(`${key.modifiers ? "Shift+" : ""}${key.key} on ${target}`);
+  await up(key);
+  await frame();
+}
+
+for (const key of everyKey) await expectToActOnce("#hex-8", key);
+
+const controls = [
+  "[role=tab]", ".tools button:last-child", ".actions > :last-child", ".readings button", "#show-ways", ".way",
+  ".compare button", "#cable-hint button", "[aria-label='How to play']",
+];
+for (const key of [enter, typed(" "), menu, shiftF10]) {
+  await tab.open("summit-8");
+  await tab.click("[aria-label^='Monday, cable 5:']");
+  for (const control of controls) {
+    if (control == ".way" && (await tab.texts("#logbook-ways")).length == 0) await tab.click("#show-ways");
+    await expectToActOnce(control, key);
+  }
+}
+
+assert.deepEqual(repeating, []);
 await tab.kill();
