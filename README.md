@@ -111,7 +111,8 @@ And these are how the page behaves.
   overlap or are cut off. The days, the tools and the logbook wrap instead. The lettering in the
   drawing of the moor goes by the drawing's size, and not by the font.
 - With forced colors on, whatever is chosen has the system's highlight, in either theme.
-- A key that's held down acts once, except for the arrows, Undo and Redo.
+- A key that's held down acts once, except for the arrows, Undo and Redo. That includes the Menu key
+  and Shift+F10, which are a right click on the hex that has the focus.
 
 ## What's proved
 
@@ -238,6 +239,7 @@ settle it.
   ground one of 3 to 1 with a neighbor's (test/contrast.mjs). That's in Chromium's two emulated themes.
 - That every word fits on ten screens, with fonts of 16, 20 and 24 pixels, by touch and by mouse
   (test/large_text.mjs). Only the typefaces of the machine that runs it are tried.
+- That holding a key acts once, even if the browser makes a click of it (test/held_keys.mjs).
 - That a page left alone gives the main thread no frames to draw (test/idle.mjs), and that the gusts
   blow with each of the six winds (test/gusts.mjs).
 - That marks and ticks are saved where a crash can't take them. test/crash.mjs kills a real browser,

@@ -66,6 +66,12 @@ view Ground(play: game, hex: Hex, has_cursor: Bool, on.focus) {
     words.join(", ")
   }
 
+  // The browser makes a right click of each repeat of the Menu key or Shift+F10, and that click
+  // doesn't say that it's a repeat.
+  fn drop_menu_repeat(event: KeyEvent) {
+    if event.repeat and event.key is "ContextMenu" | "F10" { event.prevent_default() }
+  }
+
   at = geometry.center(play.given.land, hex)
 
   <g
@@ -80,6 +86,7 @@ view Ground(play: game, hex: Hex, has_cursor: Bool, on.focus) {
     aria-label={@description}
     on.click={play.use_tool(hex)}
     on.contextmenu.prevent={play.rule_out(hex)}
+    on.keydown={drop_menu_repeat(event)}
     on.keydown.enter={if not event.repeat { play.use_tool(hex) }}
     on.keydown.space.prevent={if not event.repeat { play.use_tool(hex) }}
   >
