@@ -75,11 +75,13 @@ And these are how the page behaves.
 - A moor is ready within a second. The book knows how many layouts the setter throws away for each,
   so the page skips those, and sets only the one that's kept.
 - Placing the wyvern marks a turbine under it, which stays when the wyvern goes. Taking a turbine
-  away takes its perches too, on every day. Notes about the wyvern are hidden on an empty hex.
+  away takes its perches too, on every day. Notes about the wyvern aren't drawn on an empty hex, but
+  a screen reader still gets them.
 - A click on a mark acts on that mark's own hex, since each is drawn inside its hex. So is a perched
   wyvern, whose turbine sinks to make room for it. A wyvern in flight catches no clicks.
 - Marks and solved moors' ticks outlast a crash of the browser. If nothing can be saved, the page
-  says so, and the marks last until the moor is left.
+  says so, and the marks last until the moor is left. Saved marks that can't be read open as a blank
+  moor.
 - Tabs share their marks. If another tab has saved some that aren't shown yet, a move is dropped and
   those are shown instead. Another tab's change also clears Undo.
 - "Start over" asks first, and names the moor. Escape keeps the marks, and the shortcuts are off
@@ -111,6 +113,8 @@ And these are how the page behaves.
   overlap or are cut off. The days, the tools and the logbook wrap instead. The lettering in the
   drawing of the moor goes by the drawing's size, and not by the font.
 - With forced colors on, whatever is chosen has the system's highlight, in either theme.
+- H and D go by the letter that's typed, and not by the key's place. So they do nothing on a layout
+  that has no such letters, such as Russian.
 - A key that's held down acts once, except for the arrows, Undo and Redo. That includes the Menu key
   and Shift+F10, which are a right click on the hex that has the focus.
 

@@ -85,6 +85,14 @@ test "pencil notes count for nothing, and the wyvern's belong to one day" with t
   expect tab.count(drawn_on("C3", ".pencil")) == 1 and tab.count(drawn_on("C3", ".wing-note")) == 0
 }
 
+test "an empty hex draws no note about the wyvern, but a screen reader gets it" with test_tabs {
+  tab = open_puzzle()
+  mark(tab, "Maybe wyvern", "A1")
+  mark(tab, "No turbine", "A1")
+  expect tab.count(drawn_on("A1", ".wing-note")) == 0
+  expect tab.name_of(hex("A1")) == "A1, no turbine, maybe wyvern"
+}
+
 test "a second click rubs a mark out, and a right click rules the tool's piece out" with test_tabs {
   tab = open_puzzle()
   mark(tab, "Turbine", "A1 A1")

@@ -107,6 +107,11 @@ test "marks from an earlier visit can be added to, and stay gone after starting 
   expect tab.is_visible("0 of 5 turbines marked")
 }
 
+test "saved marks that can't be read open as a blank moor" {
+  tab = open_with_saved([c3_turbine, c4_turbine.first_bytes(10)])
+  expect tab.count(css(".misty")) == 19 and tab.is_disabled("Start over")
+}
+
 test "saved marks with two perches in a day, or one on bare ground, aren't used" {
   tab = if each(true, false) {
     open_with_saved([c3_turbine, c4_turbine, c3_perch, c4_perch])
