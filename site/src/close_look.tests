@@ -165,7 +165,7 @@ test "the keys go to a closer look and back, and a second press marks nothing" {
   expect tab.texts(css(".meter.chosen .tag")) == ["G"] and tab.is_disabled("Undo")
 }
 
-test "the way back is in view, even in a window that's too short for the closer look" {
+test "the button that goes back is in view, even in a window that's too short for the closer look" {
   set_time_limit(120s)
   tab = open_sized("summit-12", 320, 220)
   scroll_until(tab, meter("4"), 200)

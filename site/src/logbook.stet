@@ -97,7 +97,7 @@ pub action look_closer(play: game, cable: Int, day: Int, click: PointerEvent) {
   double_press.drop_second_half(click)
 
   // A page that has to move anyway can leave some room below the last button. If the window is too
-  // short for all of it, the way back comes first, and then the words.
+  // short for all of it, "Back to the moor" comes first, and then the words.
   for part in ["asked-ways", "close-look", "cable-buttons"] { Window.scroll_into_view(part) }
 }
 
