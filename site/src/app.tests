@@ -21,6 +21,12 @@ test "the page opens on the last moor, unless a link names one that exists" {
   expect open_puzzle(each("/", "/?moor=bog-99")).texts(css(".chooser")) == ["Glen 5"]
 }
 
+test "an address that's nearly a moor's gives way to the last moor's" {
+  _ = open_puzzle("/?moor=glen-5")
+  tab = open_puzzle("/?moor={each("Croft-1", "croft-01", "croft-25", "")}")
+  expect tab.address() == "/?moor=glen-5"
+}
+
 test "a solved moor is ticked off, and leads to the next" {
   tab = open_puzzle()
   solve(tab)
@@ -38,6 +44,17 @@ test "a newcomer is told the rules, and the help's pictures follow them" {
   expect tab.texts(css("figure .output")).join(" ") == "4 3 2 2 4 0 3 3"
   tab.press("escape")
   expect tab.count(css("dialog")) == 0
+}
+
+test "once a moor is solved, only Croft 1 still tells the rules" {
+  primer = "Find 5 turbines, and each day's perch"
+  tab = open_puzzle("/?moor=croft-2")
+  expect tab.is_visible(primer)
+  choose(tab, "Croft 1")
+  solve(tab)
+  expect tab.is_visible("The mist has lifted!") and tab.is_visible(primer)
+  choose(tab, "Croft 2")
+  expect tab.is_visible("0 of 5 turbines marked") and not tab.is_visible(primer)
 }
 
 test "the player is told how many turbines each level has" {

@@ -43,6 +43,16 @@ test "a cable's hint turns to the first day that settles something, and goes as 
   expect tab.is_disabled("Start over") and tab.is_disabled("Undo")
 }
 
+test "turning a cable's hint down brings the closer look back, on the hint's day" {
+  tab = open_puzzle("/?moor=summit-7")
+  ask(tab, "Monday, cable 6")
+  expect tab.count(css(".close-look")) == 0 and read_aloud(tab) == summit_nudge
+  tab.click("I'll take it from here")
+  expect tab.texts(css(".close-look"))
+    == ["On Tuesday cable 6 read 9, which is 4+3+2. Your turbines make 0."]
+  expect tab.is_visible("Show the ways") and read_aloud(tab) == "" and tab.is_disabled("Undo")
+}
+
 test "a pair with the day that's shown comes first, whatever comparison is open" {
   tab = open_puzzle("/?moor=glen-5")
   (shown, other, paired) =

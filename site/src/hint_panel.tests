@@ -140,6 +140,59 @@ test "a hint finds a wrong mark on another day, and leaves pencil notes alone" {
   expect tab.name_of(hex("C3")) == "C3, turbine, makes 4"
 }
 
+const empty_hexes = "A1 A2 A3 B1 B2 B3 B4 C1 C2 D2 D5 E3 E4 E5"
+
+test "a hint that counts the turbines lets go of the chosen cable, and lists no ways" {
+  tab = open_puzzle()
+  mark(tab, "Turbine", "C3 C4 C5 D3 D4")
+  tab.click("Monday, cable C: 12 of 12")
+  expect tab.count(css(".meter.chosen")) == 1
+  click_slowly(tab, "Hint")
+  expect tab.texts(css(".hint p")) == ["You've found all 5 turbines."]
+  expect tab.count(css(".meter.chosen")) == 0
+
+  click_slowly(tab, "Tell me more")
+  expect tab.texts(css(".hint p")) == [
+    "You've found all 5 turbines. "
+      + "So there's no turbine on A1, A2, A3, B1, B2, B3, B4, C1, C2, D2, D5, E3, E4 or E5.",
+  ]
+  expect tab.texts(css(".hinted")).join(" ") == empty_hexes and tab.count(css(".ways")) == 0
+}
+
+test "a hint about a day's last perch turns to that day, and outlines only the perch" {
+  tab = open_puzzle()
+  mark(tab, "Turbine", "C3 C4 C5 D3 D4")
+  mark(tab, "No turbine", empty_hexes)
+  mark(tab, "No wyvern", "C3 C4 C5 D3")
+  page_helpers.show_day(tab, "Tuesday")
+  click_slowly(tab, "Hint")
+  nudge = "Your marks leave the wyvern just one place on Monday."
+  expect tab.name_of(css(".board")) == "The moor on Monday" and tab.texts(css(".hint p")) == [nudge]
+
+  click_slowly(tab, "Tell me more")
+  expect tab.texts(css(".hint p")) == ["{nudge} So on Monday the wyvern was on D4."]
+  expect tab.texts(css(".hinted")) == ["D4"]
+}
+
+test "a hint and its sketch outlast a move that marks nothing, and Redo doesn't bring them back" {
+  tab = open_puzzle()
+  tab.click("Monday, cable A: 0 of 0")
+  tab.click("Mark the rest empty")
+  for _ in 0..2 { tab.press("h") }
+  choose_way(tab, "C3 C4 C5")
+  tab.click("Monday, cable A: 0 of 0")
+  for button in ["Mark the rest empty", "Pencil the wyvern along it"] {
+    tab.click(button)
+    expect tab.count(css(".hint b")) == 1 and sketched(tab) == "C3 C4 C5"
+  }
+
+  tab.click("Undo")
+  expect tab.count(css(".hint")) == 0 and sketched(tab) == "" and tab.is_disabled("Undo")
+  tab.click("Redo")
+  expect tab.name_of(hex("A1")) == "A1, no turbine"
+  expect tab.count(css(".hint")) == 0 and sketched(tab) == ""
+}
+
 test "a hint goes away when the marks that it was for change" {
   tab = open_puzzle()
   click_slowly(tab, "Hint")

@@ -41,6 +41,10 @@ pub fn solve(tab: BrowserTab) {
   mark(tab, "Wyvern", "D3")
 }
 
+pub fn solve_by_hints(tab: BrowserTab) {
+  while tab.count(css(".finish")) == 0 { tab.press("h") }
+}
+
 pub fn is_in_view(tab: BrowserTab, target: Str, window_height: F64) -> Bool {
   box = tab.bounding_box(target)
 

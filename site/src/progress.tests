@@ -1,5 +1,5 @@
 import test_tabs { BrowserTab, css, open_blank_tab, wait }
-import ./page_helpers { choose, mark, open_puzzle, solve }
+import ./page_helpers { choose, mark, open_puzzle, solve, solve_by_hints }
 
 with test_tabs
 
@@ -9,10 +9,6 @@ fn ticked(tab: BrowserTab) -> List<Text> {
   found = slugs.filter(slug => tab.count(css("a.solved[href='?moor={slug}']")) == 1)
   tab.click("Close")
   found
-}
-
-fn solve_by_hints(tab: BrowserTab) {
-  while tab.count(css(".finish")) == 0 { tab.press("h") }
 }
 
 // Only the area :unsent is sure to outlast a crash. test/crash.mjs kills a real browser.
