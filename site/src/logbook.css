@@ -40,15 +40,3 @@ th:first-child { width: 1.8rem }
 .reading.met { background: var(--met); color: var(--peat) }
 .reading.over { background: var(--over); color: var(--peat); text-decoration: underline }
 .reading[aria-pressed=true] { box-shadow: 0 0 0 2px var(--primary-text) }
-
-.cable-hint { scroll-margin: 0.8rem }
-.cable-hint p { padding-top: 0.6rem; font-weight: 600 }
-
-@media (width > 56rem) and (height >= 34rem) {
-  .back { display: none }
-}
-
-.asked-ways { display: grid; gap: 0.6rem; scroll-margin: 0.8rem }
-.compare { display: flex; flex-wrap: wrap; align-items: center; gap: 0.3rem; font-size: 0.85rem }
-.compare button { padding-inline: 0.5rem }
-.compare button[aria-pressed=true] { background: var(--selected); box-shadow: 0 0 0 2px var(--primary-text) }

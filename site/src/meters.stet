@@ -1,7 +1,7 @@
 // The cables across the moor, and the meter at the end of each.
+import ./close_look
 import ./game { game }
 import ./geometry
-import ./logbook
 import ./moor { Cable, Moor }
 
 pub view CableLine(land: Moor, cable: Cable, is_chosen: Bool) {
@@ -29,7 +29,7 @@ pub view Meter(play: game, at: Int) {
     role="presentation"
     aria-hidden="true"
     class.chosen={play.cable == at}
-    on.click={logbook.look_closer(play, at, play.day, event)}
+    on.click={close_look.choose(play, at, play.day, event)}
   >
     <g class="tag" transform="translate({if cable.is_lettered { -35 } else { 35 }} 20)">
       <rect x="-12" y="-12" width="24" height="24" rx="6"/>

@@ -10,7 +10,7 @@ import ./ways { Way }
 
 const shown_at_first = 8
 
-// The windows in which the moor stays beside a list. app.css, logbook.css and way_list.css have
+// The windows in which the moor stays beside a list. app.css, close_look.css and way_list.css have
 // this too.
 const roomy = "(width > 56rem) and (height >= 34rem)"
 

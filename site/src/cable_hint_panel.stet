@@ -1,0 +1,32 @@
+// "Hint on this cable", and what it replies.
+import icons { Icon }
+import ./double_press
+import ./game { game }
+
+// The children go beside the button.
+pub view CableHintPanel(play: game, cable: Int, children: view()) {
+  var times_asked = 0
+
+  fn ask(click: PointerEvent) {
+    double_press.drop_second_half(click)
+    play.ask_about(cable)
+    @times_asked += 1
+    Window.scroll_into_view(if play.hint is none { "cable-hint" } else { "hint" })
+  }
+
+  // A screen reader may miss a status that appears with its words, as the hint's does. So this one
+  // is here beforehand, and gets each reply afresh.
+  <div id="cable-hint" class="cable-hint">
+    <div id="cable-buttons" class="row">
+      <button class="small" disabled={play.is_solved} on.click={ask(event)}>
+        <Icon name={icons.lightbulb}/>"Hint on this cable"
+      </button>
+      children()
+    </div>
+    <div role="status">
+      if play.cable_reply is some(reply) {
+        <p key={@times_asked} class.sr-only={play.hint is not none}>{reply}</p>
+      }
+    </div>
+  </div>
+}

@@ -1,0 +1,3 @@
+@media (width > 56rem) and (height >= 34rem) {
+  .back { display: none }
+}
