@@ -10,9 +10,11 @@ main { display: grid; grid-template-columns: minmax(0, 1fr) 26rem; gap: 0.5rem 1
 aside { display: grid; grid-template-columns: minmax(0, 1fr); gap: 0.7rem }
 .moor { container-type: inline-size }
 
-/* A long list of ways scrolls past the moor, if the window has room for all of it. */
+/* A long list of ways scrolls past the moor, if the window has room for all of it. Then no button
+   is needed to go back and forth. viewport.stet tells that from the moor's position. */
 @media (width > 56rem) and (height >= 34rem) {
   .moor { position: sticky; top: 0.5rem }
+  main :global(.back) { display: none }
 }
 
 @media (max-width: 56rem) {

@@ -5,6 +5,7 @@ import ./asked_ways { AskedWays }
 import ./cable_hint_panel { CableHintPanel }
 import ./double_press
 import ./game { game }
+import ./viewport
 import ./wording
 
 // Chooses a meter or a reading, and scrolls if any of its closer look is out of view.
@@ -13,7 +14,11 @@ pub action choose(play: game, cable: Int, day: Int, click: PointerEvent) {
 
   scrolled = window.scroll_y
   play.look_at(cable, day)
-  for part in ["show-ways", "cable-buttons", "close-look"] { Window.scroll_into_view(part) }
+
+  // This finds out whether the page has to move, so it asks for no room around the parts. They go
+  // from the top down, so that a window that's too short for them stays still if it starts at the
+  // words already.
+  viewport.show_by_priority(["close-look", "cable-buttons", "show-ways"])
   await next_draw()
   if window.scroll_y == scrolled { return }
 
@@ -22,7 +27,7 @@ pub action choose(play: game, cable: Int, day: Int, click: PointerEvent) {
 
   // A page that has to move anyway can leave some room below the last button. If the window is too
   // short for all of it, "Back to the moor" comes first, and then the words.
-  for part in ["asked-ways", "close-look", "cable-buttons"] { Window.scroll_into_view(part) }
+  viewport.show_by_priority(["cable-buttons", "close-look", "asked-ways"])
 }
 
 pub view CloseLook(play: game, cable: Int) {
@@ -47,14 +52,12 @@ pub view CloseLook(play: game, cable: Int) {
   if not @is_in_hint { <AskedWays key={cable} play={play} cable={cable}/> }
 }
 
-// If the moor is too tall for the window, the meter comes before the rest of it. The focus goes to
-// the day's tab, where a second press of a key marks nothing.
+// The focus goes to the day's tab, where a second press of a key marks nothing.
 view BackToMoor(cable: Int) {
   fn go_back(click: PointerEvent) {
     double_press.drop_second_half(click)
     Window.focus_match("#moor [role=tab][aria-selected=true]", 0)
-    Window.scroll_into_view("moor")
-    Window.scroll_into_view("meter-{cable}")
+    viewport.show_by_priority(["meter-{cable}", "moor"])
   }
 
   <button class="back small primary" on.click={go_back(event)}>

@@ -3,6 +3,7 @@ import ./deduction { Step }
 import ./double_press
 import ./game { game }
 import ./hints { Hint }
+import ./viewport
 import ./way_list { WayList }
 
 // For each button that moves a hint on, so that a double click or tap only moves it by one stage.
@@ -17,8 +18,7 @@ pub view HintPanel(play: game, hint: Hint) {
   task come_into_view {
     restart on play.is_hint_revealed
 
-    Window.scroll_into_view("advice")
-    Window.scroll_into_view("hint")
+    viewport.show_by_priority(["hint", "advice"])
   }
 
   words = play.advice else return

@@ -189,3 +189,13 @@ test "at 1280 by 800 choosing a way moves neither the page nor the focus" {
   expect is_sketch_in_view(tab, "A4 B4 C4 F4", 800) and tab.is_focused(way("A4 B4 C4 F4"))
   expect not tab.is_visible(back)
 }
+
+// The moor stays beside the list in a window that's over 56 rems wide, and at least 34 high.
+test "choosing a way goes to its sketch in just the windows that have buttons to go back" {
+  set_time_limit(120s)
+  (width, height, is_roomy) = each((897, 544, true), (896, 544, false), (897, 543, false))
+  tab = open_summit_ways(width, height)
+  choose_way(tab, "A4 B4 C4 F4")
+  expect tab.is_focused(if is_roomy { way("A4 B4 C4 F4") } else { back })
+  expect [back, "Back to the moor"].all(button => tab.is_visible(button) != is_roomy)
+}

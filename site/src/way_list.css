@@ -41,10 +41,6 @@ text { font-size: 36px; fill: var(--muted-foreground); text-anchor: middle }
 /* It stays in the window while any of the moor does. */
 .back { position: sticky; bottom: 0.5rem; display: flex; margin: 0.3rem 0 0 auto }
 
-@media (width > 56rem) and (height >= 34rem) {
-  .back { display: none }
-}
-
 /* On a phone the words go under the picture, unless the cable is short. */
 @media (max-width: 36rem) {
   .words { flex-basis: 12.5rem }

@@ -5,14 +5,11 @@ import ./double_press
 import ./game { game }
 import ./geometry { hex_spacing }
 import ./moor { Hex }
+import ./viewport
 import ./way_words
 import ./ways { Way }
 
 const shown_at_first = 8
-
-// The windows in which the moor stays beside a list. app.css, close_look.css and way_list.css have
-// this too.
-const roomy = "(width > 56rem) and (height >= 34rem)"
 
 // `id` tells the logbook's list from the hint's.
 pub view WayList(play: game, id: Literal, cable: Int, days: List<Int>) {
@@ -31,15 +28,13 @@ pub view WayList(play: game, id: Literal, cable: Int, days: List<Int>) {
     await until false
   }
 
-  // If the moor is too tall for the window, the sketch comes before the rest of it. The scrolling
-  // could bring a hex under a second tap.
+  // The scrolling could bring a hex under a second tap.
   fn choose(way: Way, click: PointerEvent) {
     play.toggle_sketch(id, way)
-    if not play.is_sketching or Window.matches_media(roomy) { return }
+    if not play.is_sketching or viewport.is_moor_pinned() { return }
     double_press.drop_second_half(click)
     Window.focus("back-to-ways")
-    Window.scroll_into_view("moor")
-    Window.scroll_into_view("blueprint")
+    viewport.show_by_priority(["blueprint", "moor"])
   }
 
   fn show_all() {
