@@ -1,5 +1,5 @@
 // "Show the ways" for the chosen reading, and comparing it with another day's.
-import ./double_press
+import ./double_press { OnceButton }
 import ./game { game }
 import ./puzzle { day_name }
 import ./way_list { WayList }
@@ -18,35 +18,32 @@ pub view AskedWays(play: game, cable: Int) {
     @days = []
   }
 
-  // The page scrolls as the list changes length, which could bring a hex under a second click.
-  fn toggle(click: PointerEvent) {
-    double_press.drop_second_half(click)
+  fn toggle() {
     @days = if @is_open { [] } else { [play.day] }
     Window.scroll_into_view("asked-ways")
   }
 
-  fn compare_with(other: Int, click: PointerEvent) {
-    double_press.drop_second_half(click)
+  fn compare_with(other: Int) {
     @days = if @days.has(other) { [play.day] } else { [min(play.day, other), max(play.day, other)] }
   }
 
   <div id="asked-ways" class="asked-ways">
     <div class="row">
-      <button id="show-ways" class="small" aria-expanded={@is_open} on.click={toggle(event)}>
+      <OnceButton id="show-ways" class="small" aria-expanded={@is_open} on.click={toggle()}>
         if @is_open { "Hide the ways" } else { "Show the ways" }
-      </button>
+      </OnceButton>
       if @is_open {
         <span class="compare">
           <span aria-hidden="true">"Compare with"</span>
           for other in @other_days {
-            <button
+            <OnceButton
               class="small"
               aria-label="Compare with {day_name(other)}"
               aria-pressed={@days.has(other)}
-              on.click={compare_with(other, event)}
+              on.click={compare_with(other)}
             >
               {day_name(other).first_bytes(3)}
-            </button>
+            </OnceButton>
           }
         </span>
       }

@@ -1,14 +1,13 @@
 // "Hint on this cable", and what it replies.
 import icons { Icon }
-import ./double_press
+import ./double_press { OnceButton }
 import ./game { game }
 
 // The children go beside the button.
 pub view CableHintPanel(play: game, cable: Int, children: view()) {
   var times_asked = 0
 
-  fn ask(click: PointerEvent) {
-    double_press.drop_second_half(click)
+  fn ask() {
     play.ask_about(cable)
     @times_asked += 1
     Window.scroll_into_view(if play.hint is none { "cable-hint" } else { "hint" })
@@ -18,9 +17,9 @@ pub view CableHintPanel(play: game, cable: Int, children: view()) {
   // is here beforehand, and gets each reply afresh.
   <div id="cable-hint" class="cable-hint">
     <div id="cable-buttons" class="row">
-      <button class="small" disabled={play.is_solved} on.click={ask(event)}>
+      <OnceButton class="small" disabled={play.is_solved} on.click={ask()}>
         <Icon name={icons.lightbulb}/>"Hint on this cable"
-      </button>
+      </OnceButton>
       children()
     </div>
     <div role="status">

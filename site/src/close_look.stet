@@ -3,7 +3,7 @@ import browser
 import icons { Icon }
 import ./asked_ways { AskedWays }
 import ./cable_hint_panel { CableHintPanel }
-import ./double_press
+import ./double_press { OnceButton }
 import ./game { game }
 import ./viewport
 import ./wording
@@ -54,13 +54,12 @@ pub view CloseLook(play: game, cable: Int) {
 
 // The focus goes to the day's tab, where a second press of a key marks nothing.
 view BackToMoor(cable: Int) {
-  fn go_back(click: PointerEvent) {
-    double_press.drop_second_half(click)
+  fn go_back() {
     Window.focus_match("#moor [role=tab][aria-selected=true]", 0)
     viewport.show_by_priority(["meter-{cable}", "moor"])
   }
 
-  <button class="back small primary" on.click={go_back(event)}>
+  <OnceButton class="back small primary" on.click={go_back()}>
     <Icon name={icons.arrow_up}/>"Back to the moor"
-  </button>
+  </OnceButton>
 }

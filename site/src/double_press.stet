@@ -19,6 +19,13 @@ fn is_second_half(first: PointerEvent, press: PointerEvent) -> Bool {
     and (press.client_x - first.client_x).hypot(press.client_y - first.client_y) <= reach
 }
 
+// A button on which a double click or tap counts once. It's for one that moves a hint on, or that
+// moves the page and so could bring anything under the second half.
+pub view OnceButton(children: view(), ...button) {
+  <button ... on.click={drop_second_half(event)}>children()</button>
+}
+
+// For a control that only sometimes moves the page, and so can't be a OnceButton.
 pub fn drop_second_half(click: PointerEvent) { @first_half = click }
 
 // The page passes on each mousedown, which a tap also sends.

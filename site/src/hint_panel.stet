@@ -1,16 +1,10 @@
 // A hint comes in two stages, so that a nudge needn't give the step away.
 import ./deduction { Step }
-import ./double_press
+import ./double_press { OnceButton }
 import ./game { game }
 import ./hints { Hint }
 import ./viewport
 import ./way_list { WayList }
-
-// For each button that moves a hint on, so that a double click or tap only moves it by one stage.
-pub fn ask_for_more(play: game, click: PointerEvent) {
-  double_press.drop_second_half(click)
-  play.advance_hint()
-}
 
 pub view HintPanel(play: game, hint: Hint) {
   // On a small screen, the panel is below the bottom of the window. If it can't all be shown, the
@@ -30,7 +24,7 @@ pub view HintPanel(play: game, hint: Hint) {
         if play.is_hint_revealed { " {words.working} " <b>{words.conclusion}</b> }
       </p>
       <div class="row">
-        <button class="primary small" on.click={ask_for_more(play, event)}>
+        <OnceButton class="primary small" on.click={play.advance_hint()}>
           if not play.is_hint_revealed {
             "Tell me more"
           } else if hint is :mistake(_) {
@@ -38,7 +32,7 @@ pub view HintPanel(play: game, hint: Hint) {
           } else {
             "Mark it for me"
           }
-        </button>
+        </OnceButton>
         <button class="ghost small" on.click={play.drop_hint()}>"I'll take it from here"</button>
       </div>
     </div>

@@ -1,8 +1,8 @@
 // The buttons that choose what a click on the moor does.
 import icons { Icon }
 import ./art
+import ./double_press { OnceButton }
 import ./game { game }
-import ./hint_panel
 import ./tools { Tool }
 
 pub view Toolbox(play: game) {
@@ -39,9 +39,7 @@ pub view Toolbox(play: game) {
       >
         <Icon name={icons.trash_2}/>
       </button>
-      <button on.click={hint_panel.ask_for_more(play, event)}>
-        <Icon name={icons.lightbulb}/>"Hint"
-      </button>
+      <OnceButton on.click={play.advance_hint()}><Icon name={icons.lightbulb}/>"Hint"</OnceButton>
     </div>
   </section>
 }

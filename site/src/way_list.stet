@@ -1,7 +1,7 @@
 // The ways that fit a cable's readings, as the logbook and the hints both show them.
 import icons { Icon }
 import ./art
-import ./double_press
+import ./double_press { OnceButton }
 import ./game { game }
 import ./geometry { hex_spacing }
 import ./moor { Hex }
@@ -78,14 +78,11 @@ pub view WayList(play: game, id: Literal, cable: Int, days: List<Int>) {
 
 // It goes under the moor, and leads to the way that's sketched.
 pub view BackToWays() {
-  fn go_back(click: PointerEvent) {
-    double_press.drop_second_half(click)
-    Window.focus_match(".way[aria-pressed=true]", 0)
-  }
+  fn go_back() { Window.focus_match(".way[aria-pressed=true]", 0) }
 
-  <button id="back-to-ways" class="back primary" on.click={go_back(event)}>
+  <OnceButton id="back-to-ways" class="back primary" on.click={go_back()}>
     <Icon name={icons.arrow_down}/>"Back to the ways"
-  </button>
+  </OnceButton>
 }
 
 view Picture(cable: List<Hex>, way: Way) {
