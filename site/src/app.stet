@@ -17,13 +17,14 @@ import ./help { Help, Primer }
 import ./hint_panel { HintPanel }
 import ./logbook { Logbook }
 import ./setter { Farm }
+import ./start_over
 import ./toolbox { Toolbox }
 import ./way_list { BackToWays }
 
 const config = site.Config { base: "./" }
 
 // "Start over" rubs out nothing unless the player agrees.
-claim before game.game.rub_out_all() { dialog.confirm returned true }
+claim before start_over.rub_out_all(_) { dialog.confirm returned true }
 
 live linked = book.find(router.query("moor") else "")
 
@@ -110,7 +111,7 @@ view PlayArea(id: PuzzleId, farm: Farm) {
       } else {
         <Toolbox play={@play}/>
       }
-      if @play.hint is some(hint) { <HintPanel play={@play} hint={hint}/> }
+      if @play.hints.open_hint is some(open) { <HintPanel play={@play} open={open}/> }
       <Logbook play={@play}/>
     </aside>
   </main>

@@ -77,7 +77,7 @@ view Ground(play: game, hex: Hex, has_cursor: Bool, on.focus) {
   <g
     class="ground"
     class.misty={play.shown_mark(:turbine, hex) is none | some(:maybe)}
-    class.hinted={play.is_hinted(hex)}
+    class.hinted={play.hints.is_hinted(hex)}
     id="hex-{hex}"
     transform="translate({at.x} {at.y})"
     role="button"

@@ -8,9 +8,9 @@ pub view CableHintPanel(play: game, cable: Int, children: view()) {
   var times_asked = 0
 
   fn ask() {
-    play.ask_about(cable)
+    play.hints.ask_about(cable)
     @times_asked += 1
-    Window.scroll_into_view(if play.hint is none { "cable-hint" } else { "hint" })
+    Window.scroll_into_view(if play.hints.open_hint is none { "cable-hint" } else { "hint" })
   }
 
   // A screen reader may miss a status that appears with its words, as the hint's does. So this one
@@ -23,8 +23,8 @@ pub view CableHintPanel(play: game, cable: Int, children: view()) {
       children()
     </div>
     <div role="status">
-      if play.cable_reply is some(reply) {
-        <p key={@times_asked} class.sr-only={play.hint is not none}>{reply}</p>
+      if play.hints.cable_reply is some(reply) {
+        <p key={@times_asked} class.sr-only={play.hints.open_hint is not none}>{reply}</p>
       }
     </div>
   </div>

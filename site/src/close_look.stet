@@ -13,7 +13,7 @@ pub action choose(play: game, cable: Int, day: Int, click: PointerEvent) {
   restart if running
 
   scrolled = window.scroll_y
-  play.look_at(cable, day)
+  play.looking.look_at(cable, day)
 
   // This finds out whether the page has to move, so it asks for no room around the parts. They go
   // from the top down, so that a window that's too short for them stays still if it starts at the
@@ -32,7 +32,7 @@ pub action choose(play: game, cable: Int, day: Int, click: PointerEvent) {
 
 pub view CloseLook(play: game, cable: Int) {
   // A hint spells out its own readings. The button that asks for one stays, to keep the focus.
-  live is_in_hint = play.hint?.speaks_of(cable, play.day) == true
+  live is_in_hint = play.hints.open_hint?.hint.speaks_of(cable, play.day) == true
 
   if not @is_in_hint {
     <p id="close-look" class="close-look">

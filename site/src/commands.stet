@@ -45,9 +45,9 @@ pub view Shortcuts(play: game) {
 fn run(play: game, shortcut: Shortcut) {
   match shortcut {
     :pick_up(tool) => play.pick_up(tool)
-    :next_day => play.show_day((play.day + 1) % play.given.days.size)
+    :next_day => play.looking.show_day((play.day + 1) % play.given.days.size)
     :hint => play.advance_hint()
-    :undo => play.step_back()
-    :redo => play.step_forward()
+    :undo => play.marks.step_back()
+    :redo => play.marks.step_forward()
   }
 }

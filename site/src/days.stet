@@ -14,7 +14,7 @@ pub view DayTabs(play: game, children: view()) {
     aria-label="Days"
     items={days}
     selected={play.day}
-    on.select={play.show_day(value)}
+    on.select={play.looking.show_day(value)}
   >
     view label(day) {
       <weather.Arrow wind={play.given.days[day].wind}/>

@@ -1,42 +1,44 @@
 // A hint comes in two stages, so that a nudge needn't give the step away.
+import ./adviser { OpenHint }
 import ./deduction { Step }
 import ./double_press { OnceButton }
 import ./game { game }
-import ./hints { Hint }
 import ./viewport
 import ./way_list { WayList }
 
-pub view HintPanel(play: game, hint: Hint) {
+pub view HintPanel(play: game, open: OpenHint) {
   // On a small screen, the panel is below the bottom of the window. If it can't all be shown, the
   // words and the buttons come before the ways.
   task come_into_view {
-    restart on play.is_hint_revealed
+    restart on open.is_revealed
 
     viewport.show_by_priority(["hint", "advice"])
   }
 
-  words = play.advice else return
+  words = open.words
 
   <section id="advice" class="panel" aria-label="Advice">
     <div id="hint" class="hint">
       <p role="status">
         {words.nudge}
-        if play.is_hint_revealed { " {words.working} " <b>{words.conclusion}</b> }
+        if open.is_revealed { " {words.working} " <b>{words.conclusion}</b> }
       </p>
       <div class="row">
         <OnceButton class="primary small" on.click={play.advance_hint()}>
-          if not play.is_hint_revealed {
+          if not open.is_revealed {
             "Tell me more"
-          } else if hint is :mistake(_) {
+          } else if open.hint is :mistake(_) {
             "Rub it out"
           } else {
             "Mark it for me"
           }
         </OnceButton>
-        <button class="ghost small" on.click={play.drop_hint()}>"I'll take it from here"</button>
+        <button class="ghost small" on.click={play.hints.dismiss()}>
+          "I'll take it from here"
+        </button>
       </div>
     </div>
-    if play.is_hint_revealed and hint is :step(Step { reason: :readings(cable, days), .. }) {
+    if open.is_revealed and open.hint is :step(Step { reason: :readings(cable, days), .. }) {
       <WayList play={play} id="hint-ways" cable={cable} days={days}/>
     }
   </section>

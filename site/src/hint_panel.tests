@@ -67,6 +67,15 @@ test "a hint and its ways go when another tab makes a mark that they don't fit" 
   expect tab.name_of(hex("C3")) == "C3, no turbine"
 }
 
+// Earlier versions of the page kept the marks in :local, and one may still be open.
+test "a hint goes when an earlier version of the page changes the marks that are shown" {
+  tab = open_puzzle()
+  tab.press("h")
+  expect tab.count(css(".hint")) == 1
+  tab.store(:local, "sheet-croft-1", `{"marks":[[{"piece":"turbine","hex":0},"here"]]}`)
+  expect tab.is_visible("1 of 5 turbines marked") and tab.count(css(".hint")) == 0
+}
+
 test "a hint about two days shows the ways that fit both, eight at first" {
   tab = open_puzzle("/?moor=summit-7")
   for _ in 0..2 { tab.press("h") }

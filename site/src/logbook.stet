@@ -18,7 +18,7 @@ pub view Logbook(play: game) {
     </div>
     if play.cable is some(cable) {
       <CloseLook play={play} cable={cable}/>
-    } else if play.hint is none {
+    } else if play.hints.open_hint is none {
       <p class="muted">
         "Compare the days: a dip may be the wyvern. Choose a reading to see what could make it."
       </p>

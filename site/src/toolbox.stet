@@ -3,6 +3,7 @@ import icons { Icon }
 import ./art
 import ./double_press { OnceButton }
 import ./game { game }
+import ./start_over { StartOver }
 import ./tools { Tool }
 
 pub view Toolbox(play: game) {
@@ -16,8 +17,8 @@ pub view Toolbox(play: game) {
         class="ghost icon"
         aria-label="Undo"
         data-tip="Undo"
-        disabled={not play.can_undo}
-        on.click={play.step_back()}
+        disabled={not play.marks.can_undo}
+        on.click={play.marks.step_back()}
       >
         <Icon name={icons.undo_2}/>
       </button>
@@ -25,20 +26,12 @@ pub view Toolbox(play: game) {
         class="ghost icon"
         aria-label="Redo"
         data-tip="Redo"
-        disabled={not play.can_redo}
-        on.click={play.step_forward()}
+        disabled={not play.marks.can_redo}
+        on.click={play.marks.step_forward()}
       >
         <Icon name={icons.redo_2}/>
       </button>
-      <button
-        class="ghost icon"
-        aria-label="Start over"
-        data-tip="Start over"
-        disabled={play.sheet.is_blank()}
-        on.click={play.start_over()}
-      >
-        <Icon name={icons.trash_2}/>
-      </button>
+      <StartOver title={play.title} marks={play.marks}/>
       <OnceButton on.click={play.advance_hint()}><Icon name={icons.lightbulb}/>"Hint"</OnceButton>
     </div>
   </section>
