@@ -96,7 +96,7 @@ view PlayArea(id: PuzzleId, farm: Farm) {
   <main>
     <section id="moor" class="moor">
       <DayTabs play={@play}><Board play={@play}/></DayTabs>
-      if @play.is_sketching { <BackToWays/> }
+      if @play.sketchpad.is_in_use { <BackToWays/> }
     </section>
     <aside>
       if id == book.first_puzzle or progress.solved.is_empty() {

@@ -1,4 +1,5 @@
 // The drawing of the moor on one day.
+import ./blueprint { Blueprint }
 import ./game { game }
 import ./geometry
 import ./meters { CableLine, Meter }
@@ -6,7 +7,6 @@ import ./moor { Hex }
 import ./pieces { Pieces }
 import ./power
 import ./puzzle { day_name }
-import ./sketch { Blueprint }
 import ./tools { Tool }
 import ./weather
 
@@ -62,7 +62,7 @@ view Ground(play: game, hex: Hex, has_cursor: Bool, on.focus) {
       words.push("makes {power.output(play.turbines, play.perch, play.today.wind, hex)}")
     }
 
-    if play.sketch.words_for(hex) is some(sketched) { words.push(sketched) }
+    if play.sketchpad.drawn.words_for(hex) is some(sketched) { words.push(sketched) }
     words.join(", ")
   }
 

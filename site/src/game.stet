@@ -1,4 +1,4 @@
-// The state of the puzzle that's being played.
+// The puzzle that's being played. It joins up the parts of its state, and makes the player's moves.
 import ./adviser { adviser }
 import ./book { PuzzleId }
 import ./knowledge { Piece, Spot }
@@ -6,18 +6,17 @@ import ./moor { Hex }
 import ./saved_sheet { saved_sheet }
 import ./setter { Farm }
 import ./sheet { Mark, Sheet }
-import ./sketch { Sketch }
+import ./sketch
 import ./tools { Tool }
 import ./viewpoint { viewpoint }
-import ./ways { Way }
-
-// A way that's been chosen, and the list that it's in.
-data Choice { list: Text, way: Way }
 
 pub helper game(id: PuzzleId, farm: Farm) {
   pub live marks = saved_sheet(id, farm.given, on.solve: @looking.replay_days())
   pub live looking = viewpoint(farm.given.days.size, @marks)
   pub live hints = adviser(farm, @marks.sheet, @looking)
+  pub live sketchpad = sketch.sketchpad(@marks.sheet, @looking.day)
+
+  pub var tool = Tool.turbine
 
   pub live title = id.title()
   pub live given = farm.given
@@ -25,13 +24,6 @@ pub helper game(id: PuzzleId, farm: Farm) {
   pub live day = @looking.day
   pub live today = @given.days[@day]
   pub live cable = @looking.cable
-
-  pub var tool = Tool.turbine
-
-  var choice: Choice? = none
-  pub live is_sketching = @choice is not none
-  pub live sketch = @choice.map(it => sketch.of(it.way, @day)) else Sketch {}
-
   pub live is_solved = @marks.is_solved
   pub live turbines = @sheet.turbines(@given)
   pub live perch = @sheet.perch(@given, @day)
@@ -47,27 +39,6 @@ pub helper game(id: PuzzleId, farm: Farm) {
   }
 
   pub fn pick_up(chosen: Tool) { @tool = chosen }
-
-  pub fn is_sketched(list: Str, way: Way) -> Bool {
-    @choice is some(it) and it.list == list and it.way.hexes == way.hexes
-  }
-
-  pub fn toggle_sketch(list: Str, way: Way) {
-    // The marks can only change by way of their slot.
-    claim never uses Storage
-
-    @choice = if is_sketched(list, way) { none } else { Choice { list, way } }
-  }
-
-  pub fn drop_sketch_from(list: Str) {
-    if @choice?.list == list { @choice = none }
-  }
-
-  task drop_stale_sketch {
-    restart on @sheet
-
-    @choice = none
-  }
 
   pub fn clear_rest_of(chosen: Int) {
     @marks.change(it => it.fill_blanks(:turbine, @given.land.cables[chosen].hexes, :not_here))

@@ -1,16 +1,13 @@
-// A way, drawn over the moor as a blueprint so that it can't be taken for the player's marks.
-import ./art
-import ./game { game }
-import ./geometry
+// The way that the player has chosen to see on the moor.
 import ./moor { Hex }
+import ./sheet { Sheet }
 import ./ways { Way }
-import ./weather
 
 // A way as it looks on one day. `perches` is empty unless the wyvern has to be on one of them.
 pub data Sketch { turbines: List<Hex> = [], perches: List<Hex> = [] }
 
 // Turbines stay put, so each day's are drawn, unless this day needs the hex empty.
-pub fn of(way: Way, day: Int) -> Sketch {
+fn of(way: Way, day: Int) -> Sketch {
   turbines = Set.of(way.hexes + way.fits.flat_map(fit => fit.built)).keys()
   today = way.fits.first_where(fit => fit.clue.day == day) else return Sketch { turbines }
   Sketch {
@@ -30,29 +27,33 @@ pub fn Sketch.words_for(self, hex: Hex) -> Text? {
   }
 }
 
-pub view Blueprint(play: game) {
-  (land, wind, drawn) = (play.given.land, play.today.wind, play.sketch)
+// A way that's been chosen, and the list that it's in.
+data Choice { list: Text, way: Way }
 
-  <g id="blueprint" class="blueprint">
-    for hex in drawn.turbines if drawn.perches != [hex] and play.perch != hex {
-      <weather.Wake
-        from={geometry.center(land, hex)}
-        wind={wind}
-        length={geometry.wake_reach(land, hex, wind)}
-      />
-    }
-    for hex in drawn.turbines {
-      at = geometry.center(land, hex)
-      <g class="sketched" data-hex={hex} transform="translate({at.x} {at.y})">
-        // A turbine that's marked already is only ringed.
-        <circle class.filled={not play.turbines[hex]} cy="-6" r="30"/>
-        if not play.turbines[hex] {
-          <g transform="translate(0 -6) scale(0.85)"><art.SketchedTurbine/></g>
-        }
-        if drawn.perches.has(hex) and play.perch != hex {
-          <g transform="translate(24 -14)"><art.WingNote is_ruled_out={false}/></g>
-        }
-      </g>
-    }
-  </g>
+pub helper sketchpad(marked: Sheet, day: Int) {
+  var choice: Choice? = none
+
+  pub live is_in_use = @choice is not none
+  pub live drawn = @choice.map(it => of(it.way, day)) else Sketch {}
+
+  task drop_when_the_marks_change {
+    restart on marked
+
+    @choice = none
+  }
+
+  pub fn shows(list: Str, way: Way) -> Bool {
+    @choice is some(it) and it.list == list and it.way.hexes == way.hexes
+  }
+
+  pub fn toggle(list: Str, way: Way) {
+    // The marks can only change by way of their slot.
+    claim never uses Storage
+
+    @choice = if shows(list, way) { none } else { Choice { list, way } }
+  }
+
+  pub fn drop_from(list: Str) {
+    if @choice?.list == list { @choice = none }
+  }
 }

@@ -24,14 +24,14 @@ pub view WayList(play: game, id: Literal, cable: Int, days: List<Int>) {
     restart on days
 
     @is_showing_all = false
-    on_exit(() => play.drop_sketch_from(id))
+    on_exit(() => play.sketchpad.drop_from(id))
     await until false
   }
 
   // The scrolling could bring a hex under a second tap.
   fn choose(way: Way, click: PointerEvent) {
-    play.toggle_sketch(id, way)
-    if not play.is_sketching or viewport.is_moor_pinned() { return }
+    play.sketchpad.toggle(id, way)
+    if not play.sketchpad.is_in_use or viewport.is_moor_pinned() { return }
     double_press.drop_second_half(click)
     Window.focus("back-to-ways")
     viewport.show_by_priority(["blueprint", "moor"])
@@ -58,7 +58,7 @@ pub view WayList(play: game, id: Literal, cable: Int, days: List<Int>) {
             id="{id}-{at}"
             class="plain way"
             aria-label="{title}. {lines.join(" ")}"
-            aria-pressed={play.is_sketched(id, way)}
+            aria-pressed={play.sketchpad.shows(id, way)}
             on.click={choose(way, event)}
           >
             <Picture cable={play.given.land.cables[cable].hexes} way={way}/>
