@@ -7,13 +7,13 @@ import { launch } from "../test/chromium.mjs";
 const waits = [];
 for (const level of ["croft", "glen", "fell", "summit"]) {
   for (let number = 1; number <= 24; number++) {
-    const moor = `${level}-${number}`;
-    const tab = await launch(moor);
-    waits.push({ moor, ms: Math.round(await tab.open(moor)) });
+    const slug = `${level}-${number}`;
+    const tab = await launch(slug);
+    waits.push({ slug, ms: Math.round(await tab.open(slug)) });
     await tab.kill();
   }
 }
 
 waits.sort((a, b) => b.ms - a.ms);
-console.log("The slowest:", waits.slice(0, 5).map(({ moor, ms }) => `${moor} ${ms} ms`).join(", "));
+console.log("The slowest:", waits.slice(0, 5).map(({ slug, ms }) => `${slug} ${ms} ms`).join(", "));
 assert.deepEqual(waits.filter(({ ms }) => ms >= 1000), []);

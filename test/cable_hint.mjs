@@ -6,20 +6,20 @@ import { launch } from "./chromium.mjs";
 
 const tab = await launch();
 
-async function ask(moor, cable) {
-  await tab.open(moor);
+async function ask(slug, cable) {
+  await tab.open(slug);
   await tab.click(`[aria-label^='Monday, cable ${cable}:']`);
   const wait = await tab.click("#cable-hint button");
   assert.deepEqual(await tab.texts("#cable-hint p"), [`Nothing more follows from cable ${cable} yet.`]);
-  console.log(`${moor}, cable ${cable}: ${wait} ms`);
+  console.log(`${slug}, cable ${cable}: ${wait} ms`);
   return wait;
 }
 
 // The other scripts run beside this one at first, so it tries for long enough to outlast them.
-for (const [moor, cable] of [["summit-14", "4"], ["summit-11", "D"]]) {
+for (const [slug, cable] of [["summit-14", "4"], ["summit-11", "D"]]) {
   const waits = [];
-  while (waits.length < 40 && Math.min(...waits) >= 200) waits.push(await ask(moor, cable));
-  assert(Math.min(...waits) < 200, `${moor} took ${waits.join(", ")} ms`);
+  while (waits.length < 40 && Math.min(...waits) >= 200) waits.push(await ask(slug, cable));
+  assert(Math.min(...waits) < 200, `${slug} took ${waits.join(", ")} ms`);
 }
 
 await tab.kill();

@@ -73,8 +73,8 @@ export async function launch(profile = "profile") {
       tab.send("Emulation.setDeviceMetricsOverride", { width, height, deviceScaleFactor: 1, mobile: false }),
 
     // Gives the milliseconds from asking for the page until the moor had been drawn.
-    async open(moor) {
-      await tab.send("Page.navigate", { url: `http://127.0.0.1:${server.address().port}/?moor=${moor}` });
+    async open(slug) {
+      await tab.send("Page.navigate", { url: `http://127.0.0.1:${server.address().port}/?moor=${slug}` });
       return tab.read(`(async () => {
         do await new Promise(requestAnimationFrame); while (!document.querySelector(".meter"));
         await new Promise(requestAnimationFrame);

@@ -3,8 +3,8 @@
 import assert from "node:assert/strict";
 import { launch, sleep } from "./chromium.mjs";
 
-async function solve(tab, moor) {
-  await tab.open(moor);
+async function solve(tab, slug) {
+  await tab.open(slug);
   while ((await tab.texts(".finish")).length == 0) await tab.press("h");
 }
 

@@ -28,8 +28,8 @@ function flights() {
 
 const tab = await launch();
 const seen = new Set();
-for (const moor of ["croft-1", "summit-1", "summit-2", "summit-14"]) {
-  await tab.open(moor);
+for (const slug of ["croft-1", "summit-1", "summit-2", "summit-14"]) {
+  await tab.open(slug);
   for (const _ of await tab.texts("[role=tab]")) {
     const [wind] = await tab.texts(".vane text");
     const gusts = await tab.read(`(${flights})()`);

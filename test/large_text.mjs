@@ -87,8 +87,8 @@ async function expectToFit(scene) {
   }
 }
 
-async function expectEachToFit(moor, ...scenes) {
-  await tab.open(moor);
+async function expectEachToFit(slug, ...scenes) {
+  await tab.open(slug);
   for (const [scene, ...clicks] of scenes) {
     for (const target of clicks) await tab.click(target);
     await expectToFit(scene);

@@ -6,15 +6,15 @@ import { launch } from "./chromium.mjs";
 const tab = await launch();
 await tab.resize(1280, 800);
 
-async function slowestStep(moor, reading, other, count) {
-  await tab.open(moor);
+async function slowestStep(slug, reading, other, count) {
+  await tab.open(slug);
   const waits = [await tab.click(`[aria-label^='${reading}:']`), await tab.click("#asked-ways button")];
   assert.deepEqual(await tab.texts(".tally"), [`${count} ways fit.`]);
   waits.push(await tab.click(".ways > button"));
   assert.equal((await tab.texts(".way")).length, count);
   waits.push(await tab.click("#logbook-ways-40"), await tab.click("#hex-0"), await tab.click("[aria-label=Undo]"));
   waits.push(await tab.click(`[aria-label='Compare with ${other}']`));
-  console.log(`${moor}, ${reading}: ${waits.join(", ")} ms`);
+  console.log(`${slug}, ${reading}: ${waits.join(", ")} ms`);
   return Math.max(...waits);
 }
 

@@ -56,7 +56,7 @@ pub helper adviser(farm: Farm, marked: Sheet, looking: viewpoint) {
 
   // Whatever the cable has to say takes the place of any hint that's open.
   pub fn ask_about(cable: Int) {
-    // The marks can only change by way of their slot.
+    // The marks can only change through their slot.
     claim never uses Storage
 
     if marked.solves(farm.given) { return }

@@ -97,7 +97,7 @@ pub fn find(farm: Farm, marked: Sheet, cable: Int, shown: Int) -> Reply {
       return :too_subtle(days)
     }
 
-    proof what_is_open_both_ways_is_unsettled(farm, marked, known, cable, days, clues)
+    proof what_admits_yes_and_no_is_unsettled(farm, marked, known, cable, days, clues)
   }
 
   :nothing_more
@@ -115,7 +115,7 @@ fn choices_of_days(given: Puzzle, shown: Int) -> List<List<Int>> {
   )
 }
 
-proof fn what_is_open_both_ways_is_unsettled(
+proof fn what_admits_yes_and_no_is_unsettled(
   farm: Farm,
   marked: Sheet,
   known: Knowledge,

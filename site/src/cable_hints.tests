@@ -35,13 +35,13 @@ fn unmarked_facts(given: Puzzle, marked: Sheet, days: [Int]) -> List<Fact> {
 }
 
 // Whether a day that's filled in like this leaves no doubt of the fact.
-fn bears_out(moor: Filling, day: Int, fact: Fact) -> Bool {
+fn bears_out(filling: Filling, day: Int, fact: Fact) -> Bool {
   hex = fact.spot.hex
-  if fact.spot.piece == :wyvern(day) { return (moor.perch == hex) == fact.is_there }
+  if fact.spot.piece == :wyvern(day) { return (filling.perch == hex) == fact.is_there }
   if fact.is_there {
-    fact.spot.piece == :turbine and moor.turbines.has(hex)
+    fact.spot.piece == :turbine and filling.turbines.has(hex)
   } else {
-    moor.empty.has(hex)
+    filling.empty.has(hex)
   }
 }
 
@@ -49,7 +49,7 @@ fn settled_by_the_ways(given: Puzzle, marked: Sheet, cable: Int, days: [Int]) ->
   model = plain_ways(given, marked, cable, days)
   unmarked_facts(given, marked, days).filter(fact => {
     model.all(way => any at, day in days {
-      way.fillings[at].all(moor => bears_out(moor, day, fact))
+      way.fillings[at].all(filling => bears_out(filling, day, fact))
     })
   })
 }
@@ -63,11 +63,11 @@ fn with_facts(take marked: Sheet, facts: [Fact]) -> Sheet {
 }
 
 // Whether one layout could be behind all of these days, with the fact false.
-fn can_deny(given: Puzzle, marked: Sheet, days: [Int], moors: [Filling], fact: Fact) -> Bool {
-  if any at, day in days { bears_out(moors[at], day, fact) } { return false }
-  var empty = moors.flat_map(moor => moor.empty)
+fn can_deny(given: Puzzle, marked: Sheet, days: [Int], fillings: [Filling], fact: Fact) -> Bool {
+  if any at, day in days { bears_out(fillings[at], day, fact) } { return false }
+  var empty = fillings.flat_map(filling => filling.empty)
   if fact.is_there and fact.spot.piece == :turbine { empty.push(fact.spot.hex) }
-  moors.all(moor => not moor.turbines.any(hex => empty.has(hex)))
+  fillings.all(filling => not filling.turbines.any(hex => empty.has(hex)))
     and every day in 0..given.days.size {
       open_perches(given, marked, day).any(hex => not empty.has(hex))
     }

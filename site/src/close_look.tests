@@ -6,8 +6,8 @@ with test_tabs
 
 const back = "Back to the moor"
 
-fn open_sized(moor: Str, width: Int, height: Int) -> BrowserTab {
-  tab = open_puzzle("/?moor={moor}")
+fn open_sized(slug: Str, width: Int, height: Int) -> BrowserTab {
+  tab = open_puzzle("/?moor={slug}")
   tab.resize(width, height)
   tab
 }

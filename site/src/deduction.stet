@@ -68,7 +68,7 @@ pub spec fn Step.is_fair(self, given: Puzzle, known: Knowledge) -> Bool {
     }
 }
 
-// Whether no way to fill the cable that it cites leaves room for the opposite of a fact.
+// Whether no branch on the cable that it cites leaves room for the opposite of a fact.
 pub spec fn Step.is_forced(self, given: Puzzle, known: Knowledge) -> Bool {
   opaque
   :readings(cable, days) = @reason else return true
@@ -279,7 +279,7 @@ pub fn clues_for(given: Puzzle, cable: Int, days: [Int]) -> List<Clue> {
   })
 }
 
-// A fact is forced if its opposite leaves no way to fill the cable and meet the clues.
+// A fact is forced if its opposite puts the clues out of range in every branch on the cable.
 fn forced_facts(known: Knowledge, hexes: [Hex], clues: [Clue]) -> List<Fact> {
   claim every fact in result { known.is_open(fact.spot) }
   claim every fact in result {
@@ -297,16 +297,16 @@ fn forced_facts(known: Knowledge, hexes: [Hex], clues: [Clue]) -> List<Fact> {
     }
   }
 
-  ways = known.ways_to_fill(hexes, clues)
+  branches = known.branches_on(hexes, clues)
   var facts = List<Fact>()
-  for spot in open_spots(known, hexes, clues) {
+  for spot in spots_at_stake(known, hexes, clues) {
     invariant every fact in facts {
       bears_on(fact.spot, hexes, clues) and not known.has_room_for(fact.opposite(), hexes, clues)
     }
 
-    if is_refuted(Fact { spot, is_there: true }, ways, clues) {
+    if is_refuted(Fact { spot, is_there: true }, branches, clues) {
       facts.push(Fact { spot, is_there: false })
-    } else if is_refuted(Fact { spot, is_there: false }, ways, clues) {
+    } else if is_refuted(Fact { spot, is_there: false }, branches, clues) {
       facts.push(Fact { spot, is_there: true })
     }
   }
@@ -322,38 +322,38 @@ fn forced_facts(known: Knowledge, hexes: [Hex], clues: [Clue]) -> List<Fact> {
   facts
 }
 
-fn is_refuted(fact: Fact, ways: [Knowledge], clues: [Clue]) -> Bool {
+fn is_refuted(fact: Fact, branches: [Knowledge], clues: [Clue]) -> Bool {
   claim every answer: Answer {
-    if result and all_true(clues, answer) and any way in ways { way.allows(answer) } {
+    if result and all_true(clues, answer) and any branch in branches { branch.allows(answer) } {
       not fact.is_true_of(answer)
     }
   }
 
   claim every known: Knowledge {
     every hexes: List<Hex> {
-      if known.is_open(fact.spot) and known.splits_into(ways, hexes, clues) {
+      if known.is_open(fact.spot) and known.splits_into(branches, hexes, clues) {
         result == not known.has_room_for(fact, hexes, clues)
       }
     }
   }
 
-  for done, way in ways {
+  for done, branch in branches {
     invariant every finer: Knowledge {
-      if any earlier in ways[..done] { finer.refines(earlier) } {
-        not finer.knows(fact) or finer.contradicts(fact) or not finer.meets(clues)
+      if any earlier in branches[..done] { finer.refines(earlier) } {
+        not finer.knows(fact) or finer.contradicts(fact) or not finer.leaves_in_range(clues)
       }
     }
 
-    if way.contradicts(fact) { continue }
-    supposed = way.supposing(fact)
-    if supposed.can_meet(clues) { return false }
+    if branch.contradicts(fact) { continue }
+    supposed = branch.supposing(fact)
+    if supposed.are_in_range(clues) { return false }
   }
 
   true
 }
 
 // The open questions that these clues could settle.
-fn open_spots(known: Knowledge, hexes: [Hex], clues: [Clue]) -> Set<Spot> {
+fn spots_at_stake(known: Knowledge, hexes: [Hex], clues: [Clue]) -> Set<Spot> {
   claim every spot: Spot {
     result.has(spot) == (known.is_open(spot) and bears_on(spot, hexes, clues))
   }

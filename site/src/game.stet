@@ -64,6 +64,10 @@ pub helper game(id: PuzzleId, farm: Farm) {
   // The first call gives a nudge, the second the conclusion, and the third makes the marks.
   pub fn advance_hint() {
     open = @hints.open_hint else return @hints.nudge()
-    if open.is_revealed { @marks.change(it => open.hint.apply(edit it)) } else { @hints.reveal_hint() }
+    if open.is_revealed {
+      @marks.change(it => open.hint.apply(edit it))
+    } else {
+      @hints.reveal_hint()
+    }
   }
 }

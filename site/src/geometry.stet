@@ -42,7 +42,7 @@ pub fn wake_reach(land: Moor, hex: Hex, wind: Wind) -> F64 {
 
 // The hex that an arrow key leads to. Left and right zigzag, so as to stay level.
 pub fn beside(land: Moor, hex: Hex, key: Str) -> Hex? {
-  var ways: List<Wind> = match key {
+  var headings: List<Wind> = match key {
     "ArrowUp" => [:north]
     "ArrowDown" => [:south]
     "ArrowLeft" => [:south_west, :north_west]
@@ -50,6 +50,8 @@ pub fn beside(land: Moor, hex: Hex, key: Str) -> Hex? {
     else => []
   }
 
-  if (letter_of(hex) + number_of(hex)) % 2 == 1 { ways.reverse() }
-  ways.filter_map(way => moor.walk(hex, way, 1)).first_where(other => land.hexes.has(other))
+  if (letter_of(hex) + number_of(hex)) % 2 == 1 { headings.reverse() }
+  headings
+    .filter_map(heading => moor.walk(hex, heading, 1))
+    .first_where(other => land.hexes.has(other))
 }

@@ -1,4 +1,7 @@
-// What's known part of the way through a puzzle, and which readings could still be met.
+// What's known partway through a puzzle, and which readings could still be met.
+//
+// A reading is "in range" if it's between the least and the most that its cable could carry. That is
+// quick to check, but only the functions with "exactly" in their names show that it can be given.
 //
 // The claims here have two aims. An answer that fits is never thrown away, and knowing more never
 // makes a step harder to find (see knowledge_order.stet).
@@ -271,19 +274,20 @@ fn output_between(standing: Layout, sheltering: Layout, perch: Hex, wind: Wind, 
   max(0, power.full_power - power.shelter(sheltering, perch, wind, hex))
 }
 
-// Whether the reading is between the least and the most that the cable could carry.
-fn Knowledge.can_meet_from(self, clue: Clue, perch: Hex) -> Bool {
+// Whether the reading is in range with the wyvern on this perch.
+fn Knowledge.is_in_range_from(self, clue: Clue, perch: Hex) -> Bool {
   clue.hexes.sum(hex => output_between(@sure, @possible, perch, clue.wind, hex))
     <= clue.reading
     <= clue.hexes.sum(hex => output_between(@possible, @sure, perch, clue.wind, hex))
 }
 
-pub fn Knowledge.can_meet(self, clues: [Clue]) -> Bool {
-  claim result == @meets(clues)
+// Whether each of the readings is in range by itself.
+pub fn Knowledge.are_in_range(self, clues: [Clue]) -> Bool {
+  claim result == @leaves_in_range(clues)
   claim every finer: Knowledge {
-    if finer.refines(self) and finer.meets(clues) { result }
+    if finer.refines(self) and finer.leaves_in_range(clues) { result }
   } by {
-    knowing_less_meets_as_much(finer, self, clues)
+    knowing_less_leaves_as_much_in_range(finer, self, clues)
   }
 
   claim every answer: Answer {
@@ -293,7 +297,7 @@ pub fn Knowledge.can_meet(self, clues: [Clue]) -> Bool {
   for clue in clues {
     prove every answer: Answer {
       if @allows(answer) and clue.is_true_of(answer) {
-        @can_meet_from(clue, answer.perches[clue.day])
+        @is_in_range_from(clue, answer.perches[clue.day])
       }
     } by {
       a_true_reading_is_in_range(self, clue, Scene {
@@ -302,34 +306,37 @@ pub fn Knowledge.can_meet(self, clues: [Clue]) -> Bool {
       })
     }
 
-    if not @can_reach(clue) { return false }
+    if not @is_in_range(clue) { return false }
   }
 
   true
 }
 
 // Whether one reading is in range, with the wyvern on some perch that's left.
-pub fn Knowledge.can_reach(self, clue: Clue) -> Bool {
-  claim result == any perch: Hex { @may_perch(clue.day, perch) and @can_meet_from(clue, perch) }
+pub fn Knowledge.is_in_range(self, clue: Clue) -> Bool {
+  claim result == any perch: Hex {
+    @may_perch(clue.day, perch) and @is_in_range_from(clue, perch)
+  }
+
   claim every scene: Scene {
     if @allows_on(clue.day, scene) and scene.gives(clue) { result }
   } by {
     a_true_reading_is_in_range(self, clue, scene)
   }
 
-  @perches[clue.day].hexes.any(perch => @possible[perch] and @can_meet_from(clue, perch))
+  @perches[clue.day].hexes.any(perch => @possible[perch] and @is_in_range_from(clue, perch))
 }
 
 // Whether the rest of the moor and the day's perch can be filled in to give just this reading.
-// `can_reach` only says that it's in range, so this goes on to decide the hexes that bear on it.
-fn Knowledge.can_give(self, clue: Clue) -> Bool {
+// To be in range isn't enough, so this goes on to decide the hexes that bear on it.
+fn Knowledge.can_give_exactly(self, clue: Clue) -> Bool {
   claim result == any scene: Scene { @allows_on(clue.day, scene) and scene.gives(clue) }
 
-  if not @can_reach(clue) { return false }
+  if not @is_in_range(clue) { return false }
   if any hex in 0..moor.hex_count { @sure[hex] and not @possible[hex] } { return false }
   hex = @undecided(clue.nearby()).first() else {
     prove every perch: Hex {
-      if @may_perch(clue.day, perch) and @can_meet_from(clue, perch) {
+      if @may_perch(clue.day, perch) and @is_in_range_from(clue, perch) {
         scene = Scene { turbines: @possible, perch }
         @allows_on(clue.day, scene) and scene.gives(clue)
       }
@@ -341,70 +348,73 @@ fn Knowledge.can_give(self, clue: Clue) -> Bool {
   }
 
   spot = Spot { piece: :turbine, hex }
-  @supposing(Fact { spot, is_there: false }).can_give(clue)
-    or @supposing(Fact { spot, is_there: true }).can_give(clue)
+  @supposing(Fact { spot, is_there: false }).can_give_exactly(clue)
+    or @supposing(Fact { spot, is_there: true }).can_give_exactly(clue)
 }
 
-pub fn Knowledge.can_give_each(self, clues: [Clue]) -> Bool {
+pub fn Knowledge.can_give_each_exactly(self, clues: [Clue]) -> Bool {
   claim result == every clue in clues {
     any scene: Scene { @allows_on(clue.day, scene) and scene.gives(clue) }
   }
 
   for clue in clues {
-    if not @can_give(clue) { return false }
+    if not @can_give_exactly(clue) { return false }
   }
 
   true
 }
 
-// Each way to decide all of these hexes that could still meet the clues.
-pub fn Knowledge.ways_to_fill(self, hexes: [Hex], clues: [Clue]) -> List<Knowledge> {
+// A branch is this knowledge with all of these hexes decided. Those that are returned leave the
+// clues in range, so unlike a way in ways.stet, a branch may not fit them.
+pub fn Knowledge.branches_on(self, hexes: [Hex], clues: [Clue]) -> List<Knowledge> {
   claim @splits_into(result, hexes, clues)
   claim every answer: Answer {
     if @allows(answer) and all_true(clues, answer) {
-      any way in result { way.allows(answer) }
+      any branch in result { branch.allows(answer) }
     }
   }
 
-  var ways: List<Knowledge> = [self]
+  var branches: List<Knowledge> = [self]
   open = @undecided(hexes)
   for done, hex in open {
-    invariant every way in ways { way.refines(self) and way.decides(open[..done]) }
+    invariant every branch in branches { branch.refines(self) and branch.decides(open[..done]) }
 
     spot = Spot { piece: :turbine, hex }
-    ways = narrowed(ways, Fact { spot, is_there: false }, clues)
-      + narrowed(ways, Fact { spot, is_there: true }, clues)
+    branches = narrowed(branches, Fact { spot, is_there: false }, clues)
+      + narrowed(branches, Fact { spot, is_there: true }, clues)
   }
 
-  ways
+  branches
 }
 
-// Adds the fact to each way, and keeps those that could still meet the clues.
-fn narrowed(ways: [Knowledge], fact: Fact, clues: [Clue]) -> List<Knowledge> {
+// Adds the fact to each branch, and keeps those that still leave the clues in range.
+fn narrowed(branches: [Knowledge], fact: Fact, clues: [Clue]) -> List<Knowledge> {
   claim if fact.spot.piece == :turbine {
     every kept in result {
-      kept.knows(fact) and any way in ways { kept.refines(way) }
+      kept.knows(fact) and any branch in branches { kept.refines(branch) }
     }
   }
 
   claim every finer: Knowledge {
-    if finer.knows(fact) and finer.meets(clues) and any way in ways { finer.refines(way) } {
-      any way in result { finer.refines(way) }
+    if finer.knows(fact)
+        and finer.leaves_in_range(clues)
+        and any branch in branches { finer.refines(branch) } {
+      any branch in result { finer.refines(branch) }
     }
   }
 
   claim every answer: Answer {
     if fact.is_true_of(answer)
         and all_true(clues, answer)
-        and any way in ways { way.allows(answer) } {
-      any way in result { way.allows(answer) }
+        and any branch in branches { branch.allows(answer) } {
+      any branch in result { branch.allows(answer) }
     }
   }
 
   var kept = List<Knowledge>()
-  for way in ways {
-    supposed = way.supposing(fact)
-    if supposed.can_meet(clues) { kept.push(supposed) }
+  for branch in branches {
+    supposed = branch.supposing(fact)
+    if supposed.are_in_range(clues) { kept.push(supposed) }
   }
 
   kept

@@ -5,22 +5,22 @@ fn fact(piece: Piece, name: Str, is_there: Bool) -> Fact {
 }
 
 // The wind blows along cable A, from A1 to A3.
-fn ways_to_read(known: Knowledge, reading: Int) -> List<Text> {
+fn branches_reading(known: Knowledge, reading: Int) -> List<Text> {
   hexes = hexes_at("A1 A2 A3")
-  ways = known.ways_to_fill(hexes, [Clue { day: 0, wind: :north_east, hexes, reading }])
-  ways.map(way => names_of(hexes.filter(hex => way.sure[hex]))).sorted()
+  branches = known.branches_on(hexes, [Clue { day: 0, wind: :north_east, hexes, reading }])
+  branches.map(branch => names_of(hexes.filter(hex => branch.sure[hex]))).sorted()
 }
 
 test "a cable that reads nothing may still have the wyvern's turbine" {
-  expect ways_to_read(Knowledge(sample_puzzle()), 0) == ["", "A1", "A2", "A3"]
+  expect branches_reading(Knowledge(sample_puzzle()), 0) == ["", "A1", "A2", "A3"]
 }
 
 test "once the wyvern is found elsewhere, every turbine on the cable counts" {
   known = Knowledge(sample_puzzle()).supposing(fact(:wyvern(0), "E3", true))
-  expect ways_to_read(known, 0) == [""]
-  expect ways_to_read(known, 7) == ["A1 A2", "A1 A3", "A2 A3"]
-  expect ways_to_read(known, 8).is_empty()
-  expect ways_to_read(known, 9) == ["A1 A2 A3"]
+  expect branches_reading(known, 0) == [""]
+  expect branches_reading(known, 7) == ["A1 A2", "A1 A3", "A2 A3"]
+  expect branches_reading(known, 8).is_empty()
+  expect branches_reading(known, 9) == ["A1 A2 A3"]
 }
 
 test "the wyvern can't be where it's been ruled out, or on an empty hex" {

@@ -76,7 +76,7 @@ pub proof fn what_fits_is_in_range(known: Knowledge, hexes: [Hex], clues: [Clue]
   claim any finer: Knowledge {
     finer.refines(known)
       and finer.decides(hexes)
-      and finer.meets(clues)
+      and finer.leaves_in_range(clues)
       and every clue in clues { finer.fits(clue, hexes, layout) }
   }
 
@@ -85,7 +85,7 @@ pub proof fn what_fits_is_in_range(known: Knowledge, hexes: [Hex], clues: [Clue]
     every clue in clues {
       every scene: Scene {
         if finer.allows_on(clue.day, scene) and scene.gives(clue) {
-          finer.can_meet_from(clue, scene.perch)
+          finer.is_in_range_from(clue, scene.perch)
         }
       }
     }

@@ -4,7 +4,7 @@ part of knowledge
 // sum.
 proof fn a_true_reading_is_in_range(known: Knowledge, clue: Clue, scene: Scene) {
   require known.allows_on(clue.day, scene) and scene.gives(clue)
-  claim known.can_meet_from(clue, scene.perch)
+  claim known.is_in_range_from(clue, scene.perch)
 
   (perch, wind, turbines) = (scene.perch, clue.wind, scene.turbines)
   prove every hex in clue.hexes {
@@ -33,7 +33,7 @@ proof fn a_decided_range_is_exact(known: Knowledge, clue: Clue, perch: Hex) {
     if clue.depends_on(hex) { known.sure[hex] == known.possible[hex] }
   }
 
-  require known.can_meet_from(clue, perch)
+  require known.is_in_range_from(clue, perch)
   claim Scene { turbines: known.possible, perch }.gives(clue)
 
   wind = clue.wind

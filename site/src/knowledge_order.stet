@@ -45,37 +45,48 @@ pub spec fn Knowledge.decides(self, hexes: [Hex]) -> Bool {
 }
 
 // Whether each reading is in range, with the wyvern on some perch that's left.
-pub spec fn Knowledge.meets(self, clues: [Clue]) -> Bool {
+pub spec fn Knowledge.leaves_in_range(self, clues: [Clue]) -> Bool {
   every clue in clues {
-    any perch: Hex { @may_perch(clue.day, perch) and @can_meet_from(clue, perch) }
-  }
-}
-
-// Whether this is a way to fill the hexes that has the fact and could meet the clues.
-pub spec fn Knowledge.makes_room_for(self, fact: Fact, hexes: [Hex], clues: [Clue]) -> Bool {
-  @decides(hexes) and @knows(fact) and not @contradicts(fact) and @meets(clues)
-}
-
-pub spec fn Knowledge.has_room_for(self, fact: Fact, hexes: [Hex], clues: [Clue]) -> Bool {
-  any way: Knowledge { way.refines(self) and way.makes_room_for(fact, hexes, clues) }
-}
-
-// Whether each of the ways fills the hexes, and together they cover all that could meet the clues.
-pub spec fn Knowledge.splits_into(self, ways: [Knowledge], hexes: [Hex], clues: [Clue]) -> Bool {
-  (every way in ways { way.refines(self) and way.decides(hexes) }) and every finer: Knowledge {
-    if finer.refines(self) and finer.decides(hexes) and finer.meets(clues) {
-      any way in ways { finer.refines(way) }
+    any perch: Hex {
+      @may_perch(clue.day, perch) and @is_in_range_from(clue, perch)
     }
   }
 }
 
-proof fn knowing_less_meets_as_much(finer: Knowledge, coarser: Knowledge, clues: [Clue]) {
-  require finer.refines(coarser) and finer.meets(clues)
-  claim coarser.meets(clues)
+// Whether this is a branch on the hexes that has the fact, and leaves the clues in range.
+pub spec fn Knowledge.makes_room_for(self, fact: Fact, hexes: [Hex], clues: [Clue]) -> Bool {
+  @decides(hexes) and @knows(fact) and not @contradicts(fact) and @leaves_in_range(clues)
+}
+
+pub spec fn Knowledge.has_room_for(self, fact: Fact, hexes: [Hex], clues: [Clue]) -> Bool {
+  any branch: Knowledge {
+    branch.refines(self) and branch.makes_room_for(fact, hexes, clues)
+  }
+}
+
+// Whether each branch decides the hexes, and together they cover all that leaves the clues in
+// range.
+pub spec fn Knowledge.splits_into(
+  self,
+  branches: [Knowledge],
+  hexes: [Hex],
+  clues: [Clue],
+) -> Bool {
+  (every branch in branches { branch.refines(self) and branch.decides(hexes) })
+    and every finer: Knowledge {
+      if finer.refines(self) and finer.decides(hexes) and finer.leaves_in_range(clues) {
+        any branch in branches { finer.refines(branch) }
+      }
+    }
+}
+
+proof fn knowing_less_leaves_as_much_in_range(finer: Knowledge, coarser: Knowledge, clues: [Clue]) {
+  require finer.refines(coarser) and finer.leaves_in_range(clues)
+  claim coarser.leaves_in_range(clues)
 
   prove every clue in clues {
     every perch: Hex {
-      if finer.can_meet_from(clue, perch) { coarser.can_meet_from(clue, perch) }
+      if finer.is_in_range_from(clue, perch) { coarser.is_in_range_from(clue, perch) }
     }
   } by {
     knowing_less_widens_the_range(finer, coarser, clue, perch)
@@ -88,8 +99,8 @@ proof fn knowing_less_widens_the_range(
   clue: Clue,
   perch: Hex,
 ) {
-  require finer.refines(coarser) and finer.can_meet_from(clue, perch)
-  claim coarser.can_meet_from(clue, perch)
+  require finer.refines(coarser) and finer.is_in_range_from(clue, perch)
+  claim coarser.is_in_range_from(clue, perch)
 
   wind = clue.wind
   prove every hex in clue.hexes {

@@ -77,7 +77,7 @@ fn Knowledge.answer_to(self, clues: [Clue], hexes: [Hex]) -> Answer? {
     if @allows(answer) and all_true(clues, answer) { result is not none }
   }
 
-  if not @can_meet(clues) { return none }
+  if not @are_in_range(clues) { return none }
   if @perches.any(perch => not perch.hexes.any(hex => @possible[hex])) { return none }
   hex = @most_pressing(@undecided(hexes), clues) else return @with_perches_for(clues)
   spot = Spot { piece: :turbine, hex }
@@ -124,7 +124,7 @@ fn Knowledge.with_perches_for(self, clues: [Clue]) -> Answer? {
   prove every answer: Answer {
     every clue in clues {
       if @allows(answer) and clue.is_true_of(answer) {
-        @can_meet_from(clue, answer.perches[clue.day])
+        @is_in_range_from(clue, answer.perches[clue.day])
       }
     }
   } by {
@@ -138,11 +138,11 @@ fn Knowledge.with_perches_for(self, clues: [Clue]) -> Answer? {
   for day in 0..@perches.size {
     invariant perches.size == day and every at, perch in perches { @may_perch(at, perch) }
     invariant every clue in clues {
-      if clue.day < day { @can_meet_from(clue, perches[clue.day]) }
+      if clue.day < day { @is_in_range_from(clue, perches[clue.day]) }
     }
 
     perches.push(try @possible_perches(day).first_where(perch => {
-      clues.all(clue => clue.day != day or @can_meet_from(clue, perch))
+      clues.all(clue => clue.day != day or @is_in_range_from(clue, perch))
     }))
   }
 

@@ -3,7 +3,7 @@
 // Lettered cables run to the south-west and numbered ones to the south-east. Each hex lies on one
 // of each, and is named after them. A1 is the most northerly.
 
-// The widest moor has this many cables each way.
+// The widest moor has this many cables of each kind.
 const span = 7
 pub const hex_count = span * span
 

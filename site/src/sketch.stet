@@ -47,7 +47,7 @@ pub helper sketchpad(marked: Sheet, day: Int) {
   }
 
   pub fn toggle(list: Str, way: Way) {
-    // The marks can only change by way of their slot.
+    // The marks can only change through their slot.
     claim never uses Storage
 
     @choice = if shows(list, way) { none } else { Choice { list, way } }

@@ -1,4 +1,4 @@
-// The ways in which a reading can be made up of single turbines' outputs.
+// The sums of single turbines' outputs that can make up a reading.
 import ./moor { wake_length }
 import ./power { full_power }
 

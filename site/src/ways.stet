@@ -170,10 +170,10 @@ fn fitting(marks: Knowledge, hexes: [Hex], clues: [Clue]) -> List<Knowledge> {
     }
   }
 
-  filled = marks.ways_to_fill(hexes, clues)
+  branches = marks.branches_on(hexes, clues)
   prove every layout: Layout {
     if every clue in clues { marks.fits(clue, hexes, layout) } {
-      any known in filled {
+      any known in branches {
         known.decides(hexes) and every clue in clues { known.fits(clue, hexes, layout) }
       }
     }
@@ -182,14 +182,14 @@ fn fitting(marks: Knowledge, hexes: [Hex], clues: [Clue]) -> List<Knowledge> {
   }
 
   var kept = List<Knowledge>()
-  for done, known in filled {
-    invariant every tried in filled[..done] {
+  for done, known in branches {
+    invariant every tried in branches[..done] {
       every layout: Layout {
         if every clue in clues { tried.fits(clue, hexes, layout) } { kept.has(tried) }
       }
     }
 
-    if known.can_give_each(clues) { kept.push(known) }
+    if known.can_give_each_exactly(clues) { kept.push(known) }
   }
 
   kept
@@ -211,7 +211,7 @@ fn fit_to(given: Puzzle, clue: Clue, known: Knowledge) -> Fit {
 }
 
 fn leaves_room(known: Knowledge, clue: Clue, piece: Piece, hex: Hex, is_there: Bool) -> Bool {
-  known.supposing(Fact { spot: Spot { piece, hex }, is_there }).can_reach(clue)
+  known.supposing(Fact { spot: Spot { piece, hex }, is_there }).is_in_range(clue)
 }
 
 // The sums that some way makes of one reading.

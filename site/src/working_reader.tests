@@ -24,13 +24,13 @@ data Statement {
   sheltered: List<Hex> = [],
 }
 
-fn Statement.holds_in(self, moor: Filling) -> Bool {
-  @perches.has(moor.perch)
-    and @built.all(hex => moor.turbines.has(hex))
-    and @empty.all(hex => moor.empty.has(hex))
-    and @quiet.all(hex => moor.empty.has(hex) or moor.perch == hex)
+fn Statement.holds_in(self, filling: Filling) -> Bool {
+  @perches.has(filling.perch)
+    and @built.all(hex => filling.turbines.has(hex))
+    and @empty.all(hex => filling.empty.has(hex))
+    and @quiet.all(hex => filling.empty.has(hex) or filling.perch == hex)
     and (@sheltered.is_empty()
-      or @sheltered.any(hex => moor.turbines.has(hex) and moor.perch != hex))
+      or @sheltered.any(hex => filling.turbines.has(hex) and filling.perch != hex))
 }
 
 fn shelter_all(given: Puzzle, day: Int, upwind: [Hex], turbines: [Hex]) -> Bool {
@@ -178,7 +178,7 @@ pub fn check_working(farm: Farm, marked: Sheet, mentions: [Mention], working: St
     for options in read_clause(given, given.land.cables[cable].hexes, days, clause) {
       is_true = every way in model {
         any at, day in days {
-          way.fillings[at].all(moor => options.any(it => it.day == day and it.holds_in(moor)))
+          way.fillings[at].all(filling => options.any(it => it.day == day and it.holds_in(filling)))
         }
       }
 
