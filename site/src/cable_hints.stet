@@ -1,6 +1,7 @@
 // A hint on the cable that the player has chosen, from their firm marks and its readings.
 import ./deduction { Reason, Step }
-import ./hints { Hint, fits_the_marks }
+import ./firm_marks { fits_the_marks, known_from }
+import ./hints { Hint }
 import ./knowledge { Clue, Fact, Knowledge, Spot }
 import ./moor { Hex }
 import ./puzzle { Answer, Puzzle }
@@ -42,7 +43,7 @@ pub fn find(farm: Farm, marked: Sheet, cable: Int, shown: Int) -> Reply {
   // And it only says that more follows if they do settle a spot that the marks leave open.
   claim if result is :too_subtle(days) {
     any fact: Fact {
-      ways.known_from(farm.given, marked).is_open(fact.spot)
+      known_from(farm.given, marked).is_open(fact.spot)
         and is_settled(farm.given, marked, cable, days, fact)
     }
   }
@@ -68,11 +69,9 @@ pub fn find(farm: Farm, marked: Sheet, cable: Int, shown: Int) -> Reply {
   }
 
   // Whatever was built on a wrong mark could be false.
-  for fact in marked.facts(farm.given) {
-    if not fact.is_true_of(farm.answer) { return :hint(:mistake(fact)) }
-  }
+  if hints.first_wrong_mark(farm, marked) is some(fact) { return :hint(:mistake(fact)) }
 
-  known = ways.known_from(farm.given, marked)
+  known = known_from(farm.given, marked)
   choices = choices_of_days(farm.given, shown)
   for days in choices {
     step = deduction.by_readings(farm.given, known, cable, days)

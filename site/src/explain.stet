@@ -1,5 +1,6 @@
 // Puts a hint into words.
 import ./deduction { Reason, Step }
+import ./firm_marks
 import ./hints { Hint }
 import ./knowledge { Fact, Knowledge, Spot }
 import ./moor { Hex, hex_name }
@@ -17,7 +18,7 @@ pub data Explanation { nudge: Text, working: Text = "", conclusion: Text, named:
 data Clause { text: Text, hexes: List<Hex> }
 
 pub fn explain(given: Puzzle, marked: Sheet, hint: Hint) -> Explanation {
-  known = ways.known_from(given, marked)
+  known = firm_marks.known_from(given, marked)
   match hint {
     :mistake(fact) => Explanation {
       nudge: "One of your marks is wrong.",

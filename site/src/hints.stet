@@ -1,5 +1,6 @@
 // A hint points out a wrong mark, or else a step that follows from the player's marks.
 import ./deduction { Step }
+import ./firm_marks { fits_the_marks, known_from }
 import ./knowledge { Fact, Knowledge, Spot }
 import ./moor { Hex }
 import ./puzzle { Answer, Puzzle }
@@ -18,12 +19,6 @@ pub spec fn Hint.suits(self, answer: Answer, marked: Sheet) -> Bool {
     :step(step) => not step.facts.is_empty()
       and every fact in step.facts { marked.says(fact.spot) is none and fact.is_true_of(answer) }
   }
-}
-
-// Whether a player might believe this answer, before they look at any reading.
-pub spec fn fits_the_marks(given: Puzzle, marked: Sheet, answer: Answer) -> Bool {
-  answer.is_on(given)
-    and every spot: Spot { not (spot.is_in(given) and marked.is_wrong_at(spot, answer)) }
 }
 
 // Returns none once every hex and every perch is rightly marked.
@@ -65,22 +60,16 @@ pub fn find(farm: Farm, marked: Sheet) -> Hint? {
     spot.is_in(farm.given) and marked.is_wrong_at(spot, farm.answer)
   }
 
-  facts = marked.facts(farm.given)
-  for fact in facts {
-    if not fact.is_true_of(farm.answer) { return Hint.mistake(fact) }
-  }
+  if first_wrong_mark(farm, marked) is some(fact) { return Hint.mistake(fact) }
 
-  known = knowing(farm.given, facts)
-  prove known == ways.known_from(farm.given, marked)
-  prove every spot: Spot {
-    if spot.is_in(farm.given) and marked.says(spot) is some(is_there) {
-      facts.has(Fact { spot, is_there }) and not known.is_open(spot)
-    }
-  }
-
+  known = known_from(farm.given, marked)
   step = try best_step(farm.given, known)
   proof ways.forced_facts_hold_in_every_way(farm.given, marked, known, step)
   Hint.step(step)
+}
+
+pub fn first_wrong_mark(farm: Farm, marked: Sheet) -> Fact? {
+  marked.facts(farm.given).first_where(fact => not fact.is_true_of(farm.answer))
 }
 
 // Any step does for the setter, but a person wants the one that gives the most for the least
@@ -112,12 +101,6 @@ fn effort(given: Puzzle, step: Step) -> Int {
   :readings(cable, days) = step.reason else return 0
   length = given.land.cables[cable].hexes.size
   days.size * days.sum(day => sums.sums_to(given.days[day].readings[cable], length).size)
-}
-
-pub fn knowing(given: Puzzle, facts: [Fact]) -> Knowledge {
-  var known = Knowledge(given)
-  known.learn_all(facts)
-  known
 }
 
 // Whether each mark is as it was, unless it was wrong and has gone, or it's now right and the facts

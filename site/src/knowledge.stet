@@ -1,7 +1,7 @@
 // What's known partway through a puzzle, and which readings could still be met.
 //
-// A reading is "in range" if it's between the least and the most that its cable could carry. That is
-// quick to check, but only the functions with "exactly" in their names show that it can be given.
+// A reading is "in range" if it lies between the least and the most that its cable could carry.
+// That's quick to check, but only the functions named "exactly" show that it can be given.
 //
 // The claims here have two aims. An answer that fits is never thrown away, and knowing more never
 // makes a step harder to find (see knowledge_order.stet).

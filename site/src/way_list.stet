@@ -2,6 +2,7 @@
 import icons { Icon }
 import ./art
 import ./double_press { OnceButton }
+import ./firm_marks
 import ./game { game }
 import ./geometry { hex_spacing }
 import ./moor { Hex }
@@ -16,7 +17,7 @@ pub view WayList(play: game, id: Literal, cable: Int, days: List<Int>) {
   var is_showing_all = false
 
   live found = ways.find(play.given, play.sheet, cable, days)
-  live marks = ways.known_from(play.given, play.sheet)
+  live marks = firm_marks.known_from(play.given, play.sheet)
   live shown = if @is_showing_all { @found[..] } else { @found.first_items(shown_at_first) }
 
   // Other days make it another list. It isn't drawn afresh, so that the new tally is read aloud.

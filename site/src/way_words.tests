@@ -1,6 +1,6 @@
 import ./deduction
+import ./firm_marks
 import ./helpers { cable_called, farm_at, hexes_at, muddled, partly_marked }
-import ./hints
 import ./plain_ways { plain_ways }
 import ./sheet { Sheet }
 import ./way_reader { check_lines }
@@ -14,7 +14,7 @@ test tally {
 
 fn said_of_croft_1(cable: Str, days: [Int], marked: Sheet) -> List<Text> {
   given = farm_at("croft-1").given
-  marks = hints.knowing(given, marked.facts(given))
+  marks = firm_marks.known_from(given, marked)
   ways.find(given, marked, cable_called(given, cable), days)
     .map(way => { "{title(way)}. {lines(marks, way).join(" ")}" })
 }
@@ -46,7 +46,7 @@ test "what's said of a way is true, and is all that it forces, with right or wro
   for seed, share in [0.2, 0.4, 0.6, 0.9] {
     for slips in [0, 8] {
       marked = muddled(farm, partly_marked(farm, share, seed), slips, seed)
-      marks = hints.knowing(given, marked.facts(given))
+      marks = firm_marks.known_from(given, marked)
       for cable in 0..given.land.cables.size {
         for days in deduction.pairs_of_days(given) + [[0]] {
           model = plain_ways(given, marked, cable, days)

@@ -1,6 +1,6 @@
 // Where a cable's turbines could stand, going by its readings and the player's firm marks.
 import ./deduction { Step }
-import ./hints
+import ./firm_marks { agrees, fits_the_marks, known_from }
 import ./knowledge { Clue, Fact, Knowledge, Piece, Scene, Spot }
 import ./moor { Hex, Wind }
 import ./power { Layout }
@@ -32,15 +32,8 @@ pub fn Way.on(self, day: Int) -> read Fit {
 
 pub fn Way.is_kept_empty(self, hex: Hex) -> Bool { @fits.any(fit => fit.empty.has(hex)) }
 
-// Whether one day's moor agrees with every firm mark that's about turbines, or about that day.
-pub spec fn agrees(given: Puzzle, marked: Sheet, day: Int, scene: Scene) -> Bool {
-  scene.is_on(given) and every hex in given.land.hexes {
-    marked.says(Spot { piece: :turbine, hex }) != some(not scene.turbines[hex])
-      and marked.says(Spot { piece: :wyvern(day), hex }) != some(scene.perch != hex)
-  }
-}
-
-// Whether it also has just these turbines on the cable, and gives the cable's reading.
+// Whether one day's moor agrees with the firm marks, has just these turbines on the cable, and
+// gives the cable's reading.
 pub spec fn fills_in(
   given: Puzzle,
   marked: Sheet,
@@ -78,43 +71,6 @@ pub spec fn bears_out(
       }
     }
   }
-}
-
-// What the firm marks say.
-pub fn known_from(given: Puzzle, marked: Sheet) -> Knowledge {
-  claim every day in 0..given.days.size {
-    every scene: Scene {
-      result.allows_on(day, scene) == agrees(given, marked, day, scene)
-    }
-  }
-
-  claim every answer: Answer {
-    result.allows(answer) == hints.fits_the_marks(given, marked, answer)
-  }
-
-  claim every spot: Spot {
-    if result.is_open(spot) { marked.says(spot) is none }
-  }
-
-  facts = marked.facts(given)
-  prove knowledge.have_one_perch(facts)
-  prove every spot: Spot {
-    if spot.is_in(given) and marked.says(spot) is some(is_there) {
-      facts.has(Fact { spot, is_there })
-    }
-  }
-
-  prove every day in 0..given.days.size {
-    every scene: Scene {
-      if scene.is_on(given) {
-        agrees(given, marked, day, scene) == every fact in facts { fact.holds_on(day, scene) }
-      }
-    }
-  } by {
-    to_agree_is_to_keep_the_facts(given, marked, facts, day, scene)
-  }
-
-  hints.knowing(given, facts)
 }
 
 // The ways that fit each of these days, with the fewest turbines first and then by their names.

@@ -1,30 +1,6 @@
 // These tie the definition of a way, which speaks of marks and days, to knowledge and its clues.
 part of ways
 
-proof fn to_agree_is_to_keep_the_facts(
-  given: Puzzle,
-  marked: Sheet,
-  facts: [Fact],
-  day: Int,
-  scene: Scene,
-) {
-  require 0 <= day < given.days.size and scene.is_on(given)
-  require every fact: Fact {
-    facts.has(fact) == (fact.spot.is_in(given) and marked.says(fact.spot) == fact.is_there)
-  }
-
-  claim agrees(given, marked, day, scene) == every fact in facts { fact.holds_on(day, scene) }
-
-  prove every hex in given.land.hexes {
-    built = Fact { spot: Spot { piece: :turbine, hex }, is_there: not scene.turbines[hex] }
-    perched = Fact { spot: Spot { piece: :wyvern(day), hex }, is_there: scene.perch != hex }
-    not built.holds_on(day, scene)
-      and not perched.holds_on(day, scene)
-      and facts.has(built) == (marked.says(built.spot) == built.is_there)
-      and facts.has(perched) == (marked.says(perched.spot) == perched.is_there)
-  }
-}
-
 proof fn filters_agree(hexes: [Hex]) {
   claim every a: Layout {
     every b: Layout {
@@ -84,7 +60,7 @@ pub proof fn the_real_way_fits(
   cable: Int,
   days: [Int],
 ) {
-  require given.is_solved_by(answer) and hints.fits_the_marks(given, marked, answer)
+  require given.is_solved_by(answer) and fits_the_marks(given, marked, answer)
   require 0 <= cable < given.land.cables.size and every day in days { 0 <= day < given.days.size }
 
   spec real = given.land.cables[cable].hexes.filter(hex => answer.turbines[hex])

@@ -1,8 +1,8 @@
 // Reads a hint's working as a player would. Each clause has to hold in every way that the plain
 // model finds, and together with the marks they have to lead to just the hint's conclusion.
+import ./firm_marks
 import ./helpers { cable_called, hex_at }
 import ./hint_reader { Beliefs, Mention, beliefs, cut_at, day_called }
-import ./hints
 import ./moor { Hex, hex_name }
 import ./plain_ways { Filling, plain_ways, shelters_of }
 import ./puzzle { Puzzle }
@@ -166,8 +166,7 @@ pub fn check_working(farm: Farm, marked: Sheet, mentions: [Mention], working: St
   model = plain_ways(given, marked, cable, days)
 
   // These are the ways that the hint lists.
-  (found, known) =
-    (ways.find(given, marked, cable, days), hints.knowing(given, marked.facts(given)))
+  (found, known) = (ways.find(given, marked, cable, days), firm_marks.known_from(given, marked))
   expect found.map(way => way.hexes) == model.map(way => way.hexes)
   for at, way in found {
     way_reader.check_lines(given, marked, cable, days, model[at], way_words.lines(known, way))
