@@ -80,7 +80,7 @@ pub helper adviser(farm: Farm, marked: Sheet, looking: viewpoint) {
   fn show(open: OpenHint) {
     @advice = :hint(open)
     if open.hint is :mistake(_) and not open.is_revealed { return }
-    looking.turn_to(open.hint.day(), open.hint.cable())
+    looking.turn_to(open.hint.day(), open.hint.readings()?.cable)
   }
 
   // Whether a hint has said something about this hex, for the day that's shown.

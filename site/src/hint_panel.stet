@@ -1,6 +1,5 @@
 // A hint comes in two stages, so that a nudge needn't give the step away.
 import ./adviser { OpenHint }
-import ./deduction { Step }
 import ./double_press { OnceButton }
 import ./game { game }
 import ./viewport
@@ -38,8 +37,8 @@ pub view HintPanel(play: game, open: OpenHint) {
         </button>
       </div>
     </div>
-    if open.is_revealed and open.hint is :step(Step { reason: :readings(cable, days), .. }) {
-      <WayList play={play} id="hint-ways" cable={cable} days={days}/>
+    if open.is_revealed and open.hint.readings() is some(cited) {
+      <WayList play={play} id="hint-ways" cable={cited.cable} days={cited.days}/>
     }
   </section>
 }

@@ -11,6 +11,9 @@ import ./ways
 
 pub type Hint = mistake(Fact) | step(Step)
 
+// One cable's readings on these days.
+pub data Readings { cable: Int, days: List<Int> }
+
 // Whether the hint blames a wrong mark that the player really made, or else has true things to say,
 // all of them about spots that have no firm mark yet.
 pub spec fn Hint.suits(self, answer: Answer, marked: Sheet) -> Bool {
@@ -167,23 +170,21 @@ pub fn Hint.facts(self) -> List<Fact> {
   }
 }
 
+// Returns none unless the hint works from a cable.
+pub fn Hint.readings(self) -> Readings? {
+  :step(Step { reason: :readings(cable, days), .. }) = self else return none
+  Readings { cable, days }
+}
+
 // The day on which the hint is best seen, if that matters.
 pub fn Hint.day(self) -> Int? {
   for fact in @facts() {
     if fact.spot.piece is :wyvern(day) { return day }
   }
 
-  :step(Step { reason: :readings(_, days), .. }) = self else return none
-  days[0]
-}
-
-pub fn Hint.cable(self) -> Int? {
-  :step(Step { reason: :readings(cable, _), .. }) = self else return none
-  cable
+  @readings().map(cited => cited.days[0])
 }
 
 pub fn Hint.speaks_of(self, cable: Int, day: Int) -> Bool {
-  self is :step(Step { reason: :readings(its_cable, days), .. })
-    and its_cable == cable
-    and days.has(day)
+  @readings() is some(cited) and cited.cable == cable and cited.days.has(day)
 }
