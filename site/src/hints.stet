@@ -27,11 +27,6 @@ pub spec fn Hint.suits(self, answer: Answer, marked: Sheet) -> Bool {
 // Returns none once every hex and every perch is rightly marked.
 pub fn find(farm: Farm, marked: Sheet) -> Hint? {
   // A hint never leads the player astray, and never blames a mark that's right.
-  claim if result is some(:step(step)) {
-    every fact in step.facts { fact.is_true_of(farm.answer) }
-  }
-
-  claim if result is some(:mistake(fact)) { not fact.is_true_of(farm.answer) }
   claim if result is some(hint) { hint.suits(farm.answer, marked) }
   claim if result is some(hint) {
     every fact in hint.facts() { fact.spot.is_in(farm.given) }

@@ -67,12 +67,6 @@ spec fn displaces(spot: Spot, mark: Mark, perch: Spot) -> Bool {
 // Placing the wyvern moves it from its old perch, and builds a turbine under it if there's none.
 pub fn Sheet.write(edit self, spot: Spot, mark: Mark) {
   claim @marks.get(spot) == mark
-  claim every other, was in old @marks {
-    if other.hex != spot.hex and not (other.piece == spot.piece and is_perch(other, was)) {
-      @marks.get(other) == was
-    }
-  }
-
   claim every other: Spot {
     was = (old @marks).get(other)
     if other != spot {
