@@ -1,5 +1,5 @@
-import test_tabs { css, open_tab, wait }
-import ./page_helpers { choose, mark, open_puzzle, solve }
+import test_tabs { css, open_tab }
+import ./page_helpers { choose, mark, open_puzzle, open_sized, solve, wait_for_moor }
 
 with test_tabs
 
@@ -12,7 +12,7 @@ test "each moor keeps its own marks, and Back returns to the last one" {
   expect tab.is_visible("0 of 11 turbines marked") and tab.is_disabled("Undo")
 
   tab.back()
-  wait(50ms)
+  wait_for_moor()
   expect tab.is_visible("1 of 5 turbines marked")
 }
 
@@ -31,7 +31,7 @@ test "a solved moor is ticked off, and leads to the next" {
   tab = open_puzzle()
   solve(tab)
   tab.click("On to Croft 2")
-  wait(50ms)
+  wait_for_moor()
   expect tab.is_visible("0 of 5 turbines marked")
   tab.click(css(".chooser"))
   expect tab.name_of(css("a.solved")) == "Croft 1, solved"
@@ -73,7 +73,7 @@ test "the help can be opened while a moor is being set, and stays open" {
   tab = open_tab("/")
   expect tab.is_visible("Reading the meters…")
   tab.click("How to play")
-  wait(50ms)
+  wait_for_moor()
   expect tab.count(css("dialog")) == 1 and tab.count(css(".ground")) == 19
   tab.press("escape")
   tab.press("d")
@@ -98,19 +98,18 @@ test "the masthead keeps the focus, however a moor comes to be loaded" {
     }
     else => {
       tab.click(button)
-      wait(50ms)
+      wait_for_moor()
       tab.press("escape")
     }
   }
 
-  wait(50ms)
+  wait_for_moor()
   expect tab.count(css(".ground")) == 19 and tab.is_focused(button)
 }
 
 test "the largest moor fits a phone" {
   set_time_limit(120s)
-  tab = open_puzzle("/?moor=summit-1")
-  tab.resize(360, 740)
+  tab = open_sized("summit-1", 360, 740)
   expect tab.count(css("[role=tab]")) == 4 and not tab.overflows_horizontally(css("html"))
 }
 

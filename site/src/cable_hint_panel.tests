@@ -1,7 +1,7 @@
 import test_tabs { BrowserTab, css }
 import ./page_helpers {
-  choose_way, click_slowly, hex, is_in_view, mark, open_puzzle, show_day, show_ways, sketched,
-  way_titles,
+  choose_way, click_slowly, hex, is_in_view, look_at, mark, meter, open_puzzle, open_sized, reading,
+  show_day, show_ways, sketched, solve, way_titles,
 }
 
 with test_tabs
@@ -10,14 +10,8 @@ const button = "Hint on this cable"
 const nothing_from_a = "Nothing more follows from cable A yet."
 const summit_nudge = "On Tuesday cable 6 read 9, which is 4+3+2. The wind blew along it."
 
-// Takes a closer look at a reading, such as "Monday, cable C", unless it's chosen already.
-fn look_at(tab: BrowserTab, reading: Str) {
-  target = css("[aria-label^='{reading}:']")
-  if tab.attribute(target, "aria-pressed") != "true" { tab.click(target) }
-}
-
-fn ask(tab: BrowserTab, reading: Str) {
-  look_at(tab, reading)
+fn ask(tab: BrowserTab, about: Str) {
+  look_at(tab, about)
   click_slowly(tab, button)
 }
 
@@ -96,7 +90,7 @@ test "the message goes for good on Undo, another tab's mark, another cable or a 
   match each("Undo", "another tab", "another cable", "a meter", "no cable", "Hint", "its key") {
     "another tab" => mark(other, "Maybe turbine", "B3")
     "another cable" => look_at(tab, "Tuesday, cable B")
-    "a meter" => tab.click(css(".meter .tag", text: "B"))
+    "a meter" => tab.click(meter("B"))
     "no cable" => tab.click("Tuesday, cable A: 0 of 0")
     "its key" => tab.press("h")
     label => click_slowly(tab, label)
@@ -159,7 +153,7 @@ test "a message replaces an open hint, and Hint then starts afresh" {
 
 test "the button is disabled on a solved moor" {
   tab = open_puzzle()
-  page_helpers.solve(tab)
+  solve(tab)
   look_at(tab, each("Monday, cable A", "Tuesday, cable 5"))
   expect tab.is_disabled(button)
 }
@@ -183,7 +177,7 @@ test "days that only settle something together are named, and nothing is marked"
 
 test "the button keeps the focus through a hint, and its status is there before each reply" {
   tab = open_puzzle("/?moor=summit-7")
-  tab.press_in(css("[aria-label^='Monday, cable 6:']"), "enter")
+  tab.press_in(reading("Monday, cable 6"), "enter")
   expect tab.texts(css(".cable-hint [role=status]")) == [""]
   key = each("enter", "space")
   tab.press_in(button, key)
@@ -200,9 +194,8 @@ test "the button keeps the focus through a hint, and its status is there before 
 
 test "each reply comes into view on a phone, even in place of another nudge" {
   set_time_limit(120s)
-  tab = open_puzzle()
   (width, height) = each((375, 630), (740, 340))
-  tab.resize(width, height)
+  tab = open_sized("croft-1", width, height)
   mark(tab, "Wyvern", "D4")
   for cable in ["C", "A"] {
     ask(tab, "Tuesday, cable {cable}")

@@ -1,19 +1,13 @@
 import random
 import test_tabs { BrowserTab, css, wait }
-import ./page_helpers { Pointer, is_in_view, middle_of, open_puzzle, press_at }
+import ./page_helpers {
+  Pointer, click_slowly, is_in_view, meter, middle_of, open_sized, press_at, reading, show_ways,
+}
 
 with test_tabs
 
 const back = "Back to the moor"
 
-fn open_sized(slug: Str, width: Int, height: Int) -> BrowserTab {
-  tab = open_puzzle("/?moor={slug}")
-  tab.resize(width, height)
-  tab
-}
-
-fn meter(name: Str) -> Text { css(".meter .tag", text: name) }
-fn reading(name: Str) -> Text { css("[aria-label^='{name}:']") }
 fn scrolled(tab: BrowserTab) -> F64 { -tab.bounding_box(css("body")).y }
 
 // Turns the wheel until the target's foot is this far down the window, or the page ends.
@@ -146,8 +140,8 @@ test "while the page is still, quick clicks on readings all count" {
 test "a long list of ways doesn't push the top of its closer look out of view" {
   set_time_limit(120s)
   tab = open_sized("summit-14", 375, 630)
-  page_helpers.show_ways(tab, "Thursday, cable 4")
-  for step in ["Compare with Wednesday", "Show all"] { page_helpers.click_slowly(tab, step) }
+  show_ways(tab, "Thursday, cable 4")
+  for step in ["Compare with Wednesday", "Show all"] { click_slowly(tab, step) }
   scroll_until(tab, reading("Wednesday, cable 4"), 630)
   press(tab, :finger, reading("Wednesday, cable 4"))
   expect tab.count(css(".way")) > 8 and is_close_look_in_view(tab, 630)

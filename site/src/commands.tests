@@ -1,5 +1,5 @@
-import test_tabs { BrowserTab, css, open_blank_tab, open_tab, wait }
-import ./page_helpers { choose, hex, mark, open_puzzle, solve }
+import test_tabs { BrowserTab, css, open_tab }
+import ./page_helpers { choose, hex, mark, open_puzzle, solve, wait_for_moor }
 
 with test_tabs
 
@@ -54,14 +54,14 @@ test "the keys work on the moor that follows a solved one" {
   tab = open_puzzle()
   solve(tab)
   tab.click("On to Croft 2")
-  wait(50ms)
+  wait_for_moor()
   expect_keys_to_work(tab)
 }
 
 test "a key that's pressed while a moor is being set does nothing" {
   tab = open_tab("/")
   tab.press("h")
-  wait(50ms)
+  wait_for_moor()
   expect tab.count(css(".hint")) == 0
   expect_keys_to_work(tab)
 }
@@ -105,14 +105,8 @@ test "a key that's held down does just what one press does" {
   set_time_limit(120s)
   single_keys = all.map(command => command.keys).filter(keys => not keys.has('+'))
   for key in single_keys + ["enter", "space"] {
-    (pressed, held) =
-      (open_blank_tab(browser: "pressed {key}"), open_blank_tab(browser: "held {key}"))
-    for tab in [pressed, held] {
-      tab.visit("/")
-      wait(50ms)
-      tab.focus(hex("C3"))
-    }
-
+    (pressed, held) = (open_puzzle(browser: "pressed {key}"), open_puzzle(browser: "held {key}"))
+    for tab in [pressed, held] { tab.focus(hex("C3")) }
     pressed.press(key)
     hold(held, key, 1)
     expect held.screen() == pressed.screen()

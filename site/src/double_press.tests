@@ -1,19 +1,12 @@
 import json
-import test_tabs { BrowserTab, css, open_blank_tab, wait }
+import test_tabs { BrowserTab, css, wait }
 import ./helpers { hexes_at }
-import ./page_helpers { Place, Pointer, click_slowly, hex, middle_of, open_puzzle, press_at }
+import ./page_helpers {
+  Place, Pointer, click_slowly, hex, middle_of, open_puzzle, open_sized, press_at,
+}
 import ./sheet { Sheet }
 
 with test_tabs
-
-fn open_sized(width: Int, height: Int, marks: Sheet, browser: Str = "tab") -> BrowserTab {
-  tab = open_blank_tab(browser: browser)
-  tab.resize(width, height)
-  tab.visit("/")
-  wait(50ms)
-  tab.store(:unsent, "sheet-croft-1", json.encode(marks))
-  tab
-}
 
 // The focus scrolls it into view.
 fn place_of(tab: BrowserTab, target: Str) -> Place {
@@ -47,7 +40,7 @@ test "three double clicks nudge, tell and mark" {
 
 test "a double tap on Hint only nudges, though the page scrolls between the taps" {
   set_time_limit(120s)
-  tab = open_sized(375, 630, Sheet())
+  tab = open_sized("croft-1", 375, 630)
   place = place_of(tab, "Hint")
   press_at(tab, :finger, place)
   wait(200ms)
@@ -71,9 +64,12 @@ test "a double press on any of a hint's buttons does just what one press of h do
   (pointer, gap, drift) =
     each((Pointer.mouse, 0ms, 0.0), (Pointer.mouse, 450ms, 3.0), (Pointer.finger, 200ms, 15.0))
   uses_the_panel = each(false, true)
-  marks = nearly_solved()
-  (tab, keyed) =
-    (open_sized(width, height, marks), open_sized(width, height, marks, browser: "keyed"))
+  tab = open_sized("croft-1", width, height)
+  keyed = open_sized("croft-1", width, height, browser: "keyed")
+  for it in [tab, keyed] {
+    it.store(:unsent, "sheet-croft-1", json.encode(nearly_solved()))
+  }
+
   for stage in 0..9 {
     wait(1s)
     place =

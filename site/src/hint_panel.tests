@@ -1,6 +1,7 @@
 import test_tabs { BrowserTab, css }
 import ./page_helpers {
-  choose_way, click_slowly, hex, mark, open_puzzle, seven_ways, show_ways, sketched, way_texts,
+  choose_way, click_slowly, hex, is_in_view, look_at, mark, open_puzzle, open_sized, seven_ways,
+  show_day, show_ways, sketched, way_texts,
 }
 
 with test_tabs
@@ -54,7 +55,7 @@ test "a way that each day needs different things of is listed, and sketched as t
 
   choose_way(tab, "D4 D5")
   expect sketched(tab) == "B2 B3 C4 D4 D5"
-  page_helpers.show_day(tab, "Tuesday")
+  show_day(tab, "Tuesday")
   expect sketched(tab) == "B2 B3 D4 D5"
 }
 
@@ -110,16 +111,14 @@ test "with the hint's list and the logbook's both open, a sketch belongs to one 
 
 test "at 1280 by 800 a hint, its ways and the moor are in view together" {
   set_time_limit(120s)
-  tab = open_puzzle()
-  tab.resize(1280, 800)
+  tab = open_sized("croft-1", 1280, 800)
   for _ in 0..2 { tab.press("h") }
-  expect ["#advice", ".moor"].all(part => page_helpers.is_in_view(tab, css(part), 800.0))
+  expect ["#advice", ".moor"].all(part => is_in_view(tab, css(part), 800.0))
 }
 
 test "at 375 by 630 a hint's ways don't scroll sideways" {
   set_time_limit(120s)
-  tab = open_puzzle("/?moor=summit-7")
-  tab.resize(375, 630)
+  tab = open_sized("summit-7", 375, 630)
   for _ in 0..2 { tab.press("h") }
   expect is_hint_in_view(tab, 630) and not tab.overflows_horizontally(css("html"))
 }
@@ -132,7 +131,7 @@ test "a wyvern that's somewhere on a cable has that cable outlined, and no other
   expect tab.texts(css(".hinted")) == ["A2", "B2", "C2", "D2", "E2"]
 
   // The hint says nothing of Monday.
-  page_helpers.show_day(tab, "Monday")
+  show_day(tab, "Monday")
   expect tab.count(css(".hinted")) == 0
 }
 
@@ -140,7 +139,7 @@ test "a hint finds a wrong mark on another day, and leaves pencil notes alone" {
   tab = open_puzzle()
   mark(tab, "Maybe turbine", "A1")
   mark(tab, "Wyvern", "C3")
-  page_helpers.show_day(tab, "Tuesday")
+  show_day(tab, "Tuesday")
   click_slowly(tab, "Hint")
   expect tab.is_visible("One of your marks is wrong.") and tab.is_visible("north-east wind")
   click_slowly(tab, "Tell me more")
@@ -173,7 +172,7 @@ test "a hint about a day's last perch turns to that day, and outlines only the p
   mark(tab, "Turbine", "C3 C4 C5 D3 D4")
   mark(tab, "No turbine", empty_hexes)
   mark(tab, "No wyvern", "C3 C4 C5 D3")
-  page_helpers.show_day(tab, "Tuesday")
+  show_day(tab, "Tuesday")
   click_slowly(tab, "Hint")
   nudge = "Your marks leave the wyvern just one place on Monday."
   expect tab.name_of(css(".board")) == "The moor on Monday" and tab.texts(css(".hint p")) == [nudge]
@@ -242,8 +241,7 @@ test "with any hint open, any reading can be looked into, and the conclusion ret
   for day in ["Monday", "Tuesday"] {
     for cable in "A B C D E 1 2 3 4 5".words() {
       click_slowly(tab, "Hint")
-      reading = css("[aria-label^='{day}, cable {cable}:']")
-      if tab.attribute(reading, "aria-pressed") != "true" { tab.click(reading) }
+      look_at(tab, "{day}, cable {cable}")
       expect times_spelled_out(tab, ".hint, .close-look") == 1
 
       click_slowly(tab, "Tell me more")
@@ -280,22 +278,20 @@ test "the hints alone solve a moor of four days, and show the reading that they 
 }
 
 fn is_hint_in_view(tab: BrowserTab, window_height: Int) -> Bool {
-  page_helpers.is_in_view(tab, css(".hint"), F64(window_height))
+  is_in_view(tab, css(".hint"), F64(window_height))
 }
 
 test "a nudge can be seen on a phone" {
   set_time_limit(120s)
-  tab = open_puzzle()
-  tab.resize(375, 630)
+  tab = open_sized("croft-1", 375, 630)
   tab.click("Hint")
   expect is_hint_in_view(tab, 630)
 }
 
 test "all of a hint comes into view at each stage, in a window of any shape" {
   set_time_limit(120s)
-  tab = open_puzzle()
   (width, height) = each((320, 500), (740, 340), (1280, 480))
-  tab.resize(width, height)
+  tab = open_sized("croft-1", width, height)
   for _ in 0..2 {
     for _ in ["nudge", "conclusion"] {
       tab.focus("How to play")

@@ -4,10 +4,28 @@ import test_tabs { BrowserTab, css, open_tab, wait }
 import ./helpers { hex_at }
 import ./moor
 
-// Opens the page, and waits for its puzzle to be set.
-pub fn open_puzzle(address: Str = "/") -> BrowserTab {
-  tab = open_tab(address)
-  wait(50ms)
+// A moor is set off the page's thread, so it comes a moment after the rest of the page.
+pub fn wait_for_moor() { wait(50ms) }
+
+pub fn visit(tab: BrowserTab, address: Str) {
+  tab.visit(address)
+  wait_for_moor()
+}
+
+pub fn reload(tab: BrowserTab) {
+  tab.reload()
+  wait_for_moor()
+}
+
+pub fn open_puzzle(address: Str = "/", browser: Str = "tab") -> BrowserTab {
+  tab = open_tab(address, browser: browser)
+  wait_for_moor()
+  tab
+}
+
+pub fn open_sized(slug: Str, width: Int, height: Int, browser: Str = "tab") -> BrowserTab {
+  tab = open_puzzle("/?moor={slug}", browser: browser)
+  tab.resize(width, height)
   tab
 }
 
@@ -15,7 +33,7 @@ pub fn open_puzzle(address: Str = "/") -> BrowserTab {
 pub fn choose(tab: BrowserTab, title: Str) {
   tab.click(css(".chooser"))
   tab.click(css("a[aria-label='{title}']"))
-  wait(50ms)
+  wait_for_moor()
 }
 
 // Clicks a button that minds double clicks, and pauses so that the next click isn't half of one.
@@ -26,7 +44,11 @@ pub fn click_slowly(tab: BrowserTab, target: Str) {
 
 pub fn show_day(tab: BrowserTab, name: Str) { tab.click(css("[role=tab] b", text: name)) }
 
+// These are targets, for names such as "C3", "C", "Monday, cable C" and "C3 C4 C5".
 pub fn hex(name: Str) -> Text { css("#hex-{hex_at(name)}") }
+pub fn meter(name: Str) -> Text { css(".meter .tag", text: name) }
+pub fn reading(name: Str) -> Text { css("[aria-label^='{name}:']") }
+pub fn way(title: Str) -> Text { css(".way[aria-label^='{title}.']") }
 
 // Picks up a tool, and clicks each of the named hexes.
 pub fn mark(tab: BrowserTab, tool: Str, names: Str) {
@@ -78,9 +100,13 @@ pub fn press_at(tab: BrowserTab, pointer: Pointer, place: Place) {
   }
 }
 
-// Takes a closer look at a reading, such as "Monday, cable C", and asks for its ways.
-pub fn show_ways(tab: BrowserTab, reading: Str) {
-  tab.click(css("[aria-label^='{reading}:']"))
+// Takes a closer look at a reading, unless it's chosen already.
+pub fn look_at(tab: BrowserTab, name: Str) {
+  if tab.attribute(reading(name), "aria-pressed") != "true" { tab.click(reading(name)) }
+}
+
+pub fn show_ways(tab: BrowserTab, name: Str) {
+  tab.click(reading(name))
   click_slowly(tab, "Show the ways")
 }
 
@@ -94,7 +120,7 @@ pub fn way_texts(tab: BrowserTab) -> List<Text> {
 
 pub fn way_titles(tab: BrowserTab) -> Text { tab.texts(css(".way strong")).join(", ") }
 
-pub fn choose_way(tab: BrowserTab, title: Str) { tab.click(css(".way[aria-label^='{title}.']")) }
+pub fn choose_way(tab: BrowserTab, title: Str) { tab.click(way(title)) }
 
 // The names of the hexes that have a sketched turbine.
 pub fn sketched(tab: BrowserTab) -> Text {

@@ -1,10 +1,10 @@
 // Plays Glen 1 on the page and on a plain model of the marks, and compares them after each move.
 import random
-import test_tabs { BrowserTab, css, wait }
+import test_tabs { BrowserTab, css }
 import ./book
 import ./helpers { plain_output, plain_total }
 import ./moor { Wind }
-import ./page_helpers { hex, open_puzzle }
+import ./page_helpers { hex, open_puzzle, reading, reload }
 
 // These few hexes shelter each other in every wind, so the moves often run into one another.
 const patch: List<Text> = ["B2", "B3", "C2", "C3"]
@@ -83,7 +83,8 @@ fn Model.expect_on(self, tab: BrowserTab, winds: [Wind]) {
   for day, wind in winds {
     for cable in ["B", "C", "2", "3"] {
       made = plain_total(@turning(day), wind, cable)
-      expect tab.count(css("[aria-label^='{weekdays[day]}, cable {cable}: {made} of']")) == 1
+      name = "{weekdays[day]}, cable {cable}"
+      expect tab.name_of(reading(name)).starts_with("{name}: {made} of")
     }
   }
 
@@ -134,8 +135,7 @@ test "the page agrees with a plain model of the marks" with test_tabs {
         model.change_to(Model {}.squares)
       }
       else => {
-        tab.reload()
-        wait(50ms)
+        reload(tab)
         model = Model { squares: model.squares }
       }
     }

@@ -1,5 +1,5 @@
-import test_tabs { BrowserTab, css, open_blank_tab, wait }
-import ./page_helpers { choose, mark, open_puzzle, solve, solve_by_hints }
+import test_tabs { BrowserTab, css, open_blank_tab }
+import ./page_helpers { choose, mark, open_puzzle, reload, solve, solve_by_hints, visit }
 
 with test_tabs
 
@@ -14,8 +14,7 @@ fn ticked(tab: BrowserTab) -> List<Text> {
 // Only the area :unsent is sure to outlast a crash. test/crash.mjs kills a real browser.
 fn crash_and_open(tab: BrowserTab, address: Str) {
   for key in tab.stored_keys(:local) { tab.store(:local, key, none, is_heard: false) }
-  tab.visit(address)
-  wait(50ms)
+  visit(tab, address)
 }
 
 test "a crash takes none of the player's work, whichever moor is opened next" {
@@ -43,14 +42,12 @@ const old_progress = `{"latest":{"level":"glen","number":2},"solved":[{"level":"
 test "ticks from an earlier version show without their moors being opened, beside new ones" {
   tab = open_blank_tab()
   tab.store(:local, "progress", old_progress)
-  tab.visit("/")
-  wait(50ms)
+  visit(tab, "/")
   expect tab.texts(css(".chooser")) == ["Glen 2"] and ticked(tab) == ["croft-1", "fell-7"]
 
   choose(tab, "Croft 2")
   solve_by_hints(tab)
-  tab.reload()
-  wait(50ms)
+  reload(tab)
   expect ticked(tab) == ["croft-1", "croft-2", "fell-7"]
 }
 
@@ -59,8 +56,7 @@ test "opening a moor that's ticked saves nothing over the ticks that a crash has
   solve(tab)
   tab.store(:local, "progress", old_progress)
   tab.store(:unsent, "ticks", none)
-  tab.reload()
-  wait(50ms)
+  reload(tab)
   expect tab.is_visible("The mist has lifted!") and tab.stored(:unsent, "ticks") is none
 }
 

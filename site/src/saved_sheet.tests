@@ -1,5 +1,5 @@
-import test_tabs { BrowserTab, TabStorageArea, css, wait }
-import ./page_helpers { click_slowly, hex, mark, open_puzzle }
+import test_tabs { BrowserTab, TabStorageArea, css }
+import ./page_helpers { click_slowly, hex, mark, open_puzzle, reload }
 
 with test_tabs
 
@@ -27,8 +27,7 @@ test "starting over can be undone" {
 test "marks outlast a reload" {
   tab = open_puzzle()
   mark(tab, "Maybe wyvern", "B2")
-  tab.reload()
-  wait(50ms)
+  reload(tab)
   expect tab.name_of(hex("B2")) == "B2, maybe wyvern"
 }
 
@@ -68,8 +67,7 @@ test "marks that couldn't be saved are saved with the next move, once there's ro
   expect tab.is_visible("Your changes couldn't be saved on this device.")
   tab.set_storage_full(false)
   mark(tab, "Turbine", "C5")
-  tab.reload()
-  wait(50ms)
+  reload(tab)
   expect tab.is_visible("3 of 5 turbines marked")
 }
 
@@ -82,8 +80,7 @@ const c4_perch = `[{"piece":{"wyvern":0},"hex":17},"here"]`
 fn open_with_saved(marks: [Str]) -> BrowserTab {
   tab = open_puzzle()
   tab.store(either_area(), "sheet-croft-1", "\{\"marks\":[{marks.join(",")}]\}")
-  tab.reload()
-  wait(50ms)
+  reload(tab)
   tab
 }
 
@@ -96,14 +93,12 @@ test "marks that were saved on an earlier visit are read back" {
 test "marks from an earlier visit can be added to, and stay gone after starting over" {
   tab = open_with_saved([c3_turbine])
   mark(tab, "Turbine", "C4")
-  tab.reload()
-  wait(50ms)
+  reload(tab)
   expect tab.is_visible("2 of 5 turbines marked")
 
   tab.click("Start over")
   tab.click("Rub them all out")
-  tab.reload()
-  wait(50ms)
+  reload(tab)
   expect tab.is_visible("0 of 5 turbines marked")
 }
 
@@ -132,8 +127,7 @@ test "a click doesn't wipe out a mark that another tab has just made" {
   tab = open_puzzle()
   save_behind_its_back(tab)
   mark(tab, "Turbine", "C4")
-  tab.reload()
-  wait(50ms)
+  reload(tab)
   expect tab.name_of(hex("C3")).starts_with("C3, turbine")
 }
 

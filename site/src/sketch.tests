@@ -1,8 +1,8 @@
 import test_tabs { BrowserTab, css, wait }
 import ./helpers { hexes_at }
 import ./page_helpers {
-  choose_way, click_slowly, hex, is_in_view, mark, open_puzzle, show_day, show_ways, sketched,
-  way_titles,
+  choose_way, click_slowly, hex, is_in_view, mark, open_puzzle, open_sized, reload, show_day,
+  show_ways, sketched, way, way_titles,
 }
 
 with test_tabs
@@ -31,8 +31,7 @@ test "a sketch has the turbines that a way forces, counts for nothing, and isn't
   expect tab.is_disabled("Undo") and tab.is_disabled("Start over")
   expect tab.stored_keys(:unsent).is_empty()
 
-  tab.reload()
-  wait(50ms)
+  reload(tab)
   expect sketched(tab) == "" and tab.count(css(".misty")) == 19
 }
 
@@ -120,11 +119,8 @@ test "looking at ways and sketching them leaves the marks, Undo and Redo as they
 
 const back = "Back to the ways"
 
-fn way(title: Str) -> Text { css(".way[aria-label^='{title}.']") }
-
 fn open_summit_ways(width: Int, height: Int) -> BrowserTab {
-  tab = open_puzzle("/?moor=summit-14")
-  tab.resize(width, height)
+  tab = open_sized("summit-14", width, height)
   show_ways(tab, "Thursday, cable 4")
   tab
 }
@@ -166,8 +162,7 @@ test "on a phone a double click on a way, or on the button that goes back, count
 
 test "on a phone the focus goes to a hint's sketch and back, though the key is held down" {
   set_time_limit(120s)
-  tab = open_puzzle()
-  tab.resize(375, 630)
+  tab = open_sized("croft-1", 375, 630)
   for _ in 0..2 { tab.press("h") }
   tab.focus(way("C2 C3 C4 C5"))
   key = each("enter", "space")

@@ -1,5 +1,5 @@
 import test_tabs { BrowserTab, css, wait }
-import ./page_helpers { choose, mark, open_puzzle, solve }
+import ./page_helpers { choose, mark, open_puzzle, open_sized, solve, wait_for_moor }
 
 with test_tabs
 
@@ -90,18 +90,18 @@ test "leaving the moor closes the question, and rubs out nothing on either moor"
   tab.click("Start over")
   expect tab.has_text(css("dialog"), "Croft 2")
   tab.back()
-  wait(50ms)
+  wait_for_moor()
   expect not is_asking(tab) and marked(tab) == "C3 C4"
   tab.forward()
-  wait(50ms)
+  wait_for_moor()
   expect not is_asking(tab) and marked(tab) == "A1"
 }
 
 test "a double click on Start over doesn't answer, and one on an answer marks no hex" {
   set_time_limit(120s)
-  tab = open_marked()
   (width, height) = each((375, 630), (1280, 800))
-  tab.resize(width, height)
+  tab = open_sized("croft-1", width, height)
+  mark(tab, "Turbine", "C3 C4")
   tab.double_click("Start over")
   expect is_asking(tab) and marked(tab) == "C3 C4"
   wait(1s)

@@ -1,7 +1,7 @@
 import test_tabs { BrowserTab, css, wait }
 import ./page_helpers {
-  click_slowly, is_in_view, mark, open_puzzle, seven_ways, show_day, show_ways, way_texts,
-  way_titles,
+  click_slowly, is_in_view, mark, open_puzzle, open_sized, seven_ways, show_day, show_ways,
+  way_texts, way_titles,
 }
 
 with test_tabs
@@ -137,8 +137,7 @@ test "the list takes the focus when the marks take away the way that had it" {
 
 test "at 1280 by 800 the moor stays in view beside each of 64 ways" {
   set_time_limit(120s)
-  tab = open_puzzle("/?moor=summit-14")
-  tab.resize(1280, 800)
+  tab = open_sized("summit-14", 1280, 800)
   show_ways(tab, "Thursday, cable 4")
   expect tally(tab) == "64 ways fit." and is_in_view(tab, css("#logbook-ways"), 800.0)
   tab.click("Show all")
@@ -151,8 +150,7 @@ test "at 1280 by 800 the moor stays in view beside each of 64 ways" {
 
 test "at 375 by 630 the longest cable's ways don't scroll sideways" {
   set_time_limit(120s)
-  tab = open_puzzle("/?moor=summit-14")
-  tab.resize(375, 630)
+  tab = open_sized("summit-14", 375, 630)
   show_ways(tab, "Thursday, cable 4")
   click_slowly(tab, "Compare with Wednesday")
   tab.click("Show all")
@@ -163,8 +161,7 @@ test "at 375 by 630 the longest cable's ways don't scroll sideways" {
 
 test "a double click opens the list, compares it or closes it, and does nothing else" {
   set_time_limit(120s)
-  tab = open_puzzle()
-  tab.resize(375, 630)
+  tab = open_sized("croft-1", 375, 630)
   tab.click("Monday, cable C: 0 of 12")
   tab.double_click("Show the ways")
   expect tally(tab) == "16 ways fit."
