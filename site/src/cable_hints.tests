@@ -14,7 +14,8 @@ test order_from {
   3 => "Th Mo Tu We MoTh TuTh WeTh MoTu MoWe TuWe"
 }
 
-// A slow model follows, from the ticket's words. These are the days in the order that it gives.
+// A slow model follows, from the rules for "Hint on this cable" in README.md. These are the days in
+// the order that those give.
 fn plain_order(day_count: Int, shown: Int) -> List<List<Int>> {
   singles: List<List<Int>> = [[0], [1], [2], [3]]
   pairs: List<List<Int>> = [[0, 1], [0, 2], [0, 3], [1, 2], [1, 3], [2, 3]]

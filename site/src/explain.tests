@@ -1,14 +1,14 @@
 import random
 import ./book { Level }
 import ./cable_hints
-import ./helpers { hex_at, hexes_at, partly_marked }
+import ./helpers { farm_at, hex_at, hexes_at, partly_marked }
 import ./hint_reader { beliefs, follow_words }
 import ./knowledge { Piece, Spot }
 import ./setter { Farm }
 import ./sheet { Mark }
 
 fn walkthrough(slug: Str) -> List<Text> {
-  farm = book.find(slug)?.farm() else panic("it's in the book")
+  farm = farm_at(slug)
   var marked = Sheet(), said = List<Text>()
   while not marked.solves(farm.given) {
     hint = hints.find(farm, marked) else panic("the hints ran out")
@@ -115,7 +115,7 @@ test "on every moor, the words of each hint on a cable are true and say what it 
 }
 
 fn said_about(piece: Piece, name: Str, mark: Mark) -> Text {
-  farm = book.first_puzzle.farm()
+  farm = farm_at("croft-1")
   var marked = Sheet()
   marked.write(Spot { piece, hex: hex_at(name) }, mark)
   words = explain(farm.given, marked, hints.find(farm, marked) else panic("there's no hint"))
@@ -135,7 +135,7 @@ test "each kind of wrong mark is corrected the right way round" {
 
 // Cable 4 has B4, D4 and E4. The wyvern is on it both days, so the fall from 8 to 7 is all shelter.
 test "a dip isn't put down to the wyvern if it was on the cable both days" {
-  farm = book.find("croft-6")?.farm() else panic("it's in the book")
+  farm = farm_at("croft-6")
   var marked = Sheet()
   marked.fill_blanks(:turbine, hexes_at("B3 B4 E3 E4"), :here)
   marked.fill_blanks(:turbine, hexes_at("A1 A2 A3 B1 B2 C1 C2 C3 C4 C5 D2 D5 E5"), :not_here)
@@ -152,7 +152,7 @@ test "a dip isn't put down to the wyvern if it was on the cable both days" {
 
 // This step rules out D2, which leaves A2. It takes another step to put the wyvern there.
 test "a hint only says where the wyvern was if it would mark it there" {
-  farm = book.find("glen-15")?.farm() else panic("it's in the book")
+  farm = farm_at("glen-15")
   var marked = Sheet()
   marked.fill_blanks(:turbine, hexes_at("C5 E4"), :here)
   marked.fill_blanks(:turbine, hexes_at("B1 B2 B3 B4 C2 D5 E5"), :not_here)
@@ -168,7 +168,7 @@ test "a hint only says where the wyvern was if it would mark it there" {
 
 // Hint would place the wyvern first, but a cable can be asked about at any time.
 test "a hint on a cable places a wyvern that has one place left, and says that the marks did it" {
-  farm = book.first_puzzle.farm()
+  farm = farm_at("croft-1")
   var marked = Sheet()
   marked.fill_blanks(
     :wyvern(0),

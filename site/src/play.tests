@@ -1,8 +1,7 @@
 // Plays Glen 1 on the page and on a plain model of the marks, and compares them after each move.
 import random
 import test_tabs { BrowserTab, css }
-import ./book
-import ./helpers { plain_output, plain_total }
+import ./helpers { farm_at, plain_output, plain_total }
 import ./moor { Wind }
 import ./page_helpers { hex, open_puzzle, reading, reload }
 
@@ -96,7 +95,7 @@ fn Model.expect_on(self, tab: BrowserTab, winds: [Wind]) {
 
 test "the page agrees with a plain model of the marks" with test_tabs {
   set_time_limit(5m)
-  farm = book.find("glen-1")?.farm() else panic("it's in the book")
+  farm = farm_at("glen-1")
   winds = farm.given.days.map(day => day.wind)
   tools = ["turbine", "maybe turbine", "no turbine", "wyvern", "maybe wyvern", "no wyvern"]
   tab = open_puzzle("/?moor=glen-1")
