@@ -3,6 +3,7 @@
 // by the pixels, and not by the styles.
 import assert from "node:assert/strict";
 import { launch } from "./chromium.mjs";
+import { hex, reading, solveByHints, way } from "./page.mjs";
 
 // This runs in the page. It gives the box round each run of words that shows in an element.
 function wordsIn(element) {
@@ -95,9 +96,9 @@ for (const theme of ["light", "dark"]) {
   const features = { "forced-colors": "active", "prefers-color-scheme": theme, "prefers-reduced-motion": "reduce" };
   await tab.send("Emulation.setEmulatedMedia", { features: Object.entries(features).map(([name, value]) => ({ name, value })) });
   await tab.open("summit-7");
-  await tab.click("[aria-label^='Tuesday, cable 6:']");
+  await tab.click(reading("Tuesday, cable 6"));
   await tab.click("#show-ways");
-  await tab.click(".way[aria-label^='D6 E6 F6.']");
+  await tab.click(way("D6 E6 F6"));
   await expectAllChosenToShow(theme, 4);
   await expectLegible(theme, ".meter.chosen");
   await tab.click("[aria-label='Compare with Monday']");
@@ -107,14 +108,14 @@ for (const theme of ["light", "dark"]) {
 
   // A reading that's met or overshot has colors of its own, and so has a moor that's solved.
   await tab.open(theme == "light" ? "croft-1" : "croft-2");
-  for (const hex of [0, 1, 2]) await tab.click(`#hex-${hex}`);
+  for (const name of ["A1", "A2", "A3"]) await tab.click(hex(name));
   for (const state of ["met", "over"]) {
     await tab.click(`.readings .${state}`);
     await expectAllChosenToShow(theme, 3);
     await expectLegible(theme, ".meter.chosen");
   }
 
-  while ((await tab.texts(".finish")).length == 0) await tab.press("h");
+  await solveByHints(tab);
   await tab.click(".chooser");
   await expectAllChosenToShow(theme, 1);
 }

@@ -2,15 +2,13 @@
 // Solved moors keep their ticks when the browser is killed, without being opened again.
 import assert from "node:assert/strict";
 import { launch, sleep } from "./chromium.mjs";
-
-async function solve(tab, slug) {
-  await tab.open(slug);
-  while ((await tab.texts(".finish")).length == 0) await tab.press("h");
-}
+import { solveByHints } from "./page.mjs";
 
 let tab = await launch();
-await solve(tab, "croft-1");
-await solve(tab, "croft-2");
+for (const slug of ["croft-1", "croft-2"]) {
+  await tab.open(slug);
+  await solveByHints(tab);
+}
 await sleep(2000);
 await tab.kill();
 

@@ -3,7 +3,9 @@
 // for, since the browser makes clicks of some.
 import assert from "node:assert/strict";
 import { launch } from "./chromium.mjs";
+import { hex, reading } from "./page.mjs";
 
+const b2 = hex("B2");
 const shift = 8;
 const menu = { key: "ContextMenu", windowsVirtualKeyCode: 93 };
 const shiftF10 = { key: "F10", windowsVirtualKeyCode: 121, modifiers: shift };
@@ -22,7 +24,7 @@ async function hold(key, repeats) {
 }
 
 async function rightClick() {
-  const { x, y } = await tab.read(`document.querySelector("#hex-8 text").getBoundingClientRect().toJSON()`);
+  const { x, y } = await tab.read(`document.querySelector("${b2} text").getBoundingClientRect().toJSON()`);
   for (const type of ["mousePressed", "mouseReleased"]) {
     await tab.send("Input.dispatchMouseEvent", { type, x, y, button: "right", clickCount: 1 });
   }
@@ -30,10 +32,10 @@ async function rightClick() {
 
 // Gives B2's marks after some presses on it, and the steps of Undo that they made.
 async function outcome(...presses) {
-  await focus("#hex-8");
+  await focus(b2);
   for (const press of presses) await press();
   await frame();
-  const marks = await tab.read(`document.querySelector("#hex-8").ariaLabel`);
+  const marks = await tab.read(`document.querySelector("${b2}").ariaLabel`);
   let steps = 0;
   for (; await tab.read(`!document.querySelector("[aria-label=Undo]").disabled`); steps++) await tab.click("[aria-label=Undo]");
   return [marks, steps];
@@ -75,7 +77,7 @@ async function expectToActOnce(target, key) {
   await frame();
 }
 
-for (const key of everyKey) await expectToActOnce("#hex-8", key);
+for (const key of everyKey) await expectToActOnce(b2, key);
 
 const controls = [
   "[role=tab]", ".tools button:last-child", ".actions > :last-child", ".readings button", "#show-ways", ".way",
@@ -83,7 +85,7 @@ const controls = [
 ];
 for (const key of [enter, typed(" "), menu, shiftF10]) {
   await tab.open("summit-8");
-  await tab.click("[aria-label^='Monday, cable 5:']");
+  await tab.click(reading("Monday, cable 5"));
   for (const control of controls) {
     if (control == ".way" && (await tab.texts("#logbook-ways")).length == 0) await tab.click("#show-ways");
     await expectToActOnce(control, key);

@@ -2,6 +2,7 @@
 // A click on any part of a mark or a sketch goes to that one's own hex, and a flying wyvern gets none.
 import assert from "node:assert/strict";
 import { launch } from "./chromium.mjs";
+import { hex, hexNumber, reading, way } from "./page.mjs";
 
 // This runs in the page. It goes round the outer edge of each shape in a picture, at 24 moments of
 // its animation, and names all that a click there would go to.
@@ -38,29 +39,29 @@ async function expectOwnHex(what, selector, name) {
 }
 
 // Cable C has all of the pictures of an empty hex.
-const cable = { 14: "C1", 15: "C2", 16: "C3", 17: "C4", 18: "C5" };
+const cable = ["C1", "C2", "C3", "C4", "C5"];
 await tab.open("croft-1");
 for (const [at, tool] of (await tab.texts(".tools button")).entries()) {
   await tab.press(`${at + 1}`);
-  for (const [hex, name] of Object.entries(cable)) {
-    await tab.click(`#hex-${hex}`);
+  for (const name of cable) {
+    await tab.click(hex(name));
     await tab.settle();
-    await expectOwnHex(tool, `.marks[data-hex='${hex}']`, name);
+    await expectOwnHex(tool, `.marks[data-hex='${hexNumber(name)}']`, name);
     if (tool == "Wyvern") await expectOwnHex("The perched wyvern", ".roost", name);
     await tab.click("[aria-label=Undo]");
   }
 }
 
-await tab.click("[aria-label^='Tuesday, cable C:']");
+await tab.click(reading("Tuesday, cable C"));
 await tab.click("#asked-ways button");
-await tab.click(".way[aria-label^='C1 C2 C3 C4.']");
-await expectOwnHex("A sketch with a wing", ".sketched[data-hex='17']", "C4");
+await tab.click(way("C1 C2 C3 C4"));
+await expectOwnHex("A sketch with a wing", `.sketched[data-hex='${hexNumber("C4")}']`, "C4");
 
 // It's stopped a third of the way to its perch.
 await tab.settle();
 await tab.press("4");
 await tab.read(`(async () => {
-  document.querySelector("#hex-16").dispatchEvent(new MouseEvent("click", { bubbles: true }));
+  document.querySelector("${hex("C3")}").dispatchEvent(new MouseEvent("click", { bubbles: true }));
   do await new Promise(requestAnimationFrame); while (!document.querySelector(".roost.perched"));
   for (const flight of document.querySelector(".roost").getAnimations()) {
     flight.pause();

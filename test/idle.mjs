@@ -2,6 +2,7 @@
 // While the player thinks, the page's main thread has no frames to draw.
 import assert from "node:assert/strict";
 import { launch, sleep } from "./chromium.mjs";
+import { hintUntil, solveByHints } from "./page.mjs";
 
 const tab = await launch();
 await tab.send("Performance.enable");
@@ -25,7 +26,7 @@ await expectRest("A blank moor");
 
 // Between them, these have every picture that moves.
 await tab.open("summit-1");
-while ((await tab.texts(".roost.perched")).length == 0) await tab.press("h");
+await hintUntil(tab, ".roost.perched");
 await tab.press("h");
 await expectRest("A moor with turbines, a perch and a hint");
 
@@ -33,7 +34,7 @@ await tab.read(`document.querySelector("[aria-label='How to play']").click()`);
 await expectRest("The help");
 
 await tab.open("croft-1");
-while ((await tab.texts(".finish")).length == 0) await tab.press("h");
+await solveByHints(tab);
 await tab.press("d");
 await expectRest("A solved moor");
 await tab.kill();

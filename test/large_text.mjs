@@ -3,6 +3,7 @@
 // words overlap or are cut off. The words still grow with the font.
 import assert from "node:assert/strict";
 import { launch } from "./chromium.mjs";
+import { hex, reading, solveByHints } from "./page.mjs";
 
 // This runs in the page. It lists what doesn't fit, and the size of the words outside the drawings.
 function survey() {
@@ -99,22 +100,22 @@ await expectEachToFit(
   "summit-8",
   ["A blank moor"],
   ["A hint", ".actions > :last-child", ".hint .primary"],
-  ["The ways", ".hint .ghost", "[aria-label^='Monday, cable 5:']", "#show-ways"],
-  ["A sketch", "[aria-label^='Monday, cable 4:']", "#show-ways", "[aria-label='Compare with Wednesday']", ".way"],
+  ["The ways", ".hint .ghost", reading("Monday, cable 5"), "#show-ways"],
+  ["A sketch", reading("Monday, cable 4"), "#show-ways", "[aria-label='Compare with Wednesday']", ".way"],
   ["The help", "[aria-label='How to play']", "summary"],
   ["The list of moors", "[aria-label=Close]", ".chooser"],
 );
-await expectEachToFit("croft-1", ["A cable's reply", "[aria-label^='Monday, cable 3:']", "#cable-hint button"]);
-await expectEachToFit("glen-24", ["Three days", "#hex-0"], ["The question", "[aria-label='Start over']"]);
+await expectEachToFit("croft-1", ["A cable's reply", reading("Monday, cable 3"), "#cable-hint button"]);
+await expectEachToFit("glen-24", ["Three days", hex("A1")], ["The question", "[aria-label='Start over']"]);
 
 await tab.open("summit-23");
-while ((await tab.texts(".finish")).length == 0) await tab.press("h");
+await solveByHints(tab);
 await expectEachToFit("summit-23", ["A solved moor"]);
 
 // No Summit has a longer closer look than this.
 await setWindow({ font: 24, width: 320, device: "touch" });
 await tab.open("summit-12");
-await tab.click("[aria-label^='Wednesday, cable 4:']");
+await tab.click(reading("Wednesday, cable 4"));
 const [words, lastButton] = await tab.read(`["close-look", "show-ways"].map((id) => document.getElementById(id).getBoundingClientRect().toJSON())`);
 if (Math.round(words.top) < 0 || Math.round(lastButton.bottom) > 630) faults.push("The longest closer look isn't all in view");
 
