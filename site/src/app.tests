@@ -1,7 +1,18 @@
 import test_tabs { css, open_tab }
-import ./page_helpers { choose, mark, open_puzzle, open_sized, solve, wait_for_moor }
+import ./page_helpers { choose, hex, mark, open_puzzle, open_sized, show_day, solve, wait_for_moor }
 
 with test_tabs
+
+test "the example in README.md plays as it says" {
+  tab = open_puzzle("/?moor=croft-1")
+  mark(tab, "Turbine", "C3 C4 C5 D3 D4")
+  mark(tab, "Wyvern", "D4")
+  show_day(tab, "Tuesday")
+  tab.click(hex("D3"))
+  expect tab.is_visible("The mist has lifted!") and tab.is_visible("north-east wind")
+  expect tab.texts(css(".marks .output")) == ["4", "3", "2", "0", "4"]
+  expect tab.is_visible("Tuesday, cable C: 9 of 9") and tab.is_visible("Tuesday, cable D: 4 of 4")
+}
 
 test "each moor keeps its own marks, and Back returns to the last one" {
   tab = open_puzzle("/")
