@@ -1,5 +1,5 @@
-// A slow model of a cable's ways, as README.md defines them. It tries every set of the cable's hexes,
-// with every choice of turbines that could shelter them, and every perch.
+// A slow model of a cable's ways, as README.md defines them. It tries every set of the cable's
+// hexes, with every choice of turbines that could shelter them, and every perch.
 import ./helpers { plain_output }
 import ./moor { Hex, hex_name }
 import ./puzzle { Puzzle }

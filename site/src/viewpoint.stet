@@ -27,7 +27,8 @@ pub helper viewpoint(day_count: Size, marks: saved_sheet) {
     show_day(on_day)
   }
 
-  // The wyvern flies its round of a solved moor, until the player chooses a day.
+  // Once the moor is solved, the closer look closes, and the wyvern flies its round until the
+  // player chooses a day.
   pub action replay_days() {
     restart if running
 
